@@ -1,0 +1,69 @@
+// Lines that are made of straight segments, each given as a list of its points.
+import ./plane { Vector }
+
+// A place on a line, and the direction in which the line runs there, which has a length of 1.
+pub data Station { at: Vector, heading: Vector }
+
+pub fn length(line: [Vector]) -> F64 {
+  var total = 0.0
+  for i in 1..line.size { total += line[i - 1].distance_to(line[i]) }
+  total
+}
+
+// Cuts the line into `count` equal lengths, and gives the middle of each. A line that has no length
+// has no stations.
+pub fn stations(line: [Vector], count: Int) -> List<Station> {
+  gap = length(line) / F64(count)
+  var found = List<Station>(), walked = 0.0
+  for i in 1..line.size {
+    segment = line[i] - line[i - 1]
+    heading = segment.with_length(1.0)
+    while found.size < count {
+      ahead = (F64(found.size) + 0.5) * gap - walked
+      if ahead >= segment.length() { break }
+      found.push(Station { at: line[i - 1] + heading * ahead, heading })
+    }
+
+    walked += segment.length()
+  }
+
+  found
+}
+
+// The same line with the same ends, and its points about `gap` apart.
+pub fn evened(line: [Vector], gap: F64) -> List<Vector> {
+  [first, .., last] = line else return line
+  count = (length(line) / gap).round().to_int_clamped(1, 10_000)
+  [first] + stations(line, count).map(station => station.at) + [last]
+}
+
+// Cuts each corner off, by Chaikin's method, and keeps the ends.
+pub fn rounded(line: [Vector]) -> List<Vector> {
+  [first, .., last] = line else return line
+  var points: List<Vector> = [first]
+  for i in 1..line.size - 1 {
+    points.push(line[i] * 0.75 + line[i - 1] * 0.25)
+    points.push(line[i] * 0.75 + line[i + 1] * 0.25)
+  }
+
+  points + [last]
+}
+
+// This is infinite for a line that has no segments.
+pub fn distance(line: [Vector], point: Vector) -> F64 {
+  var least = F64.infinity()
+  for i in 1..line.size {
+    (x, y) = (point.x - line[i - 1].x, point.y - line[i - 1].y)
+    (dx, dy) = (line[i].x - line[i - 1].x, line[i].y - line[i - 1].y)
+    along = ((x * dx + y * dy) / max(dx * dx + dy * dy, 1e-9)).clamp(0.0, 1.0)
+    (off_x, off_y) = (x - along * dx, y - along * dy)
+    least = min(least, off_x * off_x + off_y * off_y)
+  }
+
+  least.sqrt()
+}
+
+// The line as SVG path data.
+pub fn path(line: [Vector]) -> Text {
+  if line.is_empty() { "" } else { "M" + line.map(point => point.coordinates()).join("L") }
+}

@@ -1,0 +1,32 @@
+// Fronts, as they're drawn and saved. symbols.stet works out what the wind makes of them.
+import json { Json }
+import ./lines
+import ./plane { Point, Vector }
+
+pub const max_fronts = 12
+pub const max_points = 120
+
+// A natural front is cold wherever the wind brings its cold air forward, and warm elsewhere.
+pub table Kind | label: Str | title: Str {
+  natural      | "Auto"     | "Front"
+  cold         | "Cold"     | "Cold front"
+  warm         | "Warm"     | "Warm front"
+  occluded     | "Occluded" | "Occluded front"
+}
+
+pub Kind is Json
+
+// The cold air is on the side toward the pole, unless the front `is_swapped`.
+pub data Front is Json { kind: Kind, points: List<Point>, is_swapped: Bool = false }
+  where 2 <= points.size <= max_points
+
+// The smooth line that's drawn, and that the pressure lines kink at.
+pub fn Front.line(self) -> List<Vector> {
+  lines.rounded(lines.rounded(@points.map(point => point.vector())))
+}
+
+pub fn Front.middle(self) -> Vector { @points[@points.size / 2].vector() }
+
+pub fn Front.moved_by(self, shift: Vector) -> Front {
+  Front { ..self, points: @points.map(point => Point.near(point.vector() + shift)) }
+}

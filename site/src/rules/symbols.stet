@@ -1,0 +1,120 @@
+// The bumps and triangles along a front. The wind decides which side each one goes on.
+import ./fronts { Front }
+import ./lines { Station }
+import ./plane { Vector }
+import ./wind { Air, Arrow, Hemisphere, along, to_right }
+
+pub const symbol_spacing = 44.0
+
+// A heading is 1000 long and a wind is in thousandths of a knot, so this is half a knot. A front
+// that's crossed by less is moving at 0 knots, to the nearest knot, and is drawn as stationary.
+const least_push = 500_000
+
+// The sides of a front, for someone who's walking along it in the direction that it was drawn.
+pub type Side = left | right
+
+fn Side.opposite(self) -> Side {
+  if self == :left { :right } else { :left }
+}
+
+pub table Look | title: Str {
+  cold         | "cold front"
+  warm         | "warm front"
+  occluded     | "occluded front"
+  stationary   | "stationary front"
+}
+
+pub type Shape = triangle | bump
+
+// `facing` points from the line to the symbol's tip.
+pub data Symbol { at: Vector, facing: Arrow, shape: Shape, look: Look }
+
+fn facing(heading: Arrow, side: Side) -> Arrow {
+  match side {
+    :left => Arrow { east: heading.south, south: -heading.east }
+    :right => Arrow { east: -heading.south, south: heading.east }
+  }
+}
+
+// The side that the wind moves a front toward, or none if it doesn't move it.
+fn downwind(heading: Arrow, wind: Arrow) -> Side? {
+  push = heading.east * wind.south - heading.south * wind.east
+  if push >= least_push { return :right }
+  if push <= -least_push { return :left }
+  none
+}
+
+// Each symbol goes by the wind at its own place, since a long front can move both ways at once.
+pub fn symbol(
+  at: Vector,
+  heading: Arrow,
+  wind: Arrow,
+  kind: fronts.Kind,
+  cold_side: Side,
+  is_odd: Bool,
+) -> Symbol {
+  spec is_moving = to_right(heading, wind).abs() >= 500_000
+
+  // A symbol stands square to its line, on the side that the wind blows toward.
+  claim along(result.facing, heading) == 0
+  claim if is_moving { along(result.facing, wind) > 0 }
+  claim (result.look == :stationary) == not is_moving
+
+  // Nobody reads a cold front as a warm one.
+  claim if result.look == :cold { result.shape == :triangle }
+  claim if result.look == :warm { result.shape == :bump }
+  claim if is_moving and kind == :cold { result.look == :cold }
+  claim if is_moving and kind == :warm { result.look == :warm }
+
+  alternating: Shape = if is_odd { :bump } else { :triangle }
+  side = downwind(heading, wind) else {
+    // By convention, the triangles point at the warm air and the bumps at the cold.
+    resting_side = if is_odd { cold_side } else { cold_side.opposite() }
+    return Symbol {
+      at,
+      facing: facing(heading, resting_side),
+      shape: alternating,
+      look: :stationary,
+    }
+  }
+
+  look = moving_look(kind, is_toward_cold: side == cold_side)
+  shape: Shape = match look {
+    :cold => :triangle
+    :warm => :bump
+    else => alternating
+  }
+
+  Symbol { at, facing: facing(heading, side), shape, look }
+}
+
+table moving_look(kind: fronts.Kind, is_toward_cold: Bool) -> Look {
+  :cold     | _     => :cold
+  :warm     | _     => :warm
+  :occluded | _     => :occluded
+  :natural  | true  => :warm
+  :natural  | false => :cold
+}
+
+fn cold_side(front: Front, hemisphere: Hemisphere) -> Side {
+  runs_east = front.points[front.points.size - 1].x >= front.points[0].x
+  poleward: Side = if runs_east == (hemisphere == :north) { :left } else { :right }
+  if front.is_swapped { poleward.opposite() } else { poleward }
+}
+
+// A front's symbols, in order. Each is in the middle of an equal share of the line.
+pub fn symbols(front: Front, air: Air) -> List<Symbol> {
+  line = front.line()
+  count = (lines.length(line) / symbol_spacing).round().to_int_clamped(2, 1000)
+  cold = cold_side(front, air.hemisphere)
+
+  var found = List<Symbol>()
+  for i, station in lines.stations(line, count) {
+    heading = Arrow.near(station.heading * 1000.0)
+    found.push(
+      symbol(station.at, heading, air.exact_wind(station.at), front.kind, cold, i % 2 == 1)
+    )
+  }
+
+  found
+}

@@ -1,0 +1,65 @@
+import ./centers { Center }
+import ./pressure { Field }
+import ./samples { front, high, low, random_weather }
+
+fn symbols_of(drawn: Front, centers: [Center], hemisphere: Hemisphere) -> List<Symbol> {
+  symbols(drawn, Air { field: Field(centers, [drawn]), hemisphere })
+}
+
+const north = Arrow { east: 0, south: -1000 }
+const south = Arrow { east: 0, south: 1000 }
+
+test "a line through a low is cold on its west and warm on its east, in either hemisphere" {
+  drawn = front(:natural, [(424, 400), (776, 400)])
+  for (hemisphere, cold_way, warm_way) in [
+    (Hemisphere.north, south, north),
+    (Hemisphere.south, north, south),
+  ] {
+    found = symbols_of(drawn, [low(600, 400)], hemisphere)
+    expect found.map(it => it.at.x.round())
+      == [446.0, 490.0, 534.0, 578.0, 622.0, 666.0, 710.0, 754.0]
+    expect found[..4].all(it => it.look == :cold and it.facing == cold_way)
+    expect found[4..].all(it => it.look == :warm and it.facing == warm_way)
+  }
+}
+
+test "the direction in which a front was drawn makes no difference" {
+  found = symbols_of(front(:natural, [(776, 400), (424, 400)]), [low(600, 400)], :north)
+  expect found[..4].all(it => it.look == :warm and it.facing == north)
+}
+
+test "swapping the air changes the symbols, and not their side" {
+  drawn = Front { ..front(:natural, [(620, 400), (800, 400)]), is_swapped: true }
+  expect symbols_of(drawn, [low(600, 400)], :north)
+    .all(it => it.look == :cold and it.facing == north)
+}
+
+test "an occluded front has both shapes in turn, on one side" {
+  found = symbols_of(front(:occluded, [(620, 400), (796, 400)]), [high(600, 400)], :north)
+  expect found.map(it => it.shape.name) == ["triangle", "bump", "triangle", "bump"]
+  expect found.all(it => it.facing == south)
+}
+
+test "a front in still air is stationary, however it bends" {
+  found = symbols_of(front(:cold, [(300, 400), (388, 400)]), [], :north)
+  expect found.map(it => (it.shape.name, it.facing)) == [("triangle", south), ("bump", north)]
+
+  bent = front(:cold, [(300, 400), (400, 300), (450, 420), (600, 380)])
+  expect symbols_of(bent, [], :north).all(it => it.look == :stationary)
+}
+
+test "a step downwind from any moving symbol ends on that symbol's side" (seed: u32) {
+  weather = random_weather(seed)
+  air = Air {
+    field: Field(weather.centers, weather.fronts),
+    hemisphere: each(Hemisphere.north, Hemisphere.south),
+  }
+
+  for drawn in weather.fronts {
+    for it in symbols(drawn, air) {
+      expect lines.distance(drawn.line(), it.at) < 1e-6
+      knots = air.wind(it.at).dot(it.facing.vector().with_length(1.0))
+      expect if it.look == :stationary { knots.abs() < 0.501 } else { knots > 0.499 }
+    }
+  }
+}

@@ -1,0 +1,15 @@
+expect feathers(67) == Feathers { pennants: 1, whole: 1, halves: 1 }
+expect feathers(48) == Feathers { pennants: 1, whole: 0, halves: 0 }
+
+test "a barb's feathers are at its upwind end, on the left in the north and the right in the south" {
+  staff = "M-15.0 0.0L15.0 0.0"
+  expect barb_path(15, :north) == staff + "M-15.0 0.0L-19.0 -11.0M-10.5 0.0L-12.5 -5.5"
+  expect barb_path(15, :south) == staff + "M-15.0 0.0L-19.0 11.0M-10.5 0.0L-12.5 5.5"
+  expect barb_path(5, :north) == staff + "M-10.5 0.0L-12.5 -5.5"
+  expect barb_path(50, :north) == staff + "M-15.0 0.0L-15.0 -11.0L-9.0 0.0Z"
+}
+
+test "a wind of under three knots is a ring" {
+  expect barb_path(2, :north) == calm_ring and barb_path(3, :north) != calm_ring
+  expect arrow_path(2) == calm_ring and arrow_path(3) != calm_ring
+}

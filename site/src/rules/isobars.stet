@@ -1,0 +1,91 @@
+// Lines of equal pressure, and the places for their labels.
+import ./contours { Contour }
+import ./grid { Grid, square_side }
+import ./lines { Station }
+import ./plane { Vector }
+import ./pressure { Field }
+
+// The hectopascals from one line to the next.
+pub type Interval = Int where it is 2 | 4 | 5 | 8 | 10
+pub const intervals: List<Interval> = [2, 4, 5, 8, 10]
+
+// A contour's level is its pressure less this, which every interval divides.
+const datum = 1000
+
+pub const dots_per_unit = 100
+pub const square_units = square_side / dots_per_unit
+
+pub data Isobar { hectopascals: Int, contour: Contour }
+pub data Label { hectopascals: Int, at: Vector, degrees: F64 }
+
+// Measures something at the corners of a grid that covers the sheet.
+pub fn survey(measure: fn(Vector) -> F64) -> Grid {
+  Grid.of(plane.width / square_units, plane.height / square_units, (column, row) => {
+    measure(Vector { x: F64(column * square_units), y: F64(row * square_units) })
+  })
+}
+
+pub fn pressure_grid(field: Field) -> Grid { survey(point => field.at(point) - F64(datum)) }
+
+pub fn isobars(grid: Grid, interval: Interval) -> List<Isobar> {
+  claim every isobar in result { isobar.hectopascals % interval == 0 }
+
+  contours.trace(grid, interval)
+    .map(contour => Isobar { hectopascals: datum + contour.level, contour })
+}
+
+pub fn Isobar.line(self) -> List<Vector> {
+  @contour.dots.map(dot => Vector { x: F64(dot.x), y: F64(dot.y) } / F64(dots_per_unit))
+}
+
+const label_spacing = 46.0
+const repeat_spacing = 430.0
+
+// Labels each line where there's room, and again further along if it's a long one. `is_clear` says
+// whether a place is free of everything else on the map.
+pub fn labels(all: [Isobar], is_clear: fn(Vector) -> Bool) -> List<Label> {
+  claim every label in result {
+    any isobar in all { label.hectopascals == isobar.hectopascals }
+  }
+
+  var placed = List<Label>()
+  for isobar in all {
+    first = placed.size
+    for spot in label_spots(isobar.line()) {
+      if placed[first..].any(label => label.at.distance_to(spot.at) < repeat_spacing) { continue }
+      if placed.any(label => label.at.distance_to(spot.at) < label_spacing) { continue }
+      if not spot.at.is_on_sheet(margin: 28.0) or not is_clear(spot.at) { continue }
+      placed.push(Label {
+        hectopascals: isobar.hectopascals,
+        at: spot.at,
+        degrees: upright(spot.heading),
+      })
+    }
+  }
+
+  placed
+}
+
+// The places where a line is straight enough to write on, with the most nearly level first.
+fn label_spots(line: [Vector]) -> List<Station> {
+  stations = lines.stations(line, (lines.length(line) / 16.0).to_int_clamped(0, 10_000))
+  var spots = List<Station>()
+  for i in 1..stations.size - 1 {
+    (before, after) = (stations[i - 1], stations[i + 1])
+    if before.heading.dot(after.heading) > 0.7 {
+      spots.push(Station { at: stations[i].at, heading: (after.at - before.at).with_length(1.0) })
+    }
+  }
+
+  spots.sorted_by(spot => (spot.heading.y.abs() * 1000.0).to_int_clamped())
+}
+
+fn upright(heading: Vector) -> F64 {
+  (if heading.x < 0.0 { -heading } else { heading }).degrees()
+}
+
+// The outline of the gap that a label needs in the lines.
+pub fn Label.gap(self) -> List<Vector> {
+  (along, across) = (Vector.toward(@degrees) * 19.0, Vector.toward(@degrees + 90.0) * 7.0)
+  [@at - along - across, @at + along - across, @at + along + across, @at - along + across]
+}

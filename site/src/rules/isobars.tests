@@ -1,0 +1,40 @@
+import ./samples { low, random_weather }
+
+test "a low of 989 has a line at each multiple of the interval from there up to 1013" {
+  grid = pressure_grid(Field([low(600, 390)], []))
+  for (interval, expected) in [
+    (4, "992 996 1000 1004 1008 1012"),
+    (5, "990 995 1000 1005 1010"),
+    (8, "992 1000 1008"),
+  ] {
+    expect Set.of(isobars(grid, interval).map(it => "{it.hectopascals}")).keys().join(" ")
+      == expected
+  }
+}
+
+test "labels keep off the places that aren't clear" {
+  found = labels(isobars(pressure_grid(Field([low(600, 390)], [])), 4), at => at.y > 390.0)
+  expect found.size >= 4 and found.all(label => label.at.y > 390.0 and label.degrees.abs() <= 90.0)
+}
+
+test "a label is on a line of its own pressure, and clear of the others" {
+  for seed in 0..6 {
+    weather = random_weather(seed)
+    all = isobars(pressure_grid(Field(weather.centers, weather.fronts)), intervals[seed % 5])
+    found = labels(all, _ => true)
+    expect not found.is_empty()
+    for label in found {
+      nearest = all.min_by(it => (lines.distance(it.line(), label.at) * 1000.0).to_int_clamped())
+      expect nearest?.hectopascals == label.hectopascals
+      expect found.count(other => other.at.distance_to(label.at) < 40.0) == 1
+    }
+  }
+}
+
+test "the pressure along a line is what the line says" {
+  field =
+    Field([low(400, 390), samples.high(850, 300)], [samples.front(:cold, [(400, 390), (200, 700)])])
+  for isobar in isobars(pressure_grid(field), 4) {
+    expect isobar.line().all(point => field.at(point).is_near(F64(isobar.hectopascals), 0.4))
+  }
+}

@@ -1,0 +1,30 @@
+// What follows from the chart. Each value is worked out again only when what it reads changes.
+import ../rules/barbs
+import ../rules/isobars
+import ../rules/lines
+import ../rules/plane { Vector }
+import ../rules/pressure { Field }
+import ../rules/symbols
+import ../rules/wind { Air }
+import ./document
+
+live field = Field(document.chart.centers.all, document.chart.fronts)
+pub live air = Air { field: @field, hemisphere: document.chart.hemisphere }
+
+live grid = isobars.pressure_grid(@field)
+pub live pressure_lines = isobars.isobars(@grid, document.chart.interval)
+
+pub live front_lines = document.chart.fronts.map(front => front.line())
+pub live front_symbols = document.chart.fronts.map(front => symbols.symbols(front, @air))
+
+pub live labels = isobars.labels(@pressure_lines, point => is_clear(point))
+
+pub live wind_marks = barbs.wind_marks(@air, point => {
+  is_clear(point) and @labels.all(label => label.at.distance_to(point) > 32.0)
+})
+
+// Whether there's room to write at a point, without covering a center or a front.
+fn is_clear(point: Vector) -> Bool {
+  document.chart.centers.all.all(center => center.at.vector().distance_to(point) > 52.0)
+    and @front_lines.all(line => lines.distance(line, point) > 32.0)
+}

@@ -1,0 +1,4 @@
+// The chart that's open.
+import ../rules/scenes
+
+pub var chart = scenes.first_chart()

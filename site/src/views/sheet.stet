@@ -1,0 +1,17 @@
+// The sheet of paper: all that's printed.
+import ../rules/plane { height, width }
+import ./weather
+
+pub view Sheet() {
+  <article class="sheet light">
+    <div class="map">
+      <svg class="picture" viewBox="0 0 {width} {height}" role="img" aria-label="The weather chart">
+        <weather.Glows/>
+        <weather.PressureLines/>
+        <weather.WindMarks/>
+        <weather.Fronts/>
+        <weather.Letters/>
+      </svg>
+    </div>
+  </article>
+}

@@ -1,0 +1,47 @@
+text {
+  text-anchor: middle;
+  dominant-baseline: central;
+}
+
+/* These are drawn in dots, which are hundredths of the map's units. */
+.isobars {
+  fill: none;
+  stroke: var(--ink);
+  stroke-width: 125;
+  stroke-linejoin: round;
+}
+
+.isobar-label {
+  fill: var(--ink);
+  font: 600 13.5px var(--font-sans);
+}
+
+.wind-mark {
+  fill: var(--wind);
+  stroke: var(--wind);
+  stroke-width: 1.35;
+  stroke-linecap: round;
+  stroke-linejoin: round;
+}
+
+.front .triangle { color: var(--cold); }
+.front .bump { color: var(--warm); }
+.front .occluded { color: var(--occluded); }
+.front .symbol { fill: currentColor; }
+.front .line { fill: none; stroke: currentColor; stroke-width: 3.6; stroke-linejoin: round; }
+
+.low { color: var(--warm); }
+.high { color: var(--cold); }
+.glow stop { stop-color: currentColor; }
+.glow-low { fill: url(#glow-low); }
+.glow-high { fill: url(#glow-high); }
+
+.center text {
+  fill: currentColor;
+  stroke: var(--paper);
+  stroke-width: 4;
+  stroke-linejoin: round;
+  paint-order: stroke;
+}
+.center .letter { font: 700 44px var(--font-heading); }
+.center .reading { font: 700 15px var(--font-sans); }

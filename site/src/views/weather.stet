@@ -1,0 +1,116 @@
+// The weather's layers of the map.
+import ../rules/barbs
+import ../rules/centers { Center }
+import ../rules/isobars
+import ../rules/lines
+import ../rules/plane { Vector, height, width }
+import ../rules/symbols { Symbol }
+import ../state/analysis
+import ../state/document
+
+pub view PressureLines() {
+  live gaps = analysis.labels.map(label => lines.path(label.gap()) + "Z").join("")
+
+  <clipPath id="label-gaps">
+    <path clip-rule="evenodd" d="M0 0H{width}V{height}H0Z{@gaps}"/>
+  </clipPath>
+  <g clip-path="url(#label-gaps)">
+    <g class="isobars" transform="scale({1.0 / F64(isobars.dots_per_unit)})">
+      for i, isobar in analysis.pressure_lines key i {
+        <path data-hpa={isobar.hectopascals} d={isobar.contour.path()}/>
+      }
+    </g>
+  </g>
+  for i, label in analysis.labels key i {
+    <text class="isobar-label" transform={placed(label.at, label.degrees)}>
+      "{label.hectopascals}"
+    </text>
+  }
+}
+
+// The transform for something that's drawn at the origin, pointing east.
+fn placed(at: Vector, degrees: F64) -> Text {
+  "translate({at.coordinates()}) rotate({degrees.to_fixed(1)})"
+}
+
+pub view WindMarks() {
+  if document.chart.wind_style != :hidden {
+    for i, mark in analysis.wind_marks key i {
+      <path
+        class="wind-mark"
+        d={wind_path(barbs.whole_knots(mark.wind))}
+        transform={placed(mark.at, mark.wind.degrees())}
+      />
+    }
+  }
+}
+
+pub fn wind_path(knots: Size) -> Text {
+  if document.chart.wind_style == :arrows { return barbs.arrow_path(knots) }
+  barbs.barb_path(knots, document.chart.hemisphere)
+}
+
+pub view Fronts() {
+  for i, line in analysis.front_lines key i {
+    <FrontLine line={line} symbols={analysis.front_symbols[i]}/>
+  }
+}
+
+// Each symbol colors its own share of the line, which is one dash of a copy of it.
+pub view FrontLine(line: [Vector], symbols: [Symbol]) {
+  live path = lines.path(line)
+
+  <g class="front">
+    for i, symbol in symbols key i {
+      <g class="{symbol.look.name} {symbol.shape.name}">
+        <path
+          class="line"
+          d={@path}
+          pathLength={symbols.size}
+          stroke-dasharray="1.02 {symbols.size}"
+          stroke-dashoffset={-i}
+        />
+        <path
+          class="symbol"
+          d={outline(symbol.shape)}
+          transform={placed(symbol.at, symbol.facing.vector().degrees())}
+        />
+      </g>
+    }
+  </g>
+}
+
+table outline(shape: symbols.Shape) -> Str {
+  :triangle => "M0-10L15 0L0 10Z"
+  :bump     => "M0-9.5h1.5a9.5 9.5 0 0 1 0 19H0Z"
+}
+
+// A wash of color under each center.
+pub view Glows() {
+  for kind in centers.Kind.all {
+    <radialGradient id="glow-{kind.name}" class="glow {kind.name}">
+      <stop offset="0" stop-opacity="0.24"/>
+      <stop offset="0.5" stop-opacity="0.09"/>
+      <stop offset="1" stop-opacity="0"/>
+    </radialGradient>
+  }
+  for i, center in document.chart.centers.all key i {
+    <circle r="1.5" transform={oval(center)} class="glow-{center.kind.name}"/>
+  }
+}
+
+// The transform that turns a circle of radius 1 into the loop that was drawn.
+pub fn oval(center: Center) -> Text {
+  aspect = (F64(center.stretch) / 100.0).sqrt()
+  size = Vector { x: aspect, y: 1.0 / aspect } * F64(center.radius)
+  "{placed(center.at.vector(), F64(center.degrees))} scale({size.coordinates()})"
+}
+
+pub view Letters() {
+  for i, center in document.chart.centers.all key i {
+    <g class="center {center.kind.name}" transform="translate({center.at.x} {center.at.y})">
+      <text class="letter" y="-5">{center.kind.letter}</text>
+      <text class="reading" y="24">"{center.pressure()}"</text>
+    </g>
+  }
+}

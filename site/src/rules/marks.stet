@@ -1,0 +1,71 @@
+// Adding, finding, moving and removing the things on a chart.
+import ./centers { Center }
+import ./chart { Chart }
+import ./fronts { Front }
+import ./lines
+import ./plane { Point, Vector }
+import ./sketch
+
+// Each holds a position in one of the chart's lists.
+pub type Mark = center(Int) | front(Int)
+
+// Why a stroke made nothing.
+pub table Refusal  | advice: Str {
+  crowded          | "That's too close to another high or low. Give each a little room."
+  too_many_centers | "A chart has room for 12 highs and lows. Remove one first."
+  too_short        | "Drag a longer line to make a front."
+  too_many_fronts  | "A chart has room for 12 fronts. Remove one first."
+}
+
+pub fn add_center(edit chart: Chart, stroke: [Vector], kind: centers.Kind) -> Mark {
+  if chart.centers.all.size == centers.max_centers { fail Refusal.too_many_centers }
+  if not chart.centers.add(sketch.center(stroke, kind)) { fail Refusal.crowded }
+  :center(chart.centers.all.size - 1)
+}
+
+pub fn add_front(edit chart: Chart, stroke: [Vector], kind: fronts.Kind) -> Mark {
+  if chart.fronts.size == fronts.max_fronts { fail Refusal.too_many_fronts }
+  chart.fronts =
+    chart.fronts + [sketch.front(stroke, kind, chart.fronts) else fail Refusal.too_short]
+  :front(chart.fronts.size - 1)
+}
+
+pub fn all(chart: Chart) -> List<Mark> {
+  List.filled_by(chart.centers.all.size, i => Mark.center(i))
+    + List.filled_by(chart.fronts.size, i => Mark.front(i))
+}
+
+// The mark under the pointer. A letter is on top of a front that runs through it.
+pub fn find(chart: Chart, point: Vector) -> Mark? {
+  all(chart).first_where(mark => match mark {
+    :center(i) => chart.centers.all[i].at.vector().distance_to(point) < 34.0
+    :front(i) => lines.distance(chart.fronts[i].line(), point) < 16.0
+  })
+}
+
+fn anchor(chart: Chart, mark: Mark) -> Vector {
+  match mark {
+    :center(i) => chart.centers.all[i].at.vector()
+    :front(i) => chart.fronts[i].middle()
+  }
+}
+
+// Moves a mark, but never off the sheet. Returns false if another center is in its way.
+pub fn shift(edit chart: Chart, mark: Mark, by: Vector) -> ignorable Bool {
+  from = anchor(chart, mark)
+  to = (from + by).kept_on_sheet()
+  match mark {
+    :center(i) =>
+      return chart.centers.replace(i, Center { ..chart.centers.all[i], at: Point.near(to) })
+    :front(i) => chart.fronts[i] = chart.fronts[i].moved_by(to - from)
+  }
+
+  true
+}
+
+pub fn remove(edit chart: Chart, mark: Mark) {
+  match mark {
+    :center(i) => chart.centers.remove(i)
+    :front(i) => _ = chart.fronts.remove(i)
+  }
+}

@@ -1,0 +1,38 @@
+import ./scenes
+
+test "a letter is found before the front that starts under it" {
+  expect find(scenes.first_chart(), Vector { x: 486.0, y: 205.0 }) == Mark.center(0)
+  expect find(scenes.first_chart(), Vector { x: 270.0, y: 705.0 }) == Mark.front(2)
+  expect find(scenes.first_chart(), Vector { x: 300.0, y: 400.0 }) is none
+}
+
+test "however a mark is pushed about, it stays on the sheet" (pushes: [(u8, i16, i16)]) {
+  var chart = scenes.first_chart()
+  for (which, x, y) in pushes {
+    mark = all(chart)[which % 7]
+    shift(edit chart, mark, Vector { x: F64(x), y: F64(y) })
+    expect anchor(chart, mark).is_on_sheet()
+  }
+
+  expect lines.length(chart.fronts[2].line())
+    .is_near(lines.length(scenes.first_chart().fronts[2].line()), 0.01)
+}
+
+test "a full chart refuses more, and says why" {
+  var chart = scenes.first_chart()
+  for _ in 3..12 {
+    _ = add_front(edit chart, [Vector {}, Vector { x: 200.0 }], :cold)
+  }
+
+  expect add_front(
+    edit chart,
+    [Vector {}, Vector { x: 200.0 }],
+    :cold,
+  ) fails Refusal.too_many_fronts
+
+  for i in 4..12 {
+    _ = add_center(edit chart, [Vector { x: F64(i) * 100.0, y: 770.0 }], :low)
+  }
+
+  expect add_center(edit chart, [Vector {}], :low) fails Refusal.too_many_centers
+}

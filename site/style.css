@@ -12,6 +12,7 @@
   --cold: #1c56b8;
   --warm: #cc2f2a;
   --occluded: #8337a6;
+  --marker: #e39500;
 }
 
 body { background: light-dark(#e9e4d8, #1b1f24); }

@@ -1,10 +1,82 @@
 import test_tabs { css, open_tab }
+import ./driving { circle, draw, hold, numbers, open_with, readings, surface }
+import ./rules/samples { high, low }
 
 with test_tabs
 
 test "the page opens on a storm" {
   tab = open_tab("/")
-  expect tab.texts(css(".center .letter")) == ["L", "H", "H", "L"]
-  expect tab.texts(css(".center .reading")) == ["977", "1031", "1023", "999"]
-  expect tab.count(css(".front")) == 3
+  expect readings(tab) == ["L 977", "H 1031", "H 1023", "L 999"]
+  expect tab.count(css(".map .front")) == 3
+}
+
+test "a loop becomes a low or a high, with pressure lines round it" {
+  tab = open_with([])
+  expect tab.count(css(".isobars path")) == 0
+  circle(tab, 400, 400, 100.0)
+  expect readings(tab) == ["L 995"]
+  expect numbers(tab, ".center", "transform") == [400.0, 400.0]
+  expect Set.of(tab.texts(css(".isobar-label"))) == Set.of(["1000", "1004", "1008", "1012"])
+
+  tab.click("High")
+  circle(tab, 900, 400, 100.0)
+  expect readings(tab) == ["L 995", "H 1024"]
+}
+
+test "a line through a low becomes a cold front to its west and a warm one to its east" {
+  tab = open_with([low(600, 400)])
+  tab.click("Front")
+  draw(tab, [(424, 400), (600, 400), (776, 400)])
+  expect tab.count(css(".map .cold.triangle")) == 4 and tab.count(css(".map .warm.bump")) == 4
+  expect numbers(tab, ".map .front > :first-child .symbol", "transform") == [446.0, 400.0, 90.0]
+  expect numbers(tab, ".map .front > :last-child .symbol", "transform") == [754.0, 400.0, -90.0]
+}
+
+test "a stroke that makes nothing says why, and leaves nothing to undo" {
+  tab = open_with([low(600, 400)])
+  circle(tab, 640, 400, 100.0)
+  expect tab.is_visible("That's too close to another high or low. Give each a little room.")
+  tab.click("Front")
+  draw(tab, [(100, 100), (140, 100)])
+  expect tab.is_visible("Drag a longer line to make a front.")
+  expect readings(tab) == ["L 989"] and tab.is_disabled("Undo")
+}
+
+test "a drag is one step to undo, and stops short of another center" {
+  tab = open_with([low(300, 400), high(700, 400)])
+  draw(tab, [(310, 410), (400, 410), (560, 410), (700, 410)])
+  expect numbers(tab, ".center.low", "transform") == [550.0, 400.0]
+  tab.click("Undo")
+  expect numbers(tab, ".center.low", "transform") == [300.0, 400.0] and tab.is_disabled("Undo")
+  tab.click("Redo")
+  expect numbers(tab, ".center.low", "transform") == [550.0, 400.0] and tab.is_disabled("Redo")
+}
+
+test "an interrupted touch draws nothing, and a second finger doesn't join in" {
+  tab = open_with([])
+  tab.finger_down(surface, 300.0, 300.0)
+  tab.finger_move(surface, 500.0, 400.0)
+  expect tab.count(css(".ink")) == 1
+  tab.cancel_touch()
+  expect tab.count(css(".ink")) == 0 and readings(tab).is_empty()
+
+  tab.finger_down(surface, 300.0, 300.0)
+  tab.finger_down(surface, 900.0, 600.0, finger: 2)
+  tab.finger_up(finger: 2)
+  tab.finger_up()
+  expect numbers(tab, ".center", "transform") == [300.0, 300.0]
+}
+
+test "the chart outlasts a reload, and follows another tab even in the middle of a drag" {
+  tab = open_with([low(300, 400)])
+  draw(tab, [(800, 400)])
+  tab.reload()
+  expect readings(tab) == ["L 989", "L 988"]
+
+  other = open_tab("/")
+  draw(other, [(600, 100)])
+  hold(tab, [(600, 100), (650, 150)])
+  other.click("Undo")
+  tab.pointer_up()
+  expect readings(tab) == ["L 989", "L 988"] and tab.is_disabled("Undo")
 }

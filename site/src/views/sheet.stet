@@ -1,5 +1,6 @@
 // The sheet of paper: all that's printed.
 import ../rules/plane { height, width }
+import ./surface { Surface }
 import ./weather
 
 pub view Sheet() {
@@ -12,6 +13,7 @@ pub view Sheet() {
         <weather.Fronts/>
         <weather.Letters/>
       </svg>
+      <Surface/>
     </div>
   </article>
 }

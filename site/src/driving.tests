@@ -1,0 +1,58 @@
+// Steps and questions that the page tests share.
+import json
+import test_tabs { BrowserTab, css, open_blank_tab }
+import ./rules/centers { Center, Centers }
+import ./rules/fronts { Front }
+import ./rules/chart { Chart }
+import ./rules/plane { Vector }
+import ./rules/scenes
+
+pub const surface = "Drawing surface"
+
+// Opens the page on a saved chart that has just this weather.
+pub fn open_with(weather: [Center], fronts: [Front] = []) -> BrowserTab {
+  var centers = Centers()
+  for center in weather { centers.add(center) }
+  tab = open_blank_tab()
+  tab.store(:local, "chart", json.encode(Chart { ..scenes.first_chart(), centers, fronts }))
+  tab.visit("/")
+  tab
+}
+
+// Presses at the first point and moves through the rest, without letting go.
+pub fn hold(tab: BrowserTab, points: [(Int, Int)]) {
+  for i, (x, y) in points {
+    tab.point_at(surface, F64(x), F64(y))
+    if i == 0 { tab.pointer_down() }
+  }
+}
+
+pub fn draw(tab: BrowserTab, points: [(Int, Int)]) {
+  hold(tab, points)
+  tab.pointer_up()
+}
+
+pub fn circle(tab: BrowserTab, x: Int, y: Int, radius: F64) {
+  draw(tab, List.filled_by(13, i => {
+    offset = Vector.toward(F64(i * 30)) * radius
+    (x + offset.x.round().to_int_clamped(), y + offset.y.round().to_int_clamped())
+  }))
+}
+
+// Each center's letter and pressure, as in "L 989".
+pub fn readings(tab: BrowserTab) -> List<Text> {
+  letters = tab.texts(css(".center .letter"))
+  pressures = tab.texts(css(".center .reading"))
+  List.filled_by(letters.size, i => "{letters[i]} {pressures[i]}")
+}
+
+// The numbers in an attribute of the one element that matches, such as a path or a transform.
+pub fn numbers(tab: BrowserTab, selector: Str, attribute: Str) -> List<F64> {
+  text = tab.attribute(css(selector), attribute) else panic("{selector} has no {attribute}")
+  var spaced = ""
+  for c in text.bytes {
+    spaced.push(if c is '0'..='9' | '.' | '-' { c } else { ' ' })
+  }
+
+  spaced.words().list().filter_map(word => word.to_float())
+}

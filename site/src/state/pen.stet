@@ -1,0 +1,107 @@
+// The chosen tool, and what the pointer is doing with it.
+import widgets/toasts
+import ../rules/fronts
+import ../rules/marks { Mark, Refusal }
+import ../rules/plane { Vector }
+import ../rules/sketch
+import ./document
+
+pub table Tool | label: Str | shortcut: Str | hint: Str {
+  move         | "Move"     | "v"           | "Drag anything on the map to move it, or click it to change it."
+  low          | "Low"      | "l"           | "Circle a place to make a low. A bigger loop makes a deeper storm."
+  high         | "High"     | "h"           | "Circle a place to make a high. A bigger loop makes a stronger one."
+  front        | "Front"    | "f"           | "Draw a line to make a front. Try one that runs right through a low."
+}
+
+type Gesture = drawing(stroke: List<Vector>) | dragging(mark: Mark, from: Vector)
+
+pub var tool = Tool.low
+pub var front_kind = fronts.Kind.natural
+
+// Only the pointer that began a gesture can go on with it, so a resting palm does no harm.
+var gesture: Gesture? = none
+var pointer_id = 0
+
+pub live ink: List<Vector> = if @gesture is some(:drawing(stroke)) { stroke } else { [] }
+
+pub fn choose(chosen: Tool) {
+  cancel()
+  @tool = chosen
+  document.select(none)
+}
+
+pub fn choose_front(kind: fronts.Kind) { @front_kind = kind }
+
+// The mark that a press here would pick up. A front has to be able to start on a low's letter.
+pub fn grabbed_at(point: Vector) -> Mark? {
+  mark = try marks.find(document.settled, point)
+  match (@tool, mark) {
+    (:move, _) | (:low | :high, :center(_)) => mark
+    else => none
+  }
+}
+
+pub fn press(point: Vector, id: Int) {
+  if @gesture is not none and id != @pointer_id { return }
+  cancel()
+  @pointer_id = id
+  mark = grabbed_at(point)
+  document.select(mark)
+  if mark is some(held) {
+    @gesture = :dragging(held, point)
+  } else if @tool != :move {
+    @gesture = :drawing([point])
+  }
+}
+
+pub fn drag(point: Vector, id: Int) {
+  if id != @pointer_id { return }
+  match @gesture {
+    some(:drawing(stroke)) => @gesture = :drawing(stroke + [point])
+    some(:dragging(mark, from)) => {
+      // If another center is in the way, this one waits at the last place that had room.
+      var moved = document.settled
+      if marks.shift(edit moved, mark, point - from) { document.preview(moved) }
+    }
+    none => {}
+  }
+}
+
+pub fn release(id: Int) {
+  if id != @pointer_id { return }
+  match @gesture.take() {
+    some(:drawing(stroke)) => finish(stroke)
+    some(:dragging(_, _)) => document.commit(document.chart)
+    none => {}
+  }
+}
+
+pub fn interrupt(id: Int) {
+  if id == @pointer_id { cancel() }
+}
+
+pub fn cancel() {
+  @gesture = none
+  document.preview(none)
+}
+
+fn finish(stroke: [Vector]) {
+  if sketch.is_tap(stroke) and marks.find(document.settled, stroke[0]) is some(mark) {
+    return document.select(mark)
+  }
+
+  draw(stroke) catch Refusal(refusal) { toasts.show(refusal.advice) }
+}
+
+fn draw(stroke: [Vector]) {
+  var chart = document.settled
+  mark = match @tool {
+    :move => return
+    :low => marks.add_center(edit chart, stroke, :low)
+    :high => marks.add_center(edit chart, stroke, :high)
+    :front => marks.add_front(edit chart, stroke, @front_kind)
+  }
+
+  document.commit(chart)
+  document.select(mark)
+}

@@ -1,0 +1,35 @@
+.surface {
+  position: absolute;
+  inset: 0;
+  width: 100%;
+  height: 100%;
+  cursor: crosshair;
+  touch-action: pinch-zoom;
+}
+
+.surface:focus:not(:focus-visible) { outline: none; }
+.surface :global(*) { pointer-events: none; }
+.tool-move { cursor: default; }
+.can-grab { cursor: grab; }
+.can-grab:active { cursor: grabbing; }
+
+.ink, .selected-line {
+  fill: none;
+  stroke-linecap: round;
+  stroke-linejoin: round;
+}
+
+.ink { stroke: var(--ink); stroke-width: 4; opacity: 0.7; }
+.tool-low .ink { stroke: var(--warm); }
+.tool-high .ink { stroke: var(--cold); }
+
+.selected { fill: var(--marker); fill-opacity: 0.16; stroke: var(--marker); stroke-width: 2.5; }
+.selected-line { stroke: var(--marker); stroke-width: 34; opacity: 0.25; }
+
+.selected-loop {
+  fill: none;
+  stroke: var(--marker);
+  stroke-width: 2;
+  stroke-dasharray: 5 6;
+  vector-effect: non-scaling-stroke;
+}

@@ -1,0 +1,54 @@
+// The clear layer over the map, which takes the pointer and shows what's being drawn or changed.
+// It's an SVG of its own, so that the map beneath isn't painted again for each move.
+import ../rules/lines
+import ../rules/marks { Mark }
+import ../rules/plane { Vector, height, width }
+import ../state/analysis
+import ../state/document
+import ../state/pen
+import ./weather
+
+pub view Surface() {
+  var pointer: Vector? = none
+  live can_grab = @pointer is some(point) and pen.grabbed_at(point) is not none
+
+  <svg
+    id="surface"
+    class="surface tool-{pen.tool.name}"
+    class.can-grab={@can_grab}
+    viewBox="0 0 {width} {height}"
+    role="application"
+    aria-label="Drawing surface"
+    tabindex="0"
+    on.pointerdown={if event.button == 0 { pen.press(on_map(event), event.id) }}
+    on.pointermove={
+      @pointer = on_map(event)
+      pen.drag(on_map(event), event.id)
+    }
+    on.pointerup={pen.release(event.id)}
+    on.pointercancel={pen.interrupt(event.id)}
+    on.pointerleave={@pointer = none}
+  >
+    if document.selected is some(mark) { <Highlight mark={mark}/> }
+    if not pen.ink.is_empty() { <path class="ink" d={lines.path(pen.ink)}/> }
+  </svg>
+}
+
+// The event gives pixels on the screen, and the map may be drawn at any size.
+fn on_map(event: PointerEvent) -> Vector {
+  (Vector { x: event.x, y: event.y } * (F64(width) / max(event.width, 1.0))).kept_on_sheet()
+}
+
+view Highlight(mark: Mark) {
+  match mark {
+    :center(i) => {
+      center = document.chart.centers.all.get(i) else return
+      <circle class="selected-loop" r="1" transform={weather.oval(center)}/>
+      <circle class="selected" cx={center.at.x} cy={center.at.y + 3} r="36"/>
+    }
+    :front(i) => {
+      line = analysis.front_lines.get(i) else return
+      <path class="selected-line" d={lines.path(line)}/>
+    }
+  }
+}

@@ -2,13 +2,14 @@
 // and views/ draws it.
 import widgets/toasts
 import widgets/tooltips
+import ./views/panel { Panel }
 import ./views/sheet { Sheet }
 import ./views/toolbar { Toolbar }
 
 view Page() {
   <div class="app">
     <Toolbar/>
-    <main><Sheet/></main>
+    <main><Sheet/><Panel/></main>
     <toasts.ToastList/>
     <tooltips.Tooltips/>
   </div>

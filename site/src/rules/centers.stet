@@ -1,6 +1,7 @@
 // Highs and lows.
 import json { Json }
 import ./plane { Point }
+import ./wind { Hemisphere }
 
 // The pressure far from any high or low, in hectopascals.
 pub const normal_pressure = 1013
@@ -14,6 +15,10 @@ pub table Kind | label: Str | letter: Str | sign: Int {
 }
 
 pub Kind is Json
+
+pub fn Kind.opposite(self) -> Kind {
+  if self == :low { :high } else { :low }
+}
 
 // How many hectopascals a center is above or below normal.
 pub type Strength = Int where 6 <= it <= 50
@@ -33,6 +38,10 @@ pub data Center is Json {
 } where at.is_on_sheet()
 
 pub fn Center.pressure(self) -> Int { normal_pressure + @kind.sign * @strength }
+
+pub fn Center.is_clockwise(self, hemisphere: Hemisphere) -> Bool {
+  (@kind == :high) == (hemisphere == :north)
+}
 
 pub fn are_apart(a: Center, b: Center) -> Bool {
   (x, y) = (Int(a.at.x) - b.at.x, Int(a.at.y) - b.at.y)

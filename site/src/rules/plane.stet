@@ -36,6 +36,15 @@ pub fn Vector.kept_on_sheet(self, margin: F64 = 0.0) -> Vector {
   Vector { x: @x.clamp(margin, F64(width) - margin), y: @y.clamp(margin, F64(height) - margin) }
 }
 
+const compass: List<Text> = [
+  "east", "southeast", "south", "southwest", "west", "northwest", "north", "northeast",
+]
+
+// The nearest of the eight points of the compass.
+pub fn Vector.compass_point(self) -> Text {
+  compass[(@degrees() / 45.0).round().to_int_clamped(-4, 4).floor_mod(8)]
+}
+
 // The two numbers, as SVG takes them.
 pub fn Vector.coordinates(self) -> Text { "{@x.to_fixed(1)} {@y.to_fixed(1)}" }
 

@@ -118,3 +118,25 @@ pub fn symbols(front: Front, air: Air) -> List<Symbol> {
 
   found
 }
+
+// Says in words which way each part of a front is going. A stray stationary symbol, where the wind
+// changes sides, isn't worth a mention.
+pub fn describe(all: [Symbol]) -> Text {
+  var parts = Map<Look, List<Vector>>()
+  for it in all {
+    if it.look != :stationary { parts.get_or_insert(it.look, []).push(it.facing.vector()) }
+  }
+
+  if parts.is_empty() {
+    return "No wind crosses this front, so it's drawn as stationary."
+  }
+
+  moves = parts.map((look, facings) => "the {look.title} {direction(facings)}")
+  "The wind pushes {moves.join(", and ")}."
+}
+
+fn direction(facings: [Vector]) -> Text {
+  var total = Vector {}
+  for it in facings { total += it }
+  if facings.all(it => it.dot(total) > 0.0) { total.compass_point() } else { "more than one way" }
+}

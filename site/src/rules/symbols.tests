@@ -63,3 +63,13 @@ test "a step downwind from any moving symbol ends on that symbol's side" (seed: 
     }
   }
 }
+
+test "a front's motion is put into words" {
+  line = [(424, 400), (776, 400)]
+  expect describe(symbols_of(front(:natural, line), [low(600, 400)], :north))
+    == "The wind pushes the cold front south, and the warm front north."
+  expect describe(symbols_of(front(:cold, line), [low(600, 400)], :north))
+    == "The wind pushes the cold front more than one way."
+  expect describe(symbols_of(front(:cold, line), [], :north))
+    == "No wind crosses this front, so it's drawn as stationary."
+}

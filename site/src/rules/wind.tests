@@ -32,6 +32,8 @@ test "switching hemispheres reverses the circulation round every high and low" (
     for radius in [5.0, 15.0] {
       north = clockwise_knots(Air { field, hemisphere: :north }, center.at.vector(), radius)
       south = clockwise_knots(Air { field, hemisphere: :south }, center.at.vector(), radius)
+      expect (north > 0.0) == center.is_clockwise(:north)
+        and (south > 0.0) == center.is_clockwise(:south)
       expect if center.kind == :high {
         north > 0.0 and south < 0.0
       } else {

@@ -6,11 +6,11 @@ import ../rules/plane { Vector }
 import ../rules/sketch
 import ./document
 
-pub table Tool | label: Str | shortcut: Str | hint: Str {
-  move         | "Move"     | "v"           | "Drag anything on the map to move it, or click it to change it."
-  low          | "Low"      | "l"           | "Circle a place to make a low. A bigger loop makes a deeper storm."
-  high         | "High"     | "h"           | "Circle a place to make a high. A bigger loop makes a stronger one."
-  front        | "Front"    | "f"           | "Draw a line to make a front. Try one that runs right through a low."
+pub table Tool | label: Str | shortcut: Str | title: Str      | hint: Str {
+  move         | "Move"     | "v"           | "Move things"   | "Drag anything on the map to move it, or click it to change it."
+  low          | "Low"      | "l"           | "Circle a low"  | "Draw a loop on the map. A bigger one makes a deeper storm. Drag an L to move it."
+  high         | "High"     | "h"           | "Circle a high" | "Draw a loop on the map to bring fair weather. Drag an H to move it."
+  front        | "Front"    | "f"           | "Draw a front"  | "Draw a line where warm air meets cold. Try one right through a low."
 }
 
 type Gesture = drawing(stroke: List<Vector>) | dragging(mark: Mark, from: Vector)

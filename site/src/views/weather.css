@@ -24,6 +24,8 @@ text {
   stroke-linejoin: round;
 }
 
+.wind-mark.calm { fill: none; }
+
 .front .triangle { color: var(--cold); }
 .front .bump { color: var(--warm); }
 .front .occluded { color: var(--occluded); }

@@ -35,13 +35,16 @@ fn placed(at: Vector, degrees: F64) -> Text {
 
 pub view WindMarks() {
   if document.chart.wind_style != :hidden {
-    for i, mark in analysis.wind_marks key i {
-      <path
-        class="wind-mark"
-        d={wind_path(barbs.whole_knots(mark.wind))}
-        transform={placed(mark.at, mark.wind.degrees())}
-      />
-    }
+    <g class="wind-marks">
+      for i, mark in analysis.wind_marks key i {
+        <path
+          class="wind-mark"
+          class.calm={barbs.whole_knots(mark.wind) < 3}
+          d={wind_path(barbs.whole_knots(mark.wind))}
+          transform={placed(mark.at, mark.wind.degrees())}
+        />
+      }
+    </g>
   }
 }
 

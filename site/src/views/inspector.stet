@@ -1,0 +1,88 @@
+// The controls for whatever is selected.
+import icons { Icon }
+import ../rules/centers { Center }
+import ../rules/fronts { Front }
+import ../rules/marks { Mark }
+import ../rules/plane { kilometers_per_unit }
+import ../rules/symbols
+import ../state/analysis
+import ../state/document
+import ../state/edits
+import ./controls { Choice, Choices, Slider }
+
+pub view Inspector(mark: Mark) {
+  match mark {
+    :center(i) => if document.chart.centers.all.get(i) is some(center) {
+      <CenterControls index={i} center={center}/>
+    }
+    :front(i) => if document.chart.fronts.get(i) is some(front) {
+      <FrontControls index={i} front={front}/>
+    }
+  }
+}
+
+view Heading(title: Str) {
+  <header class="row">
+    <h2>{title}</h2>
+    <button class="ghost small end" on.click={document.remove_selected()}>
+      <Icon name={icons.trash_2}/>"Remove"
+    </button>
+  </header>
+}
+
+view CenterControls(index: Int, center: Center) {
+  live kilometers = (2.0 * F64(center.radius) * kilometers_per_unit).to_int_clamped()
+  live turning = if center.is_clockwise(document.chart.hemisphere) {
+    "clockwise"
+  } else {
+    "anticlockwise"
+  }
+
+  <Heading title={center.kind.label}/>
+  <p class="about">
+    "The wind goes {@turning} round it, and spirals {if center.kind == :low { "in" } else { "out" }}."
+  </p>
+  <Slider
+    label="Strength"
+    reading="{center.pressure()} hPa"
+    amount={center.strength}
+    least={6}
+    most={50}
+    on.slide={edits.change_center(index, it => it.strength = value, control: "strength")}
+  />
+  <Slider
+    label="Size"
+    reading="{@kilometers.with_commas()} km"
+    amount={center.radius}
+    least={50}
+    most={360}
+    on.slide={edits.change_center(index, it => it.radius = value, control: "size")}
+  />
+  <button class="small" on.click={edits.change_center(index, it => it.kind = it.kind.opposite())}>
+    "Make it a {center.kind.opposite().name}"
+  </button>
+}
+
+view FrontControls(index: Int, front: Front) {
+  <Heading title={front.kind.title}/>
+  if analysis.front_symbols.get(index) is some(found) {
+    <p class="about">{symbols.describe(found)}</p>
+  }
+  <FrontKinds chosen={front.kind} on.choose={edits.change_front(index, it => it.kind = value)}/>
+  if front.kind == :natural {
+    <button
+      class="small"
+      on.click={edits.change_front(index, it => it.is_swapped = not it.is_swapped)}
+    >
+      "Swap the warm and cold air"
+    </button>
+  }
+}
+
+pub view FrontKinds(chosen: fronts.Kind, on.choose: fronts.Kind) {
+  <Choices label="Kind of front">
+    for kind in fronts.Kind.all {
+      <Choice is_chosen={kind == chosen} on.click={on.choose(kind)}>{kind.label}</Choice>
+    }
+  </Choices>
+}

@@ -1,0 +1,21 @@
+.panel {
+  display: grid;
+  grid-template-columns: repeat(auto-fit, minmax(16rem, 1fr));
+  gap: 0.75rem;
+  font-size: 0.875rem;
+}
+
+section {
+  display: grid;
+  align-content: start;
+  gap: 0.65rem;
+  padding: 0.85rem;
+  border-radius: 0.7rem;
+  background: var(--background);
+  box-shadow: 0 1px 2px #0002;
+}
+
+/* This is as tall as its fullest contents, so that the settings below don't jump about. */
+.current { min-height: 16.5rem; outline: none; }
+.panel :global(h2) { margin: 0; font-size: 1.2rem; }
+.panel :global(.about) { margin: 0; }

@@ -1,0 +1,65 @@
+// The panel beside the map: help with the tool or the selection, and then the chart's settings.
+import ../rules/chart { WindStyle }
+import ../rules/isobars
+import ../rules/wind { Hemisphere }
+import ../state/document
+import ../state/edits
+import ../state/pen
+import ./controls { Choice, Choices }
+import ./inspector { FrontKinds, Inspector }
+
+pub view Panel() {
+  <aside class="panel">
+    <section class="current" aria-label="Tool or selection" tabindex="-1">
+      if document.selected is some(mark) { <Inspector mark={mark}/> } else { <ToolHelp/> }
+    </section>
+    <Settings/>
+  </aside>
+}
+
+view ToolHelp() {
+  <h2>{pen.tool.title}</h2>
+  <p class="about">{pen.tool.hint}</p>
+  if pen.tool == :front {
+    <FrontKinds chosen={pen.front_kind} on.choose={pen.choose_front(value)}/>
+    <small class="muted">
+      "On Auto, the wind decides where the front is cold and where it's warm."
+    </small>
+  }
+}
+
+view Settings() {
+  <section aria-label="Chart settings">
+    <Choices label="Hemisphere">
+      for hemisphere in Hemisphere.all {
+        <Choice
+          is_chosen={hemisphere == document.chart.hemisphere}
+          on.click={edits.set_hemisphere(hemisphere)}
+        >
+          {hemisphere.label}
+        </Choice>
+      }
+    </Choices>
+    <Choices label="Pressure lines, hPa apart">
+      for interval in isobars.intervals {
+        <Choice
+          is_chosen={interval == document.chart.interval}
+          aria-label="{interval} hPa"
+          on.click={edits.set_interval(interval)}
+        >
+          "{interval}"
+        </Choice>
+      }
+    </Choices>
+    <Choices label="Wind marks">
+      for style in WindStyle.all {
+        <Choice
+          is_chosen={style == document.chart.wind_style}
+          on.click={edits.set_wind_style(style)}
+        >
+          {style.label}
+        </Choice>
+      }
+    </Choices>
+  </section>
+}

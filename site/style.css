@@ -6,7 +6,7 @@
 :root {
   --font-heading: "Iowan Old Style", Palatino, Georgia, "Liberation Serif", serif;
   --paper: #fdfaf2;
-  --sea: #d9e9ec;
+  --sea: #cfe5ec;
   --ink: #27323f;
   --wind: #3d6b6a;
   --cold: #1c56b8;
@@ -15,4 +15,4 @@
   --marker: #e39500;
 }
 
-body { background: light-dark(#e9e4d8, #1b1f24); }
+html, body { background: light-dark(#e9e4d8, #1b1f24); }

@@ -5,16 +5,21 @@ import ./rules/centers { Center, Centers }
 import ./rules/fronts { Front }
 import ./rules/chart { Chart }
 import ./rules/plane { Vector }
-import ./rules/scenes
+import ./rules/country { Country }
+import ./rules/land { Land }
 
 pub const surface = "Drawing surface"
+
+fn open_sea() -> Country {
+  Country { name: "Nowhere", land: Land { seed: 1 }, towns: [] }
+}
 
 // Opens the page on a saved chart that has just this weather.
 pub fn open_with(weather: [Center], fronts: [Front] = []) -> BrowserTab {
   var centers = Centers()
   for center in weather { centers.add(center) }
   tab = open_blank_tab()
-  tab.store(:local, "chart", json.encode(Chart { ..scenes.first_chart(), centers, fronts }))
+  tab.store(:local, "chart", json.encode(Chart { country: open_sea(), centers, fronts }))
   tab.visit("/")
   tab
 }

@@ -4,8 +4,10 @@
 // piece. Everything is a whole number, and the page draws those very numbers, so no rounding comes
 // after what no_crossing.stet proves.
 
-// The side of a square, in dots. A dot is a hundredth of one of the map's units.
-pub const square_side = 600
+// The side of a square, in the map's units and in the finer dots that contours are drawn in.
+pub const square_units = 6
+pub const dots_per_unit = 100
+pub const square_side = square_units * dots_per_unit
 
 // Contours are drawn at whole levels, and heights are in thousandths of a level. Their range is
 // small enough that two levels never cross the side of a triangle at the same dot.

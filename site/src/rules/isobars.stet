@@ -1,6 +1,6 @@
 // Lines of equal pressure, and the places for their labels.
 import ./contours { Contour }
-import ./grid { Grid, square_side }
+import ./grid { Grid, dots_per_unit, square_units }
 import ./lines { Station }
 import ./plane { Vector }
 import ./pressure { Field }
@@ -12,20 +12,14 @@ pub const intervals: List<Interval> = [2, 4, 5, 8, 10]
 // A contour's level is its pressure less this, which every interval divides.
 const datum = 1000
 
-pub const dots_per_unit = 100
-pub const square_units = square_side / dots_per_unit
-
 pub data Isobar { hectopascals: Int, contour: Contour }
 pub data Label { hectopascals: Int, at: Vector, degrees: F64 }
 
-// Measures something at the corners of a grid that covers the sheet.
-pub fn survey(measure: fn(Vector) -> F64) -> Grid {
+pub fn pressure_grid(field: Field) -> Grid {
   Grid.of(plane.width / square_units, plane.height / square_units, (column, row) => {
-    measure(Vector { x: F64(column * square_units), y: F64(row * square_units) })
+    field.at(Vector { x: F64(column), y: F64(row) } * F64(square_units)) - F64(datum)
   })
 }
-
-pub fn pressure_grid(field: Field) -> Grid { survey(point => field.at(point) - F64(datum)) }
 
 pub fn isobars(grid: Grid, interval: Interval) -> List<Isobar> {
   claim every isobar in result { isobar.hectopascals % interval == 0 }

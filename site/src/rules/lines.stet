@@ -63,6 +63,33 @@ pub fn distance(line: [Vector], point: Vector) -> F64 {
   least.sqrt()
 }
 
+// Whether a closed line goes round the point. Going round it twice counts too.
+pub fn encloses(line: [Vector], point: Vector) -> Bool {
+  var turns = 0
+  for i in 1..line.size {
+    (from, to) = (line[i - 1], line[i])
+    if (from.y <= point.y) == (to.y <= point.y) { continue }
+    x = from.x + (to.x - from.x) * (point.y - from.y) / (to.y - from.y)
+    if x > point.x {
+      turns += if to.y > from.y { 1 } else { -1 }
+    }
+  }
+
+  turns != 0
+}
+
+// The middle and the radius of a circle that holds the whole line, though not always the smallest.
+pub fn enclosing_circle(line: [Vector]) -> (Vector, F64) {
+  middle = mean(line)
+  (middle, line.map(point => point.distance_to(middle)).max() else 0.0)
+}
+
+pub fn mean(points: [Vector]) -> Vector {
+  var total = Vector {}
+  for point in points { total += point / F64(points.size) }
+  total
+}
+
 // The line as SVG path data.
 pub fn path(line: [Vector]) -> Text {
   if line.is_empty() { "" } else { "M" + line.map(point => point.coordinates()).join("L") }

@@ -57,8 +57,7 @@ fn stretches(line: [Vector]) -> List<Stretch> {
   var found = List<Stretch>()
   for start in 0..line.size - 1 by 6 {
     part = line[start..min(start + 7, line.size)]
-    middle = part[part.size / 2]
-    radius = part.map(point => point.distance_to(middle)).max() else 0.0
+    (middle, radius) = lines.enclosing_circle(part)
     found.push(Stretch { line: part, middle, radius })
   }
 

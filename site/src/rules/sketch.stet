@@ -47,8 +47,8 @@ fn oval(kind: centers.Kind, at: Vector, long: F64, short: F64, degrees: F64) -> 
 
 // The direction in which the points are most spread out, from -90 to 90 degrees.
 fn long_axis(points: [Vector]) -> F64 {
-  var mean = Vector {}, doubled = Vector {}
-  for point in points { mean += point / F64(points.size) }
+  mean = lines.mean(points)
+  var doubled = Vector {}
   for point in points {
     offset = point - mean
     doubled += Vector { x: offset.x * offset.x - offset.y * offset.y, y: 2.0 * offset.x * offset.y }

@@ -136,7 +136,6 @@ pub fn describe(all: [Symbol]) -> Text {
 }
 
 fn direction(facings: [Vector]) -> Text {
-  var total = Vector {}
-  for it in facings { total += it }
-  if facings.all(it => it.dot(total) > 0.0) { total.compass_point() } else { "more than one way" }
+  mean = lines.mean(facings)
+  if facings.all(it => it.dot(mean) > 0.0) { mean.compass_point() } else { "more than one way" }
 }

@@ -1,12 +1,16 @@
 // What follows from the chart. Each value is worked out again only when what it reads changes.
 import ../rules/barbs
 import ../rules/isobars
+import ../rules/land { Terrain }
 import ../rules/lines
 import ../rules/plane { Vector }
 import ../rules/pressure { Field }
 import ../rules/symbols
 import ../rules/wind { Air }
 import ./document
+
+live land = document.chart.country.land
+pub live tier_paths = Terrain(@land).tier_paths()
 
 live field = Field(document.chart.centers.all, document.chart.fronts)
 pub live air = Air { field: @field, hemisphere: document.chart.hemisphere }
@@ -23,8 +27,9 @@ pub live wind_marks = barbs.wind_marks(@air, point => {
   is_clear(point) and @labels.all(label => label.at.distance_to(point) > 32.0)
 })
 
-// Whether there's room to write at a point, without covering a center or a front.
+// Whether there's room to write at a point, without covering a center, a town or a front.
 fn is_clear(point: Vector) -> Bool {
   document.chart.centers.all.all(center => center.at.vector().distance_to(point) > 52.0)
+    and document.chart.country.towns.all(town => town.distance_to(point) > 26.0)
     and @front_lines.all(line => lines.distance(line, point) > 32.0)
 }

@@ -1,7 +1,7 @@
 // The weather's layers of the map.
 import ../rules/barbs
 import ../rules/centers { Center }
-import ../rules/isobars
+import ../rules/grid { dots_per_unit }
 import ../rules/lines
 import ../rules/plane { Vector, height, width }
 import ../rules/symbols { Symbol }
@@ -15,7 +15,7 @@ pub view PressureLines() {
     <path clip-rule="evenodd" d="M0 0H{width}V{height}H0Z{@gaps}"/>
   </clipPath>
   <g clip-path="url(#label-gaps)">
-    <g class="isobars" transform="scale({1.0 / F64(isobars.dots_per_unit)})">
+    <g class="isobars" transform="scale({1.0 / F64(dots_per_unit)})">
       for i, isobar in analysis.pressure_lines key i {
         <path data-hpa={isobar.hectopascals} d={isobar.contour.path()}/>
       }
@@ -92,8 +92,8 @@ table outline(shape: symbols.Shape) -> Str {
 pub view Glows() {
   for kind in centers.Kind.all {
     <radialGradient id="glow-{kind.name}" class="glow {kind.name}">
-      <stop offset="0" stop-opacity="0.24"/>
-      <stop offset="0.5" stop-opacity="0.09"/>
+      <stop offset="0" stop-opacity="0.16"/>
+      <stop offset="0.5" stop-opacity="0.05"/>
       <stop offset="1" stop-opacity="0"/>
     </radialGradient>
   }

@@ -11,6 +11,8 @@ pub const max_towns = 12
 pub const max_name_length = 24
 pub type Name = Text where it.size <= 4 * max_name_length
 
+pub fn name_from(typed: Str) -> Name { typed.first_bytes(4 * max_name_length) }
+
 pub data Town is Json { name: Name, at: Point } where at.is_on_sheet()
 pub type Towns = List<Town> where it.size <= max_towns
 pub data Country is Json { name: Name, land: Land, towns: Towns }

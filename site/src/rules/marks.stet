@@ -1,13 +1,16 @@
 // Adding, finding, moving and removing the things on a chart.
+import random
 import ./centers { Center }
 import ./chart { Chart }
+import ./country { Town }
 import ./fronts { Front }
+import ./land
 import ./lines
 import ./plane { Point, Vector }
 import ./sketch
 
 // Each holds a position in one of the chart's lists.
-pub type Mark = center(Int) | front(Int)
+pub type Mark = center(Int) | front(Int) | town(Int)
 
 // Why a stroke made nothing.
 pub table Refusal  | advice: Str {
@@ -15,6 +18,8 @@ pub table Refusal  | advice: Str {
   too_many_centers | "A chart has room for 12 highs and lows. Remove one first."
   too_short        | "Drag a longer line to make a front."
   too_many_fronts  | "A chart has room for 12 fronts. Remove one first."
+  too_many_towns   | "A chart has room for 12 towns. Remove one first."
+  too_much_land    | "A chart has room for 24 pieces of land. Clear the land to start again."
 }
 
 pub fn add_center(edit chart: Chart, stroke: [Vector], kind: centers.Kind) -> Mark {
@@ -30,8 +35,24 @@ pub fn add_front(edit chart: Chart, stroke: [Vector], kind: fronts.Kind) -> Mark
   :front(chart.fronts.size - 1)
 }
 
+// The seed chooses the town's name.
+pub fn add_town(edit chart: Chart, at: Vector, seed: Int) -> Mark {
+  towns = copy chart.country.towns
+  if towns.size == country.max_towns { fail Refusal.too_many_towns }
+  var rng = random.new(seed)
+  town = Town { name: country.town_name(edit rng, towns), at: Point.near(at.kept_on_sheet()) }
+  chart.country.towns = towns + [town]
+  :town(towns.size)
+}
+
+pub fn add_land(edit chart: Chart, stroke: [Vector]) {
+  if chart.country.land.outlines.size == land.max_outlines { fail Refusal.too_much_land }
+  chart.country.land.outlines = chart.country.land.outlines + [sketch.outline(stroke)]
+}
+
 pub fn all(chart: Chart) -> List<Mark> {
   List.filled_by(chart.centers.all.size, i => Mark.center(i))
+    + List.filled_by(chart.country.towns.size, i => Mark.town(i))
     + List.filled_by(chart.fronts.size, i => Mark.front(i))
 }
 
@@ -40,6 +61,7 @@ pub fn find(chart: Chart, point: Vector) -> Mark? {
   all(chart).first_where(mark => match mark {
     :center(i) => chart.centers.all[i].at.vector().distance_to(point) < 34.0
     :front(i) => lines.distance(chart.fronts[i].line(), point) < 16.0
+    :town(i) => chart.country.towns[i].distance_to(point) < 14.0
   })
 }
 
@@ -47,6 +69,7 @@ fn anchor(chart: Chart, mark: Mark) -> Vector {
   match mark {
     :center(i) => chart.centers.all[i].at.vector()
     :front(i) => chart.fronts[i].middle()
+    :town(i) => chart.country.towns[i].at.vector()
   }
 }
 
@@ -58,6 +81,7 @@ pub fn shift(edit chart: Chart, mark: Mark, by: Vector) -> ignorable Bool {
     :center(i) =>
       return chart.centers.replace(i, Center { ..chart.centers.all[i], at: Point.near(to) })
     :front(i) => chart.fronts[i] = chart.fronts[i].moved_by(to - from)
+    :town(i) => chart.country.towns[i].at = Point.near(to)
   }
 
   true
@@ -67,5 +91,6 @@ pub fn remove(edit chart: Chart, mark: Mark) {
   match mark {
     :center(i) => chart.centers.remove(i)
     :front(i) => _ = chart.fronts.remove(i)
+    :town(i) => _ = chart.country.towns.remove(i)
   }
 }

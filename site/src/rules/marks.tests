@@ -9,7 +9,7 @@ test "a letter is found before the front that starts under it" {
 test "however a mark is pushed about, it stays on the sheet" (pushes: [(u8, i16, i16)]) {
   var chart = scenes.first_chart()
   for (which, x, y) in pushes {
-    mark = all(chart)[which % 7]
+    mark = all(chart)[Int(which) % all(chart).size]
     shift(edit chart, mark, Vector { x: F64(x), y: F64(y) })
     expect anchor(chart, mark).is_on_sheet()
   }
@@ -35,4 +35,10 @@ test "a full chart refuses more, and says why" {
   }
 
   expect add_center(edit chart, [Vector {}], :low) fails Refusal.too_many_centers
+
+  for seed in 6..12 { _ = add_town(edit chart, Vector {}, seed) }
+  expect add_town(edit chart, Vector {}, 0) fails Refusal.too_many_towns
+
+  for _ in 10..24 { add_land(edit chart, [Vector {}]) }
+  expect add_land(edit chart, [Vector {}]) fails Refusal.too_much_land
 }

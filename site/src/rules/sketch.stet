@@ -1,11 +1,13 @@
-// Reads a freehand stroke as a center or a front.
+// Reads a freehand stroke as a center, a front or a coast.
 import ./centers { Center }
 import ./fronts { Front }
+import ./land { Outline }
 import ./lines
 import ./plane { Point, Vector }
 
 const tap_length = 14.0
 const tapped_radius = 140.0
+const islet_radius = 34.0
 const shortest_front = 70.0
 const snap_distance = 22.0
 
@@ -84,4 +86,16 @@ fn snapped(point: Point, others: [Front]) -> Point {
   }
 
   point
+}
+
+// The outline of some land, which closes by itself. A tap makes a small island.
+pub fn outline(stroke: [Vector]) -> Outline {
+  require not stroke.is_empty()
+
+  if is_tap(stroke) {
+    return List.filled_by(8, i => Point.near(stroke[0] + Vector.toward(F64(i * 45)) * islet_radius))
+  }
+
+  gap = max(24.0, lines.length(stroke) / F64(land.max_points - 4))
+  lines.evened(stroke, gap).map(point => Point.near(point))
 }

@@ -37,5 +37,6 @@ test "any scribble can be read, however long" (first: (u8, u8), rest: [(u8, u8)]
   once = ([first] + rest).map(((x, y)) => Vector { x: F64(x) * 4.7, y: F64(y) * 3.0 })
   stroke = once + once + once
   expect center(stroke, :low).at.is_on_sheet()
+  expect outline(stroke).size >= 3
   if front(stroke, :cold, []) is some(found) { expect found.points[0] == Point.near(stroke[0]) }
 }

@@ -30,6 +30,12 @@ pub fn commit(take changed: Chart, control: Str? = none) {
   @saved.set(@settled)
 }
 
+// The same, for a change after which the selection would be some other mark, or none at all.
+pub fn replace(take changed: Chart) {
+  let_go()
+  commit(changed)
+}
+
 pub fn preview(take changed: Chart?) { @draft = changed }
 
 pub fn select(mark: Mark?) {
@@ -41,8 +47,7 @@ pub fn remove_selected() {
   mark = @selected else return
   var changed = @settled
   marks.remove(edit changed, mark)
-  select(none)
-  commit(changed)
+  replace(changed)
 }
 
 pub fn undo_step() {

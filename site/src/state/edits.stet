@@ -1,6 +1,7 @@
 // The changes that the side panel makes.
 import ../rules/centers { Center }
 import ../rules/chart { Chart, WindStyle }
+import ../rules/country
 import ../rules/fronts { Front }
 import ../rules/isobars { Interval }
 import ../rules/wind { Hemisphere }
@@ -28,4 +29,27 @@ pub fn change_front(index: Int, change: fn(edit Front)) {
   var chart = document.settled
   change(edit chart.fronts[index])
   document.commit(chart)
+}
+
+pub fn rename_town(index: Int, name: Str) {
+  var chart = document.settled
+  chart.country.towns[index].name = country.name_from(name)
+  document.commit(chart, control: "town name")
+}
+
+pub fn rename_country(name: Str) {
+  var chart = document.settled
+  chart.country.name = country.name_from(name)
+  document.commit(chart, control: "country name")
+}
+
+pub fn invent_country() {
+  document.replace(document.settled.with_new_country(u32.wrap(Random.below(1 << 32))))
+}
+
+pub fn clear_land() {
+  var chart = document.settled
+  chart.country.land.outlines = []
+  chart.country.towns = []
+  document.replace(chart)
 }

@@ -11,6 +11,8 @@ pub table Tool | label: Str | shortcut: Str | title: Str      | hint: Str {
   low          | "Low"      | "l"           | "Circle a low"  | "Draw a loop on the map. A bigger one makes a deeper storm. Drag an L to move it."
   high         | "High"     | "h"           | "Circle a high" | "Draw a loop on the map to bring fair weather. Drag an H to move it."
   front        | "Front"    | "f"           | "Draw a front"  | "Draw a line where warm air meets cold. Try one right through a low."
+  land         | "Land"     | "c"           | "Draw a coast"  | "Outline some land, and its bays and hills are filled in. A click makes an island."
+  town         | "Town"     | "t"           | "Found a town"  | "Click to place a town, and then name it. Drag one to move it."
 }
 
 type Gesture = drawing(stroke: List<Vector>) | dragging(mark: Mark, from: Vector)
@@ -36,7 +38,7 @@ pub fn choose_front(kind: fronts.Kind) { @front_kind = kind }
 pub fn grabbed_at(point: Vector) -> Mark? {
   mark = try marks.find(document.settled, point)
   match (@tool, mark) {
-    (:move, _) | (:low | :high, :center(_)) => mark
+    (:move, _) | (:low | :high, :center(_)) | (:town, :town(_)) => mark
     else => none
   }
 }
@@ -86,7 +88,10 @@ pub fn cancel() {
 }
 
 fn finish(stroke: [Vector]) {
-  if sketch.is_tap(stroke) and marks.find(document.settled, stroke[0]) is some(mark) {
+  is_weather_tool = @tool is :low | :high | :front
+  if is_weather_tool
+      and sketch.is_tap(stroke)
+      and marks.find(document.settled, stroke[0]) is some(mark) {
     return document.select(mark)
   }
 
@@ -95,11 +100,16 @@ fn finish(stroke: [Vector]) {
 
 fn draw(stroke: [Vector]) {
   var chart = document.settled
-  mark = match @tool {
+  mark: Mark? = match @tool {
     :move => return
     :low => marks.add_center(edit chart, stroke, :low)
     :high => marks.add_center(edit chart, stroke, :high)
     :front => marks.add_front(edit chart, stroke, @front_kind)
+    :town => marks.add_town(edit chart, stroke[stroke.size - 1], Random.below(1_000_000))
+    :land => {
+      marks.add_land(edit chart, stroke)
+      none
+    }
   }
 
   document.commit(chart)

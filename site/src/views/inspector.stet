@@ -1,6 +1,7 @@
 // The controls for whatever is selected.
 import icons { Icon }
 import ../rules/centers { Center }
+import ../rules/country { Town }
 import ../rules/fronts { Front }
 import ../rules/marks { Mark }
 import ../rules/plane { kilometers_per_unit }
@@ -17,6 +18,9 @@ pub view Inspector(mark: Mark) {
     }
     :front(i) => if document.chart.fronts.get(i) is some(front) {
       <FrontControls index={i} front={front}/>
+    }
+    :town(i) => if document.chart.country.towns.get(i) is some(town) {
+      <TownControls index={i} town={town}/>
     }
   }
 }
@@ -85,4 +89,17 @@ pub view FrontKinds(chosen: fronts.Kind, on.choose: fronts.Kind) {
       <Choice is_chosen={kind == chosen} on.click={on.choose(kind)}>{kind.label}</Choice>
     }
   </Choices>
+}
+
+view TownControls(index: Int, town: Town) {
+  <Heading title="Town"/>
+  <label>
+    "Town's name"
+    <input
+      key={index}
+      maxlength={country.max_name_length}
+      value={town.name}
+      on.input={edits.rename_town(index, value)}
+    />
+  </label>
 }

@@ -19,3 +19,5 @@ section {
 .current { min-height: 16.5rem; outline: none; }
 .panel :global(h2) { margin: 0; font-size: 1.2rem; }
 .panel :global(.about) { margin: 0; }
+.pair { display: flex; gap: 0.4rem; }
+.pair button { flex: auto; }

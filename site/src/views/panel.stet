@@ -1,5 +1,7 @@
 // The panel beside the map: help with the tool or the selection, and then the chart's settings.
+import icons { Icon }
 import ../rules/chart { WindStyle }
+import ../rules/country
 import ../rules/isobars
 import ../rules/wind { Hemisphere }
 import ../state/document
@@ -14,6 +16,7 @@ pub view Panel() {
       if document.selected is some(mark) { <Inspector mark={mark}/> } else { <ToolHelp/> }
     </section>
     <Settings/>
+    <CountrySettings/>
   </aside>
 }
 
@@ -61,5 +64,29 @@ view Settings() {
         </Choice>
       }
     </Choices>
+  </section>
+}
+
+view CountrySettings() {
+  live is_all_sea =
+    document.chart.country.land.outlines.is_empty() and document.chart.country.towns.is_empty()
+
+  <section aria-label="Country">
+    <label>
+      "Country's name"
+      <input
+        maxlength={country.max_name_length}
+        value={document.chart.country.name}
+        on.input={edits.rename_country(value)}
+      />
+    </label>
+    <div class="pair">
+      <button class="small" on.click={edits.invent_country()}>
+        <Icon name={icons.dices}/>"Invent another"
+      </button>
+      <button class="small" disabled={@is_all_sea} on.click={edits.clear_land()}>
+        "Clear the land"
+      </button>
+    </div>
   </section>
 }

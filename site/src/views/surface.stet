@@ -46,6 +46,10 @@ view Highlight(mark: Mark) {
       <circle class="selected-loop" r="1" transform={weather.oval(center)}/>
       <circle class="selected" cx={center.at.x} cy={center.at.y + 3} r="36"/>
     }
+    :town(i) => {
+      town = document.chart.country.towns.get(i) else return
+      <circle class="selected" cx={town.at.x} cy={town.at.y} r="10"/>
+    }
     :front(i) => {
       line = analysis.front_lines.get(i) else return
       <path class="selected-line" d={lines.path(line)}/>

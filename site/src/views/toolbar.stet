@@ -45,6 +45,8 @@ pub view Toolbar() {
 view ToolIcon(tool: Tool) {
   match tool {
     :move => <Icon name={icons.mouse_pointer_2}/>
+    :land => <Icon name={icons.mountain}/>
+    :town => <Icon name={icons.house}/>
     :low => <b class="letter low" aria-hidden="true">"L"</b>
     :high => <b class="letter high" aria-hidden="true">"H"</b>
     :front => {

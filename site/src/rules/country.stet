@@ -17,6 +17,10 @@ pub data Town is Json { name: Name, at: Point } where at.is_on_sheet()
 pub type Towns = List<Town> where it.size <= max_towns
 pub data Country is Json { name: Name, land: Land, towns: Towns }
 
+pub fn Town.title(self) -> Text {
+  if @name.is_blank() { "Unnamed town" } else { @name.trim() }
+}
+
 // Roughly half the width of the name, as it's lettered on the map.
 fn Town.name_reach(self) -> F64 { 4.4 * F64(@name.char_count()) }
 
@@ -33,6 +37,17 @@ pub fn Town.name_place(self) -> Vector {
 pub fn Town.distance_to(self, point: Vector) -> F64 {
   (middle, reach) = (@name_place(), Vector { x: @name_reach() })
   min(@at.vector().distance_to(point), lines.distance([middle - reach, middle + reach], point))
+}
+
+pub fn Country.chart_title(self) -> Text {
+  if @name.is_blank() { "Weather chart" } else { "The weather over {@name.trim()}" }
+}
+
+// The name of the nearest town within 250 km.
+pub fn Country.town_near(self, point: Vector) -> Text? {
+  town = try @towns.min_by(town => town.at.vector().distance_to(point).to_int_clamped())
+  if town.at.vector().distance_to(point) * plane.kilometers_per_unit > 250.0 { return none }
+  town.title()
 }
 
 const roots: List<Text> = [

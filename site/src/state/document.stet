@@ -19,6 +19,8 @@ pub var history = undo.History<Chart>.new(max_steps: 200)
 // The control that made the latest change, if it's one whose changes come in bursts.
 var last_control: Text? = none
 
+pub fn is_first_visit() -> Bool { @saved.found is none }
+
 // Makes a change as one step for Undo. Changes in a row from the same `control`, such as a slider
 // or a text field, count as one step together.
 pub fn commit(take changed: Chart, control: Str? = none) {

@@ -5,14 +5,16 @@ import ../rules/marks { Mark, Refusal }
 import ../rules/plane { Vector }
 import ../rules/sketch
 import ./document
+import ./flights
 
-pub table Tool | label: Str | shortcut: Str | title: Str      | hint: Str {
-  move         | "Move"     | "v"           | "Move things"   | "Drag anything on the map to move it, or click it to change it."
-  low          | "Low"      | "l"           | "Circle a low"  | "Draw a loop on the map. A bigger one makes a deeper storm. Drag an L to move it."
-  high         | "High"     | "h"           | "Circle a high" | "Draw a loop on the map to bring fair weather. Drag an H to move it."
-  front        | "Front"    | "f"           | "Draw a front"  | "Draw a line where warm air meets cold. Try one right through a low."
-  land         | "Land"     | "c"           | "Draw a coast"  | "Outline some land, and its bays and hills are filled in. A click makes an island."
-  town         | "Town"     | "t"           | "Found a town"  | "Click to place a town, and then name it. Drag one to move it."
+pub table Tool | label: Str | shortcut: Str | title: Str         | hint: Str {
+  move         | "Move"     | "v"           | "Move things"      | "Drag anything on the map to move it, or click it to change it."
+  low          | "Low"      | "l"           | "Circle a low"     | "Draw a loop on the map. A bigger one makes a deeper storm. Drag an L to move it."
+  high         | "High"     | "h"           | "Circle a high"    | "Draw a loop on the map to bring fair weather. Drag an H to move it."
+  front        | "Front"    | "f"           | "Draw a front"     | "Draw a line where warm air meets cold. Try one right through a low."
+  balloon      | "Balloon"  | "b"           | "Let a balloon go" | "Click the map. Each one rides the wind for four days."
+  land         | "Land"     | "c"           | "Draw a coast"     | "Outline some land, and its bays and hills are filled in. A click makes an island."
+  town         | "Town"     | "t"           | "Found a town"     | "Click to place a town, and then name it. Drag one to move it."
 }
 
 type Gesture = drawing(stroke: List<Vector>) | dragging(mark: Mark, from: Vector)
@@ -102,6 +104,7 @@ fn draw(stroke: [Vector]) {
   var chart = document.settled
   mark: Mark? = match @tool {
     :move => return
+    :balloon => return flights.release(stroke[stroke.size - 1])
     :low => marks.add_center(edit chart, stroke, :low)
     :high => marks.add_center(edit chart, stroke, :high)
     :front => marks.add_front(edit chart, stroke, @front_kind)

@@ -9,6 +9,7 @@ import ../state/edits
 import ../state/pen
 import ./controls { Choice, Choices }
 import ./inspector { FrontKinds, Inspector }
+import ./sky
 
 pub view Panel() {
   <aside class="panel">
@@ -23,6 +24,7 @@ pub view Panel() {
 view ToolHelp() {
   <h2>{pen.tool.title}</h2>
   <p class="about">{pen.tool.hint}</p>
+  if pen.tool == :balloon { <sky.Picnic/> }
   if pen.tool == :front {
     <FrontKinds chosen={pen.front_kind} on.choose={pen.choose_front(value)}/>
     <small class="muted">

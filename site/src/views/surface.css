@@ -21,7 +21,7 @@
 
 .ink { stroke: var(--ink); stroke-width: 4; opacity: 0.7; }
 .tool-land .ink { fill: #f1ecd0; stroke: #7d7048; }
-.tool-town .ink { display: none; }
+.tool-town .ink, .tool-balloon .ink { display: none; }
 .tool-low .ink { stroke: var(--warm); }
 .tool-high .ink { stroke: var(--cold); }
 

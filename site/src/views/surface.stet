@@ -6,6 +6,7 @@ import ../rules/plane { Vector, height, width }
 import ../state/analysis
 import ../state/document
 import ../state/pen
+import ./sky
 import ./weather
 
 pub view Surface() {
@@ -30,6 +31,7 @@ pub view Surface() {
     on.pointerleave={@pointer = none}
   >
     if document.selected is some(mark) { <Highlight mark={mark}/> }
+    <sky.Balloons/>
     if not pen.ink.is_empty() { <path class="ink" d={lines.path(pen.ink)}/> }
   </svg>
 }

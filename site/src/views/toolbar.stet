@@ -45,6 +45,7 @@ pub view Toolbar() {
 view ToolIcon(tool: Tool) {
   match tool {
     :move => <Icon name={icons.mouse_pointer_2}/>
+    :balloon => <Icon name={icons.balloon}/>
     :land => <Icon name={icons.mountain}/>
     :town => <Icon name={icons.house}/>
     :low => <b class="letter low" aria-hidden="true">"L"</b>

@@ -1,6 +1,7 @@
 // Page tests for making a country of one's own.
 import test_tabs { css, open_tab }
-import ./driving { circle, draw, numbers, open_with, readings }
+import ./driving { circle, draw, numbers, open_with, readings, surface }
+import ./rules/samples { low }
 
 with test_tabs
 
@@ -41,4 +42,23 @@ test "inventing another country keeps the weather, and can be undone" {
   expect tab.texts(css(".town text")) != towns and readings(tab) == weather
   tab.click("Undo")
   expect tab.texts(css(".town text")) == towns
+}
+
+test "a town's forecast and the readout give the pressure and the wind at their own places" {
+  tab = open_with([low(600, 400)])
+  expect tab.count(css(".forecasts")) == 0
+  tab.click("Town")
+  draw(tab, [(750, 400)])
+  tab.type("Town's name", "Ayr")
+  expect tab.texts(css(".forecasts li"))
+    == ["Ayr 1001 hPa Showers. Strong breeze from the south, 26 knots."]
+
+  tab.click("Southern")
+  tab.type("Town's name", " ")
+  expect tab.texts(css(".forecasts li"))
+    == ["Unnamed town 1001 hPa Showers. Strong breeze from the north, 26 knots."]
+
+  // 24 / (1 + 0.6 × 4)^1.5 is 3.8, and the slope is 24 × 1.8 × 2 / 150 / 3.4^2.5, or 8.1 knots.
+  tab.point_at(surface, 600.0, 100.0)
+  expect tab.texts(css(".readout")) == ["1009 hPa · Gentle breeze from the west, 8 knots"]
 }

@@ -1,5 +1,6 @@
 // What follows from the chart. Each value is worked out again only when what it reads changes.
 import ../rules/barbs
+import ../rules/forecast { Forecast }
 import ../rules/isobars
 import ../rules/land { Terrain }
 import ../rules/lines
@@ -26,6 +27,10 @@ pub live labels = isobars.labels(@pressure_lines, point => is_clear(point))
 pub live wind_marks = barbs.wind_marks(@air, point => {
   is_clear(point) and @labels.all(label => label.at.distance_to(point) > 32.0)
 })
+
+live all_symbols = @front_symbols.flat_map(found => found)
+
+pub fn forecast_at(point: Vector) -> Forecast { forecast.at(point, @air, @all_symbols) }
 
 // Whether there's room to write at a point, without covering a center, a town or a front.
 fn is_clear(point: Vector) -> Bool {

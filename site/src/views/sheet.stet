@@ -1,6 +1,7 @@
 // The sheet of paper: all that's printed.
 import ../rules/plane { height, width }
 import ../state/document
+import ./forecasts { Forecasts }
 import ./ground
 import ./sky
 import ./surface { Surface }
@@ -24,5 +25,6 @@ pub view Sheet() {
       </svg>
       <Surface/>
     </div>
+    <Forecasts/>
   </article>
 }

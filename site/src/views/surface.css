@@ -35,3 +35,16 @@
   stroke-dasharray: 5 6;
   vector-effect: non-scaling-stroke;
 }
+
+.readout {
+  position: absolute;
+  inset: auto 0 0 auto;
+  margin: 0;
+  padding: 0.15rem 0.6rem;
+  border-top-left-radius: 0.4rem;
+  background: var(--ink);
+  color: var(--paper);
+  font-size: 0.78rem;
+  font-variant-numeric: tabular-nums;
+  pointer-events: none;
+}

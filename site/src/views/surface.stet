@@ -34,11 +34,18 @@ pub view Surface() {
     <sky.Balloons/>
     if not pen.ink.is_empty() { <path class="ink" d={lines.path(pen.ink)}/> }
   </svg>
+  if @pointer is some(point) { <Readout point={point}/> }
 }
 
 // The event gives pixels on the screen, and the map may be drawn at any size.
 fn on_map(event: PointerEvent) -> Vector {
   (Vector { x: event.x, y: event.y } * (F64(width) / max(event.width, 1.0))).kept_on_sheet()
+}
+
+view Readout(point: Vector) {
+  live outlook = analysis.forecast_at(point)
+
+  <p class="readout">"{@outlook.hectopascals} hPa · {@outlook.wind}"</p>
 }
 
 view Highlight(mark: Mark) {

@@ -1,0 +1,78 @@
+// Reads the chart as a forecaster would, for one place. These are rules of thumb.
+import ./barbs
+import ./plane { Vector }
+import ./symbols { Look, Symbol }
+import ./wind { Air }
+
+pub table Sky    | words: Str {
+  stormy         | "Stormy"
+  squalls        | "Squalls and heavy showers"
+  rain           | "Steady rain"
+  drizzle        | "Drizzle"
+  showers        | "Showers"
+  showers_coming | "Mild, with showers coming"
+  clearing       | "Colder, and clearing"
+  misty          | "Mild and misty"
+  cloudy         | "Cloudy"
+  bright         | "Sunny spells"
+  clear          | "Clear and settled"
+}
+
+pub data Forecast { sky: Sky, hectopascals: Int, wind: Text }
+
+pub fn at(point: Vector, air: Air, symbols: [Symbol]) -> Forecast {
+  hectopascals = air.field.at(point).round().to_int_clamped()
+  sky = frontal_sky(point, symbols) else open_sky(hectopascals)
+  Forecast { sky, hectopascals, wind: wind_in_words(air.wind(point)) }
+}
+
+// A front brings its own weather to the places near it.
+fn frontal_sky(point: Vector, symbols: [Symbol]) -> Sky? {
+  nearest = try symbols.min_by(symbol => symbol.at.distance_to(point).to_int_clamped())
+  distance = nearest.at.distance_to(point)
+  if distance > 110.0 { return none }
+  is_ahead = nearest.facing.vector().dot(point - nearest.at) > 0.0
+  sky_by_front(nearest.look, is_close: distance < 45.0, is_ahead: is_ahead)
+}
+
+table sky_by_front(look: Look, is_close: Bool, is_ahead: Bool) -> Sky {
+  :cold       | true  | _     => :squalls
+  :cold       | false | true  => :showers_coming
+  :cold       | false | false => :clearing
+  :warm       | _     | true  => :rain
+  :warm       | _     | false => :misty
+  :occluded   | false | false => :showers
+  :occluded   | _     | _     => :rain
+  :stationary | true  | _     => :drizzle
+  :stationary | false | _     => :cloudy
+}
+
+// This is the dial of an old barometer.
+fn open_sky(hectopascals: Int) -> Sky {
+  if hectopascals < 990 { return :stormy }
+  if hectopascals < 1004 { return :showers }
+  if hectopascals < 1014 { return :cloudy }
+  if hectopascals < 1022 { :bright } else { :clear }
+}
+
+// A wind is named for where it comes from.
+fn wind_in_words(wind: Vector) -> Text {
+  knots = barbs.whole_knots(wind)
+  if knots == 0 { return "Calm" }
+  "{beaufort(knots)} from the {(-wind).compass_point()}, {knots.with_noun("knot", "knots")}"
+}
+
+table beaufort(knots: Int) -> Str {
+  1..=3   => "Light air"
+  4..=6   => "Light breeze"
+  7..=10  => "Gentle breeze"
+  11..=16 => "Moderate breeze"
+  17..=21 => "Fresh breeze"
+  22..=27 => "Strong breeze"
+  28..=33 => "Near gale"
+  34..=40 => "Gale"
+  41..=47 => "Severe gale"
+  48..=55 => "Storm"
+  56..=63 => "Violent storm"
+  else    => "Hurricane"
+}

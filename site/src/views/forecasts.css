@@ -1,0 +1,18 @@
+.forecasts {
+  display: grid;
+  grid-template-columns: repeat(auto-fill, minmax(15rem, 1fr));
+  gap: 0.6rem 1.2rem;
+  margin: 0.6rem 0 0;
+  padding: 0.7rem 0 0;
+  border-top: 1px solid #27323f33;
+  list-style: none;
+}
+
+li { display: flex; gap: 0.6rem; margin: 0; break-inside: avoid; }
+h3 { margin: 0; font: italic 700 1rem var(--font-heading); overflow-wrap: anywhere; }
+small { margin-left: 0.2rem; font: 0.75rem var(--font-sans); opacity: 0.8; }
+p { margin: 0; font-size: 0.8rem; line-height: 1.3; }
+
+.sky { color: #476a8c; }
+.sky.sunny { color: #c47f00; }
+.sky :global(svg) { width: 1.8rem; height: 1.8rem; stroke-width: 1.5; }

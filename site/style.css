@@ -16,3 +16,6 @@
 }
 
 html, body { background: light-dark(#e9e4d8, #1b1f24); }
+
+@page { size: landscape; margin: 10mm; }
+@media print { html, body { background: none; } }

@@ -11,3 +11,5 @@ main {
 @media (max-width: 960px) {
   main { grid-template-columns: minmax(0, 1fr); gap: 0.75rem; padding: 0.5rem; }
 }
+
+@media print { main { display: block; padding: 0; } }

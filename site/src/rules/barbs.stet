@@ -16,6 +16,9 @@ pub fn feathers(knots: Size) -> Feathers {
 
 pub fn whole_knots(wind: Vector) -> Size { wind.length().round().to_int_clamped(0, 1000) }
 
+// A wind that rounds to no feathers at all is drawn as a ring.
+pub fn is_calm(knots: Size) -> Bool { knots < 3 }
+
 pub data WindMark { at: Vector, wind: Vector }
 
 // Marks in staggered rows, wherever `is_clear` says that there's room.
@@ -37,9 +40,9 @@ const calm_ring = "M-3.5 0a3.5 3.5 0 1 0 7 0a3.5 3.5 0 1 0-7 0"
 // SVG path data for a barb that's centered on the origin, in a wind that blows to the east. Its
 // feathers are on the side of the low pressure, which depends on the hemisphere.
 pub fn barb_path(knots: Size, hemisphere: Hemisphere) -> Text {
-  count = feathers(knots)
-  if count == (Feathers { pennants: 0, whole: 0, halves: 0 }) { return calm_ring }
+  if is_calm(knots) { return calm_ring }
 
+  count = feathers(knots)
   feather = Vector { x: -4.0, y: -11.0 * F64(hemisphere.turn) }
   var root = Vector { x: -staff_length / 2.0 }
   var path = lines.path([root, -root])
@@ -61,7 +64,7 @@ pub fn barb_path(knots: Size, hemisphere: Hemisphere) -> Text {
 
 // The same for a plain arrow, whose length gives the speed.
 pub fn arrow_path(knots: Size) -> Text {
-  if knots < 3 { return calm_ring }
+  if is_calm(knots) { return calm_ring }
   tip = Vector { x: min(5.0 + F64(knots) * 0.45, 26.0) }
   head = [tip + Vector { x: -6.0, y: -3.0 }, tip, tip + Vector { x: -6.0, y: 3.0 }]
   lines.path([-tip, tip]) + lines.path(head) + "Z"

@@ -32,9 +32,11 @@ live all_symbols = @front_symbols.flat_map(found => found)
 
 pub fn forecast_at(point: Vector) -> Forecast { forecast.at(point, @air, @all_symbols) }
 
-// Whether there's room to write at a point, without covering a center, a town or a front.
+// Whether there's room to write at a point, without covering anything.
 fn is_clear(point: Vector) -> Bool {
-  document.chart.centers.all.all(center => center.at.vector().distance_to(point) > 52.0)
+  is_by_scale_bar = point.x < 230.0 and point.y > F64(plane.height) - 40.0
+  not is_by_scale_bar
+    and document.chart.centers.all.all(center => center.at.vector().distance_to(point) > 52.0)
     and document.chart.country.towns.all(town => town.distance_to(point) > 26.0)
     and @front_lines.all(line => lines.distance(line, point) > 32.0)
 }

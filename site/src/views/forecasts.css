@@ -16,3 +16,12 @@ p { margin: 0; font-size: 0.8rem; line-height: 1.3; }
 .sky { color: #476a8c; }
 .sky.sunny { color: #c47f00; }
 .sky :global(svg) { width: 1.8rem; height: 1.8rem; stroke-width: 1.5; }
+
+@media print {
+  .forecasts { grid-template-columns: repeat(6, 1fr); gap: 1.5mm 2.5mm; margin-top: 1.5mm; padding-top: 1.5mm; }
+  li { gap: 1.2mm; }
+  h3 { font-size: 9pt; }
+  p, small { font-size: 6.5pt; }
+  small { display: inline-block; margin: 0; }
+  .sky :global(svg) { width: 5mm; height: 5mm; }
+}

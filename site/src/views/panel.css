@@ -21,3 +21,5 @@ section {
 .panel :global(.about) { margin: 0; }
 .pair { display: flex; gap: 0.4rem; }
 .pair button { flex: auto; }
+
+@media print { .panel { display: none; } }

@@ -18,3 +18,19 @@ h2 { margin: 0 auto 0 0; font: 700 1.45rem var(--font-heading); }
 }
 
 .picture { display: block; width: 100%; }
+
+/* The sheet is as wide as it can be while it fits on one page of A4 or Letter. */
+@media print {
+  .sheet {
+    max-width: 228mm;
+    margin: auto;
+    padding: 0;
+    background: none;
+    box-shadow: none;
+    print-color-adjust: exact;
+  }
+
+  .sheet.many-towns { max-width: 190mm; }
+  header { min-height: 9mm; }
+  .flight-buttons { display: none; }
+}

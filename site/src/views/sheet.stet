@@ -3,12 +3,13 @@ import ../rules/plane { height, width }
 import ../state/document
 import ./forecasts { Forecasts }
 import ./ground
+import ./legend { Legend, ScaleBar }
 import ./sky
 import ./surface { Surface }
 import ./weather
 
 pub view Sheet() {
-  <article class="sheet light">
+  <article class="sheet light" class.many-towns={document.chart.country.towns.size > 6}>
     <header>
       <h2>{document.chart.country.chart_title()}</h2>
       <div class="flight-buttons"><sky.FlightButtons/></div>
@@ -22,9 +23,11 @@ pub view Sheet() {
         <weather.Fronts/>
         <ground.Towns/>
         <weather.Letters/>
+        <ScaleBar/>
       </svg>
       <Surface/>
     </div>
+    <Legend/>
     <Forecasts/>
   </article>
 }

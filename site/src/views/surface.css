@@ -48,3 +48,8 @@
   font-variant-numeric: tabular-nums;
   pointer-events: none;
 }
+
+@media print {
+  .readout, .ink, .selected, .selected-line, .selected-loop { display: none; }
+  .surface { outline: none; }
+}

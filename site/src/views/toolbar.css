@@ -51,3 +51,5 @@ h1 { margin: 0; font-size: 1.25rem; white-space: nowrap; }
   .actions { gap: 0; }
   .tools button { flex-direction: column; gap: 0.1rem; padding-inline: 0; font-size: 0.72rem; }
 }
+
+@media print { .toolbar { display: none; } }

@@ -37,18 +37,17 @@ pub view WindMarks() {
   if document.chart.wind_style != :hidden {
     <g class="wind-marks">
       for i, mark in analysis.wind_marks key i {
-        <path
-          class="wind-mark"
-          class.calm={barbs.whole_knots(mark.wind) < 3}
-          d={wind_path(barbs.whole_knots(mark.wind))}
-          transform={placed(mark.at, mark.wind.degrees())}
-        />
+        <WindMark knots={barbs.whole_knots(mark.wind)} transform={placed(mark.at, mark.wind.degrees())}/>
       }
     </g>
   }
 }
 
-pub fn wind_path(knots: Size) -> Text {
+pub view WindMark(knots: Size, ...path) {
+  <path class="wind-mark" class.calm={barbs.is_calm(knots)} d={wind_path(knots)} .../>
+}
+
+fn wind_path(knots: Size) -> Text {
   if document.chart.wind_style == :arrows { return barbs.arrow_path(knots) }
   barbs.barb_path(knots, document.chart.hemisphere)
 }

@@ -1,0 +1,49 @@
+// Page tests for paper and for small screens.
+import test_tabs { css, open_tab }
+import ./driving { draw }
+
+with test_tabs
+
+// The window is the printable part of a sheet of paper: Letter's width, and A4's height.
+test "a printout is the chart alone, and fits on one page with any number of towns" {
+  set_time_limit(2m)
+  tab = open_tab("/")
+  tab.click("Gather balloons")
+  tab.click("Town")
+  for more_towns in [0, 6] {
+    for i in 0..more_towns { draw(tab, [(100 + i * 150, 60)]) }
+    expect tab.is_visible("Print") and tab.count(css(".forecasts li")) == 6 + more_towns
+    tab.resize(979, 718)
+    tab.set_printing(true)
+    expect not tab.is_visible("Print") and not tab.is_visible("Southern")
+    expect not tab.is_visible(css(".selected")) and not tab.is_visible(css(".readout"))
+    sheet = tab.bounding_box(css(".sheet"))
+    expect sheet.y + sheet.height <= 718.0 and sheet.width >= 700.0
+    tab.set_printing(false)
+    tab.resize(1280, 800)
+  }
+}
+
+test "the key follows the chart's settings" {
+  tab = open_tab("/")
+  expect tab.texts(css(".legend li")) == [
+    "cold",
+    "warm",
+    "occluded",
+    "stationary",
+    "5 knots",
+    "10 knots",
+    "50 knots",
+    "Lines every 4 hPa · Northern hemisphere",
+  ]
+  tab.click("Southern")
+  tab.click("5 hPa")
+  tab.click("None")
+  expect tab.texts(css(".legend li"))[4..] == ["Lines every 5 hPa · Southern hemisphere"]
+}
+
+test "the page fits a phone" {
+  tab = open_tab("/")
+  tab.resize(360, 740)
+  expect not tab.overflows_horizontally(css("html"))
+}

@@ -1,9 +1,10 @@
 // The changes that the side panel makes.
-import ../rules/centers { Center }
+import ../rules/centers { Center, Centers }
 import ../rules/chart { Chart, WindStyle }
 import ../rules/country
 import ../rules/fronts { Front }
 import ../rules/isobars { Interval }
+import ../rules/scenes { Scene }
 import ../rules/wind { Hemisphere }
 import ./document
 
@@ -52,4 +53,10 @@ pub fn clear_land() {
   chart.country.land.outlines = []
   chart.country.towns = []
   document.replace(chart)
+}
+
+pub fn stage(scene: Scene) { document.replace(scenes.stage(scene, document.settled)) }
+
+pub fn clear_weather() {
+  document.replace(Chart { ..document.settled, centers: Centers(), fronts: [] })
 }

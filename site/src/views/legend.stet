@@ -35,7 +35,12 @@ fn sample(look: Look) -> List<Symbol> {
   second: Shape = if look == :cold { :triangle } else { :bump }
   [
     Symbol { at: Vector { x: 16.0 }, facing: up, shape: first, look },
-    Symbol { at: Vector { x: 48.0 }, facing: if look == :stationary { down } else { up }, shape: second, look },
+    Symbol {
+      at: Vector { x: 48.0 },
+      facing: if look == :stationary { down } else { up },
+      shape: second,
+      look,
+    },
   ]
 }
 

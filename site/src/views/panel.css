@@ -21,5 +21,6 @@ section {
 .panel :global(.about) { margin: 0; }
 .pair { display: flex; gap: 0.4rem; }
 .pair button { flex: auto; }
+footer { display: flex; align-items: start; justify-content: center; }
 
 @media print { .panel { display: none; } }

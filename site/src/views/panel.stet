@@ -1,11 +1,15 @@
 // The panel beside the map: help with the tool or the selection, and then the chart's settings.
 import icons { Icon }
+import uploads
+import widgets/menus
 import ../rules/chart { WindStyle }
 import ../rules/country
 import ../rules/isobars
+import ../rules/scenes { Scene }
 import ../rules/wind { Hemisphere }
 import ../state/document
 import ../state/edits
+import ../state/files
 import ../state/pen
 import ./controls { Choice, Choices }
 import ./inspector { FrontKinds, Inspector }
@@ -18,6 +22,19 @@ pub view Panel() {
     </section>
     <Settings/>
     <CountrySettings/>
+    <footer>
+      <button class="ghost small" on.click={files.save()}>
+        <Icon name={icons.download}/>"Save file"
+      </button>
+      <uploads.FileButton
+        class="ghost small"
+        accept=".json"
+        multiple={false}
+        on.files={for file in value { files.open(file) }}
+      >
+        <Icon name={icons.folder_open}/>"Open file"
+      </uploads.FileButton>
+    </footer>
   </aside>
 }
 
@@ -66,7 +83,24 @@ view Settings() {
         </Choice>
       }
     </Choices>
+    <FreshStart/>
   </section>
+}
+
+view FreshStart() {
+  live is_calm = document.chart.centers.all.is_empty() and document.chart.fronts.is_empty()
+
+  <div class="pair">
+    <menus.Menu class="small">
+      view label() { "Examples"<Icon name={icons.chevron_down}/> }
+      for scene in Scene.all {
+        <menus.MenuItem on.click={edits.stage(scene)}>{scene.label}</menus.MenuItem>
+      }
+    </menus.Menu>
+    <button class="small" disabled={@is_calm} on.click={edits.clear_weather()}>
+      "Clear the weather"
+    </button>
+  </div>
 }
 
 view CountrySettings() {

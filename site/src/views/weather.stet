@@ -37,7 +37,10 @@ pub view WindMarks() {
   if document.chart.wind_style != :hidden {
     <g class="wind-marks">
       for i, mark in analysis.wind_marks key i {
-        <WindMark knots={barbs.whole_knots(mark.wind)} transform={placed(mark.at, mark.wind.degrees())}/>
+        <WindMark
+          knots={barbs.whole_knots(mark.wind)}
+          transform={placed(mark.at, mark.wind.degrees())}
+        />
       }
     </g>
   }

@@ -1,0 +1,56 @@
+// Page tests for starting afresh, and for files and storage.
+import test_tabs { css, open_blank_tab, open_tab }
+import ./driving { numbers, open_with, readings }
+import ./rules/samples { front, low }
+
+with test_tabs
+
+test "an example replaces the weather, is mirrored in the south, and can be cleared" {
+  tab = open_with([low(300, 300)])
+  tab.click("Southern")
+  tab.click("Examples")
+  tab.click("Tropical cyclone")
+  expect readings(tab) == ["L 963", "H 1026", "H 1021"]
+  expect numbers(tab, ".center.low", "transform") == [760.0, 220.0]
+
+  tab.click("Clear the weather")
+  expect readings(tab).is_empty() and tab.count(css(".isobars path")) == 0
+  expect tab.is_disabled("Clear the weather")
+}
+
+test "a saved file opens as the same chart in another browser" {
+  tab = open_with([low(300, 300)], fronts: [front(:warm, [(300, 300), (600, 400)])])
+  tab.type("Country's name", "Oz")
+  tab.click("5 hPa")
+  tab.click("Save file")
+  file = tab.downloads()[0]
+  expect file.name == "The weather over Oz.json"
+
+  other = open_tab("/", browser: "school")
+  other.add_file(file.name, "application/json", file.body)
+  other.type("Open file", file.name)
+  expect other.is_visible("The weather over Oz") and readings(other) == ["L 989"]
+  expect other.stored(:local, "chart") == tab.stored(:local, "chart")
+  other.click("Undo")
+  expect readings(other).size == 4
+}
+
+test "a file that breaks a rule is refused, and the chart is left alone" {
+  tab = open_with([low(300, 300)])
+  good = tab.stored(:local, "chart") else ""
+  expect good.contains(`"interval":4`)
+  tab.add_file("odd.json", "application/json", good.replace(`"interval":4`, `"interval":0`).bytes)
+  tab.type("Open file", "odd.json")
+  expect tab.is_visible("odd.json isn't a chart that this page saved.")
+  expect readings(tab) == ["L 989"] and tab.is_disabled("Undo")
+}
+
+test "damaged storage gives the first chart, and full storage doesn't stop the drawing" {
+  tab = open_blank_tab()
+  tab.store(:local, "chart", "\{nonsense")
+  tab.visit("/")
+  expect readings(tab).size == 4
+  tab.set_storage_full(true)
+  tab.click("Clear the weather")
+  expect readings(tab).is_empty()
+}

@@ -69,8 +69,9 @@ fn take_saved() {
   @settled = @saved.value
 }
 
-// A mark is a position in a list, so nothing may hold one while the whole chart is replaced.
-fn let_go() {
+// Drops the gesture and the selection. A mark is a position in a list, so nothing may hold one
+// while the whole chart is replaced.
+pub fn let_go() {
   pen.cancel()
   select(none)
 }

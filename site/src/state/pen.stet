@@ -17,6 +17,8 @@ pub table Tool | label: Str | shortcut: Str | title: Str         | hint: Str {
   town         | "Town"     | "t"           | "Found a town"     | "Click to place a town, and then name it. Drag one to move it."
 }
 
+const stamped_front_length = 308.0
+
 type Gesture = drawing(stroke: List<Vector>) | dragging(mark: Mark, from: Vector)
 
 pub var tool = Tool.low
@@ -26,12 +28,15 @@ pub var front_kind = fronts.Kind.natural
 var gesture: Gesture? = none
 var pointer_id = 0
 
+// Where the pointer is over the map, or where the arrow keys have put it.
+pub var cursor: Vector? = none
+pub var is_cursor_keyed = false
+
 pub live ink: List<Vector> = if @gesture is some(:drawing(stroke)) { stroke } else { [] }
 
 pub fn choose(chosen: Tool) {
-  cancel()
+  document.let_go()
   @tool = chosen
-  document.select(none)
 }
 
 pub fn choose_front(kind: fronts.Kind) { @front_kind = kind }
@@ -56,6 +61,31 @@ pub fn press(point: Vector, id: Int) {
   } else if @tool != :move {
     @gesture = :drawing([point])
   }
+}
+
+pub fn hover(point: Vector?) {
+  @cursor = point
+  @is_cursor_keyed = false
+}
+
+pub fn move_cursor(by: Vector) {
+  middle = Vector { x: F64(plane.width), y: F64(plane.height) } / 2.0
+  @cursor = ((@cursor else middle) + by).kept_on_sheet()
+  @is_cursor_keyed = true
+}
+
+// Uses the tool without a pointer: a tap at the cursor, or a straight front that starts there.
+pub fn stamp() {
+  move_cursor(Vector {})
+  at = @cursor else return
+  if @tool == :move { return document.select(marks.find(document.settled, at)) }
+  reach = if at.x < F64(plane.width) - stamped_front_length {
+    stamped_front_length
+  } else {
+    -stamped_front_length
+  }
+
+  finish(if @tool == :front { [at, at + Vector { x: reach }] } else { [at] })
 }
 
 pub fn drag(point: Vector, id: Int) {

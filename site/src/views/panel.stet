@@ -10,6 +10,7 @@ import ../rules/wind { Hemisphere }
 import ../state/document
 import ../state/edits
 import ../state/files
+import ../state/keys
 import ../state/pen
 import ./controls { Choice, Choices }
 import ./inspector { FrontKinds, Inspector }
@@ -34,6 +35,9 @@ pub view Panel() {
       >
         <Icon name={icons.folder_open}/>"Open file"
       </uploads.FileButton>
+      <button class="ghost small wide-only" on.click={keys.show_help(true)}>
+        <Icon name={icons.keyboard}/>"Keys"
+      </button>
     </footer>
   </aside>
 }

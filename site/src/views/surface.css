@@ -25,6 +25,8 @@
 .tool-low .ink { stroke: var(--warm); }
 .tool-high .ink { stroke: var(--cold); }
 
+.cursor { stroke: var(--ink); stroke-width: 3; }
+
 .selected { fill: var(--marker); fill-opacity: 0.16; stroke: var(--marker); stroke-width: 2.5; }
 .selected-line { stroke: var(--marker); stroke-width: 34; opacity: 0.25; }
 
@@ -50,6 +52,6 @@
 }
 
 @media print {
-  .readout, .ink, .selected, .selected-line, .selected-loop { display: none; }
+  .readout, .cursor, .ink, .selected, .selected-line, .selected-loop { display: none; }
   .surface { outline: none; }
 }

@@ -5,13 +5,13 @@ import ../rules/marks { Mark }
 import ../rules/plane { Vector, height, width }
 import ../state/analysis
 import ../state/document
+import ../state/keys
 import ../state/pen
 import ./sky
 import ./weather
 
 pub view Surface() {
-  var pointer: Vector? = none
-  live can_grab = @pointer is some(point) and pen.grabbed_at(point) is not none
+  live can_grab = pen.cursor is some(point) and pen.grabbed_at(point) is not none
 
   <svg
     id="surface"
@@ -23,18 +23,26 @@ pub view Surface() {
     tabindex="0"
     on.pointerdown={if event.button == 0 { pen.press(on_map(event), event.id) }}
     on.pointermove={
-      @pointer = on_map(event)
+      pen.hover(on_map(event))
       pen.drag(on_map(event), event.id)
     }
     on.pointerup={pen.release(event.id)}
     on.pointercancel={pen.interrupt(event.id)}
-    on.pointerleave={@pointer = none}
+    on.pointerleave={pen.hover(none)}
+    on.keydown={keys.press_on_map(event)}
   >
     if document.selected is some(mark) { <Highlight mark={mark}/> }
     <sky.Balloons/>
+    if pen.is_cursor_keyed and pen.cursor is some(point) {
+      <path
+        class="cursor"
+        d="M-16 0h11M5 0h11M0-16v11M0 5v11"
+        transform="translate({point.coordinates()})"
+      />
+    }
     if not pen.ink.is_empty() { <path class="ink" d={lines.path(pen.ink)}/> }
   </svg>
-  if @pointer is some(point) { <Readout point={point}/> }
+  if pen.cursor is some(point) { <Readout point={point}/> }
 }
 
 // The event gives pixels on the screen, and the map may be drawn at any size.

@@ -11,6 +11,8 @@ pub view Toolbar() {
         <button
           class="plain"
           aria-label={tool.label}
+          data-tip={tool.title}
+          data-tip-keys={tool.shortcut.upper_ascii()}
           aria-pressed={pen.tool == tool}
           on.click={pen.choose(tool)}
         >

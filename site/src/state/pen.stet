@@ -11,7 +11,7 @@ pub table Tool | label: Str | shortcut: Str | title: Str         | hint: Str {
   move         | "Move"     | "v"           | "Move things"      | "Drag anything on the map to move it, or click it to change it."
   low          | "Low"      | "l"           | "Circle a low"     | "Draw a loop on the map. A bigger one makes a deeper storm. Drag an L to move it."
   high         | "High"     | "h"           | "Circle a high"    | "Draw a loop on the map to bring fair weather. Drag an H to move it."
-  front        | "Front"    | "f"           | "Draw a front"     | "Draw a line where warm air meets cold. Try one right through a low."
+  front        | "Front"    | "f"           | "Draw a front"     | "Try a line right through a low. On Auto, the wind makes it cold or warm."
   balloon      | "Balloon"  | "b"           | "Let a balloon go" | "Click the map. Each one rides the wind for four days."
   land         | "Land"     | "c"           | "Draw a coast"     | "Outline some land, and its bays and hills are filled in. A click makes an island."
   town         | "Town"     | "t"           | "Found a town"     | "Click to place a town, and then name it. Drag one to move it."

@@ -18,3 +18,5 @@
   text-anchor: middle;
   dominant-baseline: central;
 }
+
+@media screen and (max-width: 640px) { .town text { font-size: 25px; } }

@@ -23,4 +23,17 @@ section {
 .pair button { flex: auto; }
 footer { display: flex; align-items: start; justify-content: center; }
 
+/* On a phone, the tool's controls stay in sight at the bottom while the map is at the top. */
+@media screen and (max-width: 640px) {
+  .panel { display: contents; }
+
+  .current {
+    position: sticky;
+    bottom: 0;
+    min-height: 0;
+    gap: 0.4rem;
+    box-shadow: 0 0 14px #0004;
+  }
+}
+
 @media print { .panel { display: none; } }

@@ -13,6 +13,7 @@ import ../state/files
 import ../state/keys
 import ../state/pen
 import ./controls { Choice, Choices }
+import ./demo { Demo }
 import ./inspector { FrontKinds, Inspector }
 import ./sky
 
@@ -45,12 +46,10 @@ pub view Panel() {
 view ToolHelp() {
   <h2>{pen.tool.title}</h2>
   <p class="about">{pen.tool.hint}</p>
+  <Demo tool={pen.tool}/>
   if pen.tool == :balloon { <sky.Picnic/> }
   if pen.tool == :front {
     <FrontKinds chosen={pen.front_kind} on.choose={pen.choose_front(value)}/>
-    <small class="muted">
-      "On Auto, the wind decides where the front is cold and where it's warm."
-    </small>
   }
 }
 

@@ -3,6 +3,7 @@ import ../rules/plane { height, width }
 import ../state/document
 import ./forecasts { Forecasts }
 import ./ground
+import ./highlight { Highlight }
 import ./legend { Legend, ScaleBar }
 import ./sky
 import ./surface { Surface }
@@ -18,6 +19,7 @@ pub view Sheet() {
       <svg class="picture" viewBox="0 0 {width} {height}" role="img" aria-label="The weather chart">
         <ground.Land/>
         <weather.Glows/>
+        if document.selected is some(mark) { <Highlight mark={mark}/> }
         <weather.PressureLines/>
         <weather.WindMarks/>
         <weather.Fronts/>

@@ -20,18 +20,22 @@ pub view Balloons() {
 
 // These show whenever a balloon is out, whichever tool is chosen.
 pub view FlightButtons() {
-  if not flights.all.is_empty() {
-    <button class="ghost small" on.click={flights.toggle_pause()}>
-      if flights.is_paused {
-        <Icon name={icons.play}/>"Fly on"
-      } else {
-        <Icon name={icons.pause}/>"Pause"
-      }
-    </button>
-    <button class="ghost small" on.click={flights.gather()}>
-      <Icon name={icons.x}/>"Gather balloons"
-    </button>
-  }
+  if flights.all.is_empty() { return }
+  <FlightButton
+    label={if flights.is_paused { "Fly on" } else { "Pause" }}
+    on.click={flights.toggle_pause()}
+  >
+    <Icon name={if flights.is_paused { icons.play } else { icons.pause }}/>
+  </FlightButton>
+  <FlightButton label="Gather balloons" on.click={flights.gather()}>
+    <Icon name={icons.x}/>
+  </FlightButton>
+}
+
+view FlightButton(label: Str, children: view(), ...button) {
+  <button class="ghost small" aria-label={label} ...>
+    children()<span class="wide-only">{label}</span>
+  </button>
 }
 
 pub view Picnic() {

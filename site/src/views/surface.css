@@ -13,30 +13,21 @@
 .can-grab { cursor: grab; }
 .can-grab:active { cursor: grabbing; }
 
-.ink, .selected-line {
+.ink {
   fill: none;
+  stroke: var(--ink);
+  stroke-width: 4;
   stroke-linecap: round;
   stroke-linejoin: round;
+  opacity: 0.7;
 }
 
-.ink { stroke: var(--ink); stroke-width: 4; opacity: 0.7; }
 .tool-land .ink { fill: #f1ecd0; stroke: #7d7048; }
 .tool-town .ink, .tool-balloon .ink { display: none; }
 .tool-low .ink { stroke: var(--warm); }
 .tool-high .ink { stroke: var(--cold); }
 
 .cursor { stroke: var(--ink); stroke-width: 3; }
-
-.selected { fill: var(--marker); fill-opacity: 0.16; stroke: var(--marker); stroke-width: 2.5; }
-.selected-line { stroke: var(--marker); stroke-width: 34; opacity: 0.25; }
-
-.selected-loop {
-  fill: none;
-  stroke: var(--marker);
-  stroke-width: 2;
-  stroke-dasharray: 5 6;
-  vector-effect: non-scaling-stroke;
-}
 
 .readout {
   position: absolute;
@@ -52,6 +43,6 @@
 }
 
 @media print {
-  .readout, .cursor, .ink, .selected, .selected-line, .selected-loop { display: none; }
+  .readout, .cursor, .ink { display: none; }
   .surface { outline: none; }
 }

@@ -1,14 +1,11 @@
-// The clear layer over the map, which takes the pointer and shows what's being drawn or changed.
+// The clear layer over the map, which takes the pointer and shows the ink and the balloons.
 // It's an SVG of its own, so that the map beneath isn't painted again for each move.
 import ../rules/lines
-import ../rules/marks { Mark }
 import ../rules/plane { Vector, height, width }
 import ../state/analysis
-import ../state/document
 import ../state/keys
 import ../state/pen
 import ./sky
-import ./weather
 
 pub view Surface() {
   live can_grab = pen.cursor is some(point) and pen.grabbed_at(point) is not none
@@ -31,7 +28,6 @@ pub view Surface() {
     on.pointerleave={pen.hover(none)}
     on.keydown={keys.press_on_map(event)}
   >
-    if document.selected is some(mark) { <Highlight mark={mark}/> }
     <sky.Balloons/>
     if pen.is_cursor_keyed and pen.cursor is some(point) {
       <path
@@ -54,22 +50,4 @@ view Readout(point: Vector) {
   live outlook = analysis.forecast_at(point)
 
   <p class="readout">"{@outlook.hectopascals} hPa · {@outlook.wind}"</p>
-}
-
-view Highlight(mark: Mark) {
-  match mark {
-    :center(i) => {
-      center = document.chart.centers.all.get(i) else return
-      <circle class="selected-loop" r="1" transform={weather.oval(center)}/>
-      <circle class="selected" cx={center.at.x} cy={center.at.y + 3} r="36"/>
-    }
-    :town(i) => {
-      town = document.chart.country.towns.get(i) else return
-      <circle class="selected" cx={town.at.x} cy={town.at.y} r="10"/>
-    }
-    :front(i) => {
-      line = analysis.front_lines.get(i) else return
-      <path class="selected-line" d={lines.path(line)}/>
-    }
-  }
 }

@@ -47,3 +47,10 @@ text {
 }
 .center .letter { font: 700 44px var(--font-heading); }
 .center .reading { font: 700 15px var(--font-sans); }
+
+@media screen and (max-width: 640px) {
+  .isobars { stroke-width: 190; }
+  .wind-mark { stroke-width: 2; }
+  .center .letter { font-size: 56px; }
+  .center .reading { font-size: 22px; translate: 0 8px; }
+}

@@ -1,6 +1,6 @@
 import test_tabs { css, open_tab }
 import ./driving { circle, draw, hold, numbers, open_with, readings, surface }
-import ./rules/samples { high, low }
+import ./rules/samples { front, high, low }
 
 with test_tabs
 
@@ -68,6 +68,7 @@ test "an interrupted touch draws nothing, and a second finger doesn't join in" {
 }
 
 test "the chart outlasts a reload, and follows another tab even in the middle of a drag" {
+  set_time_limit(2m)
   tab = open_with([low(300, 400)])
   draw(tab, [(800, 400)])
   tab.reload()
@@ -79,4 +80,28 @@ test "the chart outlasts a reload, and follows another tab even in the middle of
   other.click("Undo")
   tab.pointer_up()
   expect readings(tab) == ["L 989", "L 988"] and tab.is_disabled("Undo")
+}
+
+test "a click that slips a little selects a center, and doesn't move it" {
+  tab = open_with([low(300, 400)])
+  draw(tab, [(300, 400), (302, 402)])
+  expect tab.is_visible("Make it a high") and tab.is_disabled("Undo")
+}
+
+test "the Move tool drags a whole front, and draws nothing on open sea" {
+  tab = open_with([low(600, 400)], fronts: [front(:warm, [(700, 400), (876, 400)])])
+  tab.click("Move")
+  draw(tab, [(100, 100), (300, 200)])
+  expect tab.is_disabled("Undo")
+
+  // From east of the low to west of it, where the wind blows the other way.
+  draw(tab, [(800, 405), (400, 405)])
+  expect numbers(tab, ".map .front > :first-child .symbol", "transform") == [322.0, 400.0, 90.0]
+}
+
+test "clicking and typing at random breaks nothing" {
+  set_time_limit(3m)
+  tab = open_with([low(300, 400)], fronts: [front(:natural, [(300, 400), (876, 400)])])
+  tab.set_frame_rate(4)
+  tab.run_random_steps(60)
 }

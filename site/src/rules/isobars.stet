@@ -24,9 +24,12 @@ pub fn pressure_grid(field: Field) -> Grid {
 pub fn isobars(grid: Grid, interval: Interval) -> List<Isobar> {
   claim every isobar in result { isobar.hectopascals % interval == 0 }
 
-  contours.trace(grid, interval)
-    .map(contour => Isobar { hectopascals: datum + contour.level, contour })
+  drawn = contours.trace(grid, interval).filter(contour => not is_speck(contour))
+  drawn.map(contour => Isobar { hectopascals: datum + contour.level, contour })
 }
+
+// A line that runs along the floor of a trough leaves tiny rings there, which look like knots.
+fn is_speck(contour: Contour) -> Bool { contour.is_closed() and contour.dots.size < 24 }
 
 pub fn Isobar.line(self) -> List<Vector> {
   @contour.dots.map(dot => Vector { x: F64(dot.x), y: F64(dot.y) } / F64(dots_per_unit))

@@ -38,3 +38,10 @@ test "the pressure along a line is what the line says" {
     expect isobar.line().all(point => field.at(point).is_near(F64(isobar.hectopascals), 0.4))
   }
 }
+
+test "a front in slack air leaves no tiny rings along its trough" {
+  field = Field([low(500, 350)], [samples.front(:cold, [(500, 350), (20, 600)])])
+  grid = pressure_grid(field)
+  expect contours.trace(grid, 4).count(it => it.level == 8) > 1
+  expect isobars(grid, 4).count(it => it.hectopascals == 1008) == 1
+}

@@ -97,5 +97,10 @@ pub fn outline(stroke: [Vector]) -> Outline {
   }
 
   gap = max(24.0, lines.length(stroke) / F64(land.max_points - 4))
-  lines.evened(stroke, gap).map(point => Point.near(point))
+  lines.evened(stroke, gap).map(point => Point.near(past_edge(point)))
+}
+
+// Land that's drawn up against the sheet's edge is meant to go on beyond it, with no coast there.
+fn past_edge(point: Vector) -> Vector {
+  point + (point - point.kept_on_sheet(margin: 8.0)).with_length(70.0)
 }

@@ -40,3 +40,12 @@ test "any scribble can be read, however long" (first: (u8, u8), rest: [(u8, u8)]
   expect outline(stroke).size >= 3
   if front(stroke, :cold, []) is some(found) { expect found.points[0] == Point.near(stroke[0]) }
 }
+
+test "land that's drawn along the edge goes on past it" {
+  drawn = outline([
+    Vector { x: 900.0, y: 100.0 },
+    Vector { x: 1200.0, y: 100.0 },
+    Vector { x: 1200.0, y: 400.0 },
+  ])
+  expect drawn.first() == Point { x: 900, y: 100 } and drawn.last() == Point { x: 1270, y: 400 }
+}

@@ -93,6 +93,9 @@ pub fn drag(point: Vector, id: Int) {
   match @gesture {
     some(:drawing(stroke)) => @gesture = :drawing(stroke + [point])
     some(:dragging(mark, from)) => {
+      // A click that slips a little only selects.
+      if document.chart == document.settled and point.distance_to(from) < 5.0 { return }
+
       // If another center is in the way, this one waits at the last place that had room.
       var moved = document.settled
       if marks.shift(edit moved, mark, point - from) { document.preview(moved) }

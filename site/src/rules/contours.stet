@@ -18,9 +18,22 @@ pub fn Contour.path(self) -> Text {
   path
 }
 
+pub spec fn is_piece(grid: Grid, level: Level, piece: Piece) -> Bool {
+  any triangle: Triangle { grid.has(triangle) and grid.piece(triangle, level) == piece }
+}
+
+// Whether a line is made of nothing but the grid's pieces at its own level.
+pub spec fn follows(contour: Contour, grid: Grid) -> Bool {
+  every i in 1..contour.dots.size {
+    (from, to) = (contour.dots[i - 1], contour.dots[i])
+    is_piece(grid, contour.level, Piece { from, to })
+      or is_piece(grid, contour.level, Piece { from: to, to: from })
+  }
+}
+
 // The grid's contours at every multiple of `step`.
 pub fn trace(grid: Grid, step: Step) -> List<Contour> {
-  claim every contour in result { contour.level % step == 0 }
+  claim every contour in result { contour.level % step == 0 and follows(contour, grid) }
 
   var contours = List<Contour>()
   for level, pieces in pieces_by_level(grid, step) {
@@ -31,15 +44,20 @@ pub fn trace(grid: Grid, step: Step) -> List<Contour> {
   contours
 }
 
+spec fn are_pieces(found: Map<Level, List<Piece>>, grid: Grid, step: Step) -> Bool {
+  every level, pieces in found {
+    level % step == 0 and every piece in pieces { is_piece(grid, level, piece) }
+  }
+}
+
 fn pieces_by_level(grid: Grid, step: Step) -> Map<Level, List<Piece>> {
-  claim every level, _ in result { level % step == 0 }
+  claim are_pieces(result, grid, step)
 
   var found = Map<Level, List<Piece>>()
   for row in 0..grid.rows {
     for column in 0..grid.columns {
-      for is_upper in [true, false] {
-        add_pieces(edit found, grid, Triangle { column, row, is_upper }, step)
-      }
+      add_pieces(edit found, grid, Triangle { column, row, is_upper: true }, step)
+      add_pieces(edit found, grid, Triangle { column, row, is_upper: false }, step)
     }
   }
 
@@ -47,38 +65,72 @@ fn pieces_by_level(grid: Grid, step: Step) -> Map<Level, List<Piece>> {
 }
 
 fn add_pieces(edit found: Map<Level, List<Piece>>, grid: Grid, triangle: Triangle, step: Step) {
+  proved require grid.has(triangle) and are_pieces(found, grid, step)
+  claim are_pieces(found, grid, step)
+
   (low, _, high) = grid.corners(triangle)
-  for multiple in low.height.floor_div(step * 1000) + 1..=high.height.floor_div(step * 1000) {
-    level = multiple * step
+  for multiple in low.height.floor_div(step * 1000)..high.height.floor_div(step * 1000) {
+    level = (multiple + 1) * step
     piece = grid.piece(triangle, level) else panic("a level between two corners has a piece")
     found.get_or_insert(level, []).push(piece)
   }
 }
 
 // Each dot has two neighbors, or one where its line leaves the grid.
+type Neighbors = Map<Dot, List<Dot>>
+
+spec fn are_linked(pieces: [Piece], from: Dot, to: Dot) -> Bool {
+  pieces.has(Piece { from, to }) or pieces.has(Piece { from: to, to: from })
+}
+
 fn join(pieces: [Piece]) -> List<List<Dot>> {
-  var neighbors = Map<Dot, List<Dot>>()
+  claim every dots in result {
+    every i in 1..dots.size { are_linked(pieces, dots[i - 1], dots[i]) }
+  }
+
+  var neighbors = Neighbors()
   for piece in pieces {
     neighbors.get_or_insert(piece.from, []).push(piece.to)
     neighbors.get_or_insert(piece.to, []).push(piece.from)
   }
 
   // Open lines go first, so that none is begun in its middle.
-  var starts = neighbors.keys()
-  starts.sort_by(dot => neighbors[dot].size)
+  var starts = List<Dot>()
+  for dot, others in neighbors {
+    if others.size == 1 { starts.push(dot) }
+  }
 
   var lines = List<List<Dot>>()
-  for start in starts {
+  for start in starts + neighbors.keys() {
+    invariant every dot, others in neighbors {
+      every other in others { are_linked(pieces, dot, other) }
+    }
+
     if not neighbors[start].is_empty() { lines.push(follow(edit neighbors, start)) }
   }
 
   lines
 }
 
+spec fn is_neighbor(neighbors: Neighbors, dot: Dot, other: Dot) -> Bool {
+  neighbors.get(dot) is some(others) and others.has(other)
+}
+
 // Walks from `start` to the end of its line, and uses up the pieces on the way.
-fn follow(edit neighbors: Map<Dot, List<Dot>>, start: Dot) -> List<Dot> {
+fn follow(edit neighbors: Neighbors, start: Dot) -> List<Dot> {
+  claim every i in 1..result.size { is_neighbor(old neighbors, result[i - 1], result[i]) }
+  claim every dot, others in neighbors {
+    every other in others { is_neighbor(old neighbors, dot, other) }
+  }
+
   var dots: List<Dot> = [start], here = start
   loop {
+    invariant dots.last() == here
+    invariant every i in 1..dots.size { is_neighbor(old neighbors, dots[i - 1], dots[i]) }
+    invariant every dot, others in neighbors {
+      every other in others { is_neighbor(old neighbors, dot, other) }
+    }
+
     next = neighbors[here].pop() else return dots
     neighbors[next].retain(dot => dot != here)
     dots.push(next)

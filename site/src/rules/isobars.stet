@@ -23,6 +23,9 @@ pub fn pressure_grid(field: Field) -> Grid {
 
 pub fn isobars(grid: Grid, interval: Interval) -> List<Isobar> {
   claim every isobar in result { isobar.hectopascals % interval == 0 }
+  claim every isobar in result {
+    isobar.hectopascals == 1000 + isobar.contour.level and contours.follows(isobar.contour, grid)
+  }
 
   drawn = contours.trace(grid, interval).filter(contour => not is_speck(contour))
   drawn.map(contour => Isobar { hectopascals: datum + contour.level, contour })

@@ -1,4 +1,5 @@
 // The proof that contour lines never cross. None of this runs.
+import ./contours { Contour, follows, is_piece }
 import ./grid {
   Corner, Dot, Grid, Height, Level, Piece, Triangle, crossing, dots_along, square_side,
 }
@@ -240,4 +241,61 @@ pub proof fn contours_never_cross(
   ends_are_crossings(grid, t, n, q)
   same_end(p, a, q, b)
   one_level_to_a_dot(grid, if a.to == 0 { p.from } else { p.to }, m, n)
+}
+
+spec fn segment(contour: Contour, index: Int) -> Piece {
+  require 0 < index < contour.dots.size
+
+  Piece { from: contour.dots[index - 1], to: contour.dots[index] }
+}
+
+proof fn levels_never_meet(
+  grid: Grid,
+  m: Level,
+  p: Piece,
+  a: Weights,
+  n: Level,
+  q: Piece,
+  b: Weights,
+) {
+  require is_piece(grid, m, p) and is_piece(grid, n, q) and m != n
+  claim not meet(p, a, q, b)
+
+  prove every s: Triangle {
+    every t: Triangle {
+      if grid.has(s) and grid.piece(s, m) == p and grid.has(t) and grid.piece(t, n) == q {
+        not meet(p, a, q, b)
+      }
+    }
+  } by {
+    if grid.has(s) and grid.piece(s, m) == p and grid.has(t) and grid.piece(t, n) == q {
+      contours_never_cross(grid, s, m, p, a, t, n, q, b)
+    }
+  }
+}
+
+// The same for whole lines, as the page draws them: no part of one touches any part of a line of
+// another pressure. `isobars` claims what this requires, of all the lines that it returns.
+pub proof fn lines_never_meet(
+  grid: Grid,
+  one: Contour,
+  i: Int,
+  a: Weights,
+  other: Contour,
+  j: Int,
+  b: Weights,
+) {
+  require follows(one, grid) and follows(other, grid) and one.level != other.level
+  require 0 < i < one.dots.size and 0 < j < other.dots.size
+  claim not meet(segment(one, i), a, segment(other, j), b)
+
+  (p, c) = as_piece(grid, one.level, segment(one, i), a)
+  (q, d) = as_piece(grid, other.level, segment(other, j), b)
+  levels_never_meet(grid, one.level, p, c, other.level, q, d)
+}
+
+// A line may run through a piece backward. This gives the same point, on the piece itself.
+spec fn as_piece(grid: Grid, level: Level, part: Piece, weights: Weights) -> (Piece, Weights) {
+  if is_piece(grid, level, part) { return (part, weights) }
+  (Piece { from: part.to, to: part.from }, Weights { from: weights.to, to: weights.from })
 }

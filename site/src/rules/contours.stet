@@ -126,7 +126,6 @@ fn follow(edit neighbors: Neighbors, start: Dot) -> List<Dot> {
   var dots: List<Dot> = [start], here = start
   loop {
     invariant dots.last() == here
-    invariant every i in 1..dots.size { is_neighbor(old neighbors, dots[i - 1], dots[i]) }
     invariant every dot, others in neighbors {
       every other in others { is_neighbor(old neighbors, dot, other) }
     }

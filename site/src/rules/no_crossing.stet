@@ -1,4 +1,10 @@
-// The proof that contour lines never cross. None of this runs.
+// The proof that contour lines never cross. None of this runs. The two `pub` theorems at the end
+// rest on three arguments:
+//
+// 1. A piece stays inside its triangle, so pieces of different triangles can only meet at their
+//    ends.
+// 2. Within one triangle, pieces of different levels keep their order along every side.
+// 3. A dot on a side belongs to one level, so ends that meet are of the same level.
 import ./contours { Contour, follows, is_piece }
 import ./grid {
   Corner, Dot, Grid, Height, Level, Piece, Triangle, crossing, dots_along, square_side,
@@ -229,14 +235,17 @@ pub proof fn contours_never_cross(
   claim if meet(p, a, q, b) { m == n and is_end(a) and is_end(b) }
 
   if not meet(p, a, q, b) { return }
+
+  // Each piece keeps to its own triangle.
   stays_inside(grid, s, m, p)
   stays_inside(grid, t, n, q)
   if not is_end(a) { same_triangle(p, s, a, q, t, b) }
   if not is_end(b) { same_triangle(q, t, b, p, s, a) }
   if s == t and m < n { apart_in_one_triangle(grid, s, m, p, a, n, q, b) }
   if s == t and n < m { apart_in_one_triangle(grid, s, n, q, b, m, p, a) }
-  prove is_end(a) and is_end(b)
 
+  // So they can only have met at their ends.
+  prove is_end(a) and is_end(b)
   ends_are_crossings(grid, s, m, p)
   ends_are_crossings(grid, t, n, q)
   same_end(p, a, q, b)

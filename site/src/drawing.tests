@@ -1,0 +1,54 @@
+// Page tests that measure the picture as the browser lays it out.
+import test_tabs { BoundingBox, BrowserTab, css }
+import ./driving { numbers, open_with, surface }
+import ./rules/samples { front, low }
+
+with test_tabs
+
+// Where each match is, in the map's own units.
+fn boxes(tab: BrowserTab, selector: Str) -> List<BoundingBox> {
+  map = tab.bounding_box(surface)
+  scale = 1200.0 / map.width
+  tab.bounding_boxes(css(selector)).map(box => BoundingBox {
+    x: (box.x - map.x) * scale,
+    y: (box.y - map.y) * scale,
+    width: box.width * scale,
+    height: box.height * scale,
+  })
+}
+
+test "triangles and bumps stand on their line, on its downwind side, in either hemisphere" {
+  tab = open_with([low(600, 400)], fronts: [front(:natural, [(424, 400), (776, 400)])])
+  for (hemisphere, on_north, on_south) in [
+    ("Northern", "bump", "triangle"), ("Southern", "triangle", "bump"),
+  ] {
+    tab.click(hemisphere)
+    expect boxes(tab, ".map .{on_north} .symbol")
+      .all(box => (box.y + box.height).is_near(400.0, 1.0))
+    expect boxes(tab, ".map .{on_south} .symbol").all(box => box.y.is_near(400.0, 1.0))
+  }
+}
+
+test "each symbol colors its own share of the line" {
+  tab = open_with([low(600, 400)], fronts: [front(:natural, [(424, 400), (776, 400)])])
+  sixth = ".map .front > :nth-child(6) .line"
+  expect numbers(tab, sixth, "pathLength") == [8.0]
+    and numbers(tab, sixth, "stroke-dashoffset") == [-5.0]
+}
+
+test "a label sits on the line that it names" {
+  tab = open_with([low(600, 390)])
+  labels = tab.texts(css(".isobar-label"))
+  expect labels.has("996") and labels.has("1008")
+  for i, box in boxes(tab, ".isobar-label") {
+    radius = (box.x + box.width / 2.0 - 600.0).hypot(box.y + box.height / 2.0 - 390.0)
+    pressure = 1013.0 - 24.0 / (1.0 + 0.6 * (radius / 150.0).powi(2)).pow(1.5)
+    expect pressure.to_fixed(0) == labels[i]
+  }
+}
+
+test "the scale bar is 500 km of a map that's 4,800 km wide" {
+  tab = open_with([])
+  expect numbers(tab, ".scale rect:first-child", "width") == [125.0]
+  expect tab.texts(css(".scale text")) == ["500 km"]
+}

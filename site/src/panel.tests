@@ -65,6 +65,8 @@ test "a wind mark shows the speed at its place, in the chosen style" {
     -15.0, 0.0, 15.0, 0.0, -15.0, 0.0, -19.0, -11.0, -10.5, 0.0, -14.5, -11.0, -6.0, 0.0, -8.0,
     -5.5,
   ]
+  tab.click("Southern")
+  expect numbers(tab, mark, "d")[4..8] == [-15.0, 0.0, -19.0, 11.0]
   tab.click("Arrows")
   expect numbers(tab, mark, "d")[0] == -16.7
   tab.click("None")
@@ -100,4 +102,15 @@ test "a front takes the kind that's chosen, before it's drawn or after" {
   tab.click("Swap the warm and cold air")
   expect tab.is_visible("The wind pushes the cold front east.")
     and tab.count(css(".map .cold")) == 5
+}
+
+test "the same slider on two centers makes two steps to undo" {
+  tab = open_with([low(300, 390), high(900, 390)])
+  for _ in 0..2 {
+    tab.press("n")
+    tab.type("Strength", "10")
+  }
+
+  tab.click("Undo")
+  expect readings(tab) == ["L 1003", "H 1037"]
 }

@@ -31,9 +31,7 @@ test "triangles and bumps stand on their line, on its downwind side, in either h
 
 test "each symbol colors its own share of the line" {
   tab = open_with([low(600, 400)], fronts: [front(:natural, [(424, 400), (776, 400)])])
-  sixth = ".map .front > :nth-child(6) .line"
-  expect numbers(tab, sixth, "pathLength") == [8.0]
-    and numbers(tab, sixth, "stroke-dashoffset") == [-5.0]
+  expect numbers(tab, ".map .front > :nth-child(6) .line", "d") == [644.0, 400.0, 688.0, 400.0]
 }
 
 test "a label sits on the line that it names" {

@@ -30,6 +30,28 @@ pub fn stations(line: [Vector], count: Int) -> List<Station> {
   found
 }
 
+// Cuts the line into `count` parts of equal length, each of which has one of those stations in its
+// middle.
+pub fn split(line: [Vector], count: Int) -> List<List<Vector>> {
+  gap = length(line) / F64(count)
+  var parts = List<List<Vector>>(), part: List<Vector> = [line[0]], walked = 0.0
+  for i in 1..line.size {
+    segment = line[i] - line[i - 1]
+    while parts.size < count - 1 {
+      ahead = F64(parts.size + 1) * gap - walked
+      if ahead > segment.length() { break }
+      cut = line[i - 1] + segment.with_length(ahead)
+      parts.push(part + [cut])
+      part = [cut]
+    }
+
+    part.push(line[i])
+    walked += segment.length()
+  }
+
+  parts + [part]
+}
+
 // The same line with the same ends, and its points about `gap` apart.
 pub fn evened(line: [Vector], gap: F64) -> List<Vector> {
   [first, .., last] = line else return line

@@ -20,3 +20,6 @@ test "distance is to the nearest part of a line, which may be its end" {
 
 expect path(rounded(elbow)) == "M0.0 0.0L22.5 0.0L30.0 2.5L30.0 10.0"
 expect path(evened(elbow, 20.0)) == "M0.0 0.0L10.0 0.0L30.0 0.0L30.0 10.0"
+
+expect split(elbow, 2).map(part => path(part))
+  == ["M0.0 0.0L20.0 0.0", "M20.0 0.0L30.0 0.0L30.0 10.0"]

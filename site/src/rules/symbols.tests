@@ -73,3 +73,15 @@ test "a front's motion is put into words" {
   expect describe(symbols_of(front(:cold, line), [], :north))
     == "No wind crosses this front, so it's drawn as stationary."
 }
+
+test "each symbol is in the middle of an equal share of its line" (seed: u32) {
+  for drawn in random_weather(seed).fronts {
+    found = symbols_of(drawn, [], :north)
+    shares = lines.split(drawn.line(), found.size)
+    expect shares.size == found.size
+    for i, share in shares {
+      expect lines.length(share).is_near(lines.length(shares[0]), 1e-6)
+      expect lines.stations(share, 1)[0].at.distance_to(found[i].at) < 1e-6
+    }
+  }
+}

@@ -30,7 +30,14 @@ text {
 .front .bump { color: var(--warm); }
 .front .occluded { color: var(--occluded); }
 .front .symbol { fill: currentColor; }
-.front .line { fill: none; stroke: currentColor; stroke-width: 3.6; stroke-linejoin: round; }
+
+.front .line {
+  fill: none;
+  stroke: currentColor;
+  stroke-width: 3.6;
+  stroke-linecap: round;
+  stroke-linejoin: round;
+}
 
 .low { color: var(--warm); }
 .high { color: var(--cold); }

@@ -61,20 +61,14 @@ pub view Fronts() {
   }
 }
 
-// Each symbol colors its own share of the line, which is one dash of a copy of it.
+// Each symbol colors its own share of the line.
 pub view FrontLine(line: [Vector], symbols: [Symbol]) {
-  live path = lines.path(line)
+  live shares = lines.split(line, symbols.size)
 
   <g class="front">
     for i, symbol in symbols key i {
       <g class="{symbol.look.name} {symbol.shape.name}">
-        <path
-          class="line"
-          d={@path}
-          pathLength={symbols.size}
-          stroke-dasharray="1.02 {symbols.size}"
-          stroke-dashoffset={-i}
-        />
+        <path class="line" d={lines.path(@shares[i])}/>
         <path
           class="symbol"
           d={outline(symbol.shape)}

@@ -76,9 +76,10 @@ pub fn Field.at(self, point: Vector) -> F64 {
     weighted += weight * rise
     weights += weight
 
-    // Troughs fade out toward a center, and do so more gently than its own pressure changes.
+    // Troughs fade out toward a center, at no more than two thirds of the rate at which its own
+    // pressure changes. Any faster, and a front could level the floor of a weak low.
     change = (dome.rise - rise).abs()
-    trough_scale = min(trough_scale, change / (change + trough_depth))
+    trough_scale = min(trough_scale, change / (change + 1.5 * trough_depth))
   }
 
   F64(normal_pressure) + weighted / weights - trough_depth * trough_scale * @trough_share(point)

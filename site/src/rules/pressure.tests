@@ -15,7 +15,7 @@ test "an oval reaches further along its length" {
     .is_near(field.at(Vector { x: 700.0, y: 400.0 }), 1e-6)
 }
 
-test "every center has its own pressure, and is a true peak or pit" (seed: u32) {
+fn expect_true_centers(seed: Int) {
   weather = random_weather(seed)
   field = Field(weather.centers, weather.fronts)
   for center in weather.centers {
@@ -26,6 +26,14 @@ test "every center has its own pressure, and is a true peak or pit" (seed: u32) 
       expect field.slope(at + outward * 8.0).dot(outward) * F64(center.kind.sign) < 0.0
     }
   }
+}
+
+test "every center has its own pressure, and is a true peak or pit" (seed: u32) {
+  expect_true_centers(seed)
+}
+
+test "the weakest low is still a pit with a front right beside it" {
+  expect_true_centers(each(2950, 7770, 10789, 17967, 26729, 28424))
 }
 
 test "the slope turns sharply at a front, toward higher pressure on both sides" {

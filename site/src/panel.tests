@@ -98,10 +98,11 @@ test "a front takes the kind that's chosen, before it's drawn or after" {
   expect tab.is_visible("The wind pushes the warm front east.")
     and tab.count(css(".map .warm")) == 5
   tab.click("Auto")
-  expect tab.count(css(".map .warm")) == 5
-  tab.click("Swap the warm and cold air")
   expect tab.is_visible("The wind pushes the cold front east.")
     and tab.count(css(".map .cold")) == 5
+  tab.click("Swap the warm and cold air")
+  expect tab.is_visible("The wind pushes the warm front east.")
+    and tab.count(css(".map .warm")) == 5
 }
 
 test "the same slider on two centers makes two steps to undo" {

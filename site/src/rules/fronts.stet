@@ -16,13 +16,24 @@ pub table Kind | label: Str | title: Str {
 
 pub Kind is Json
 
-// The cold air is on the side toward the pole, unless the front `is_swapped`.
+// The cold air is on the side toward the pole, or on the west if neither side is, unless the front
+// `is_swapped`.
 pub data Front is Json { kind: Kind, points: List<Point>, is_swapped: Bool = false }
   where 2 <= points.size <= max_points
 
+// The points from the western end, or from the northern if neither end is further west. The weather
+// goes by these, so it can't matter which end the pen began at.
+pub fn Front.course(self) -> List<Point> {
+  claim result == @points or result == @points.reversed()
+  claim result[0] <= result[result.size - 1]
+
+  backward = @points.reversed()
+  if backward < @points { backward } else { @points }
+}
+
 // The smooth line that's drawn, and that the pressure lines kink at.
 pub fn Front.line(self) -> List<Vector> {
-  lines.rounded(lines.rounded(@points.map(point => point.vector())))
+  lines.rounded(lines.rounded(@course().map(point => point.vector())))
 }
 
 pub fn Front.middle(self) -> Vector { @points[@points.size / 2].vector() }

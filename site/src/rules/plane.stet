@@ -52,6 +52,9 @@ pub fn Vector.coordinates(self) -> Text { "{@x.to_fixed(1)} {@y.to_fixed(1)}" }
 pub type Coordinate = Int where -2400 <= it <= 2400
 pub data Point is Json { x: Coordinate, y: Coordinate }
 
+// From west to east, and then from north to south.
+pub Point is Ordered
+
 pub fn Point.near(vector: Vector) -> Point {
   Point {
     x: vector.x.round().to_int_clamped(-2400, 2400),

@@ -10,7 +10,7 @@ pub const symbol_spacing = 44.0
 // that's crossed by less is moving at 0 knots, to the nearest knot, and is drawn as stationary.
 const least_push = 500_000
 
-// The sides of a front, for someone who's walking along it in the direction that it was drawn.
+// The sides of a front, for someone who's walking along its `course`.
 pub type Side = left | right
 
 fn Side.opposite(self) -> Side {
@@ -97,9 +97,11 @@ table moving_look(kind: fronts.Kind, is_toward_cold: Bool) -> Look {
 }
 
 fn cold_side(front: Front, hemisphere: Hemisphere) -> Side {
-  runs_east = front.points[front.points.size - 1].x >= front.points[0].x
-  poleward: Side = if runs_east == (hemisphere == :north) { :left } else { :right }
-  if front.is_swapped { poleward.opposite() } else { poleward }
+  // A course runs east, with the north on its left, or else due south, with the west on its right.
+  course = front.course()
+  runs_east = course[0].x < course[course.size - 1].x
+  usual: Side = if runs_east and hemisphere == :north { :left } else { :right }
+  if front.is_swapped { usual.opposite() } else { usual }
 }
 
 // A front's symbols, in order. Each is in the middle of an equal share of the line.
@@ -117,6 +119,14 @@ pub fn symbols(front: Front, air: Air) -> List<Symbol> {
   }
 
   found
+}
+
+// A front has the same line and the same symbols, whichever end it was drawn from.
+pub proof fn either_way_round(front: Front, backward: Front, air: Air) {
+  require backward.points == front.points.reversed()
+  require backward.kind == front.kind and backward.is_swapped == front.is_swapped
+  claim identical(backward.line(), front.line())
+  claim identical(symbols(backward, air), symbols(front, air))
 }
 
 // Says in words which way each part of a front is going. A stray stationary symbol, where the wind

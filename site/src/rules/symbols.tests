@@ -23,9 +23,35 @@ test "a line through a low is cold on its west and warm on its east, in either h
   }
 }
 
-test "the direction in which a front was drawn makes no difference" {
+test "a line that's drawn westward through a low is still warm on its east" {
   found = symbols_of(front(:natural, [(776, 400), (424, 400)]), [low(600, 400)], :north)
-  expect found[..4].all(it => it.look == :warm and it.facing == north)
+  on_east = found.filter(it => it.at.x > 600.0)
+  expect on_east.size == 4 and on_east.all(it => it.look == :warm and it.facing == north)
+}
+
+test "a line from a low straight toward the equator is a cold front, whichever way it's drawn" {
+  (hemisphere, from, to) = each((Hemisphere.north, 250, 600), (Hemisphere.south, 600, 250))
+  line = [(600, from), (600, to)]
+  for drawn in [front(:natural, line), front(:natural, line.reversed())] {
+    found = symbols_of(drawn, [low(600, from)], hemisphere)
+    expect found.size == 8 and found.all(it => it.look == :cold and it.facing.east == 1000)
+  }
+}
+
+// With so few places, a front's ends are often on one meridian, or even at one point.
+type Place = Int where 0 <= it <= 2
+type Bends = List<(Place, Place)> where 2 <= it.size <= 6
+
+test "the direction in which a front was drawn makes no difference" (
+  bends: Bends,
+  kind: fronts.Kind,
+  hemisphere: Hemisphere,
+) {
+  line = bends.map(((column, row)) => (450 + column * 150, 250 + row * 150))
+  for weather in [[low(600, 250)][..], []] {
+    expect symbols_of(front(kind, line), weather, hemisphere)
+      == symbols_of(front(kind, line.reversed()), weather, hemisphere)
+  }
 }
 
 test "swapping the air changes the symbols, and not their side" {

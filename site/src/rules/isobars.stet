@@ -73,7 +73,7 @@ fn label_spots(line: [Vector]) -> List<Station> {
   for i in 1..stations.size - 1 {
     (before, after) = (stations[i - 1], stations[i + 1])
     if before.heading.dot(after.heading) > 0.7 {
-      spots.push(Station { at: stations[i].at, heading: (after.at - before.at).with_length(1.0) })
+      spots.push(Station { ..stations[i], heading: (after.at - before.at).with_length(1.0) })
     }
   }
 

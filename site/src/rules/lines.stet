@@ -2,7 +2,16 @@
 import ./plane { Vector }
 
 // A place on a line, and the direction in which the line runs there, which has a length of 1.
-pub data Station { at: Vector, heading: Vector }
+// It's on the segment that ends at the line's point number `segment`.
+pub data Station { at: Vector, heading: Vector, segment: Int }
+
+pub spec fn is_on(station: Station, line: [Vector]) -> Bool {
+  if not 0 < station.segment < line.size { return false }
+  (from, to) = (line[station.segment - 1], line[station.segment])
+  identical(station.heading, (to - from).with_length(1.0)) and any ahead: F64 {
+    0.0 <= ahead < from.distance_to(to) and identical(station.at, from + station.heading * ahead)
+  }
+}
 
 pub fn length(line: [Vector]) -> F64 {
   var total = 0.0
@@ -13,15 +22,18 @@ pub fn length(line: [Vector]) -> F64 {
 // Cuts the line into `count` equal lengths, and gives the middle of each. A line that has no length
 // has no stations.
 pub fn stations(line: [Vector], count: Int) -> List<Station> {
+  claim every station in result { is_on(station, line) }
+
   gap = length(line) / F64(count)
   var found = List<Station>(), walked = 0.0
   for i in 1..line.size {
     segment = line[i] - line[i - 1]
     heading = segment.with_length(1.0)
     while found.size < count {
-      ahead = (F64(found.size) + 0.5) * gap - walked
-      if ahead >= segment.length() { break }
-      found.push(Station { at: line[i - 1] + heading * ahead, heading })
+      // Rounding could put a station that's on a corner just behind this segment.
+      ahead = max((F64(found.size) + 0.5) * gap - walked, 0.0)
+      if not ahead < segment.length() { break }
+      found.push(Station { at: line[i - 1] + heading * ahead, heading, segment: i })
     }
 
     walked += segment.length()

@@ -6,6 +6,7 @@ test "stations are evenly spaced along a line, round its corners" {
   expect found.map(station => station.at.coordinates())
     == ["5.0 0.0", "15.0 0.0", "25.0 0.0", "30.0 5.0"]
   expect found.map(station => station.heading.degrees()) == [0.0, 0.0, 0.0, 90.0]
+  expect found.map(station => station.segment) == [1, 1, 1, 2]
 }
 
 test "a repeated point has no station, and nor does a line of no length" {

@@ -56,6 +56,7 @@ pub fn symbol(
   spec is_moving = to_right(heading, wind).abs() >= 500_000
 
   // A symbol stands square to its line, on the side that the wind blows toward.
+  claim identical(result.at, at)
   claim along(result.facing, heading) == 0
   claim if is_moving { along(result.facing, wind) > 0 }
   claim (result.look == :stationary) == not is_moving
@@ -65,6 +66,12 @@ pub fn symbol(
   claim if result.look == :warm { result.shape == :bump }
   claim if is_moving and kind == :cold { result.look == :cold }
   claim if is_moving and kind == :warm { result.look == :warm }
+  claim if is_moving { (result.look == :occluded) == (kind == :occluded) }
+
+  // On Auto, a front is cold just where the wind takes it away from its cold air.
+  claim if is_moving and kind == :natural {
+    (result.look == :cold) == ((to_right(heading, wind) > 0) == (cold_side == :left))
+  }
 
   alternating: Shape = if is_odd { :bump } else { :triangle }
   side = downwind(heading, wind) else {
@@ -104,18 +111,49 @@ fn cold_side(front: Front, hemisphere: Hemisphere) -> Side {
   if front.is_swapped { usual.opposite() } else { usual }
 }
 
+// Whether a symbol is on the line, and square to the line's own heading at that place.
+pub spec fn stands_on(it: Symbol, line: [Vector]) -> Bool {
+  any station: Station {
+    heading = Arrow.near(station.heading * 1000.0)
+    lines.is_on(station, line)
+      and identical(it.at, station.at)
+      and along(it.facing, heading) == 0
+      and along(it.facing, it.facing) == along(heading, heading)
+  }
+}
+
+// Whether half a knot or more of this wind blows the way that a symbol faces, or else the symbol is
+// stationary, and less than that blows either way.
+pub spec fn goes_with(it: Symbol, wind: Arrow) -> Bool {
+  push = along(it.facing, wind)
+  if it.look == :stationary { push.abs() < 500_000 } else { push >= 500_000 }
+}
+
+pub spec fn is_drawn_as(it: Symbol, kind: fronts.Kind) -> Bool {
+  match it.look {
+    :cold => it.shape == :triangle and kind is :cold | :natural
+    :warm => it.shape == :bump and kind is :warm | :natural
+    :occluded => kind == :occluded
+    :stationary => true
+  }
+}
+
 // A front's symbols, in order. Each is in the middle of an equal share of the line.
 pub fn symbols(front: Front, air: Air) -> List<Symbol> {
-  line = front.line()
+  claim every it in result { stands_on(it, front.line()) }
+  claim every it in result { goes_with(it, air.exact_wind(it.at)) }
+  claim every it in result { is_drawn_as(it, front.kind) }
+
+  spread(front.line(), front.kind, cold_side(front, air.hemisphere), air)
+}
+
+fn spread(line: [Vector], kind: fronts.Kind, cold: Side, air: Air) -> List<Symbol> {
   count = (lines.length(line) / symbol_spacing).round().to_int_clamped(2, 1000)
-  cold = cold_side(front, air.hemisphere)
 
   var found = List<Symbol>()
   for i, station in lines.stations(line, count) {
     heading = Arrow.near(station.heading * 1000.0)
-    found.push(
-      symbol(station.at, heading, air.exact_wind(station.at), front.kind, cold, i % 2 == 1)
-    )
+    found.push(symbol(station.at, heading, air.exact_wind(station.at), kind, cold, i % 2 == 1))
   }
 
   found
@@ -127,6 +165,8 @@ pub proof fn either_way_round(front: Front, backward: Front, air: Air) {
   require backward.kind == front.kind and backward.is_swapped == front.is_swapped
   claim identical(backward.line(), front.line())
   claim identical(symbols(backward, air), symbols(front, air))
+
+  prove backward.course() == front.course()
 }
 
 // Says in words which way each part of a front is going. A stray stationary symbol, where the wind

@@ -1,4 +1,5 @@
 import ./centers { Center }
+import ./plane { Point }
 import ./pressure { Field }
 import ./samples { front, high, low, random_weather }
 
@@ -51,6 +52,22 @@ test "the direction in which a front was drawn makes no difference" (
   for weather in [[low(600, 250)][..], []] {
     expect symbols_of(front(kind, line), weather, hemisphere)
       == symbols_of(front(kind, line.reversed()), weather, hemisphere)
+  }
+}
+
+test "at any slant, symbols are square to a front, and its triangles face away from the pole" {
+  hemisphere = each(Hemisphere.north, Hemisphere.south)
+  weather = each([low(600, 400)][..], [])
+  for degrees in 5..360 by 10 {
+    reach = Point.near(Vector.toward(F64(degrees)) * 176.0)
+    drawn = front(:natural, [(600 - reach.x, 400 - reach.y), (600 + reach.x, 400 + reach.y)])
+    found = symbols_of(drawn, weather, hemisphere)
+    expect found.size == 8 and found.count(it => it.shape == :triangle) == 4
+    for it in found {
+      expect it.facing.vector().length().is_near(1000.0, 1.0)
+      expect it.facing.vector().dot(reach.vector() / 176.0).abs() < 1.0
+      expect (it.shape == :triangle) == ((it.facing.south > 0) == (hemisphere == :north))
+    }
   }
 }
 

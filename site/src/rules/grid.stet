@@ -3,6 +3,7 @@
 // Each square of a grid is cut into two triangles, and a contour crosses a triangle in one straight
 // piece. Everything is a whole number, and the page draws those very numbers, so no rounding comes
 // after what no_crossing.stet proves.
+import ./plane { Vector }
 
 // The side of a square, in the map's units and in the finer dots that contours are drawn in.
 pub const square_units = 6
@@ -26,6 +27,9 @@ pub data Triangle { column: Index, row: Index, is_upper: Bool }
 pub data Corner { column: Int, row: Int, height: Height }
 pub data Dot { x: Int, y: Int }
 pub data Piece { from: Dot, to: Dot }
+
+// Where a dot is, in the map's units.
+pub fn Dot.vector(self) -> Vector { Vector { x: F64(@x), y: F64(@y) } / F64(dots_per_unit) }
 
 pub fn Grid.of(columns: Index, rows: Index, height_at: fn(Int, Int) -> F64) -> Grid {
   var heights = List<Height>()

@@ -1,7 +1,7 @@
 // Lines of equal pressure, and the places for their labels.
 import ./contours { Contour }
-import ./grid { Grid, dots_per_unit, square_units }
-import ./lines { Station }
+import ./grid { Dot, Grid, square_units }
+import ./lines
 import ./plane { Vector }
 import ./pressure { Field }
 
@@ -13,7 +13,11 @@ pub const intervals: List<Interval> = [2, 4, 5, 8, 10]
 const datum = 1000
 
 pub data Isobar { hectopascals: Int, contour: Contour }
-pub data Label { hectopascals: Int, at: Vector, degrees: F64 }
+
+// A label is centered on one of its line's own dots, so that a proof can tell which line it's on.
+pub data Label { hectopascals: Int, dot: Dot, degrees: F64 }
+
+pub fn Label.at(self) -> Vector { @dot.vector() }
 
 pub fn pressure_grid(field: Field) -> Grid {
   Grid.of(plane.width / square_units, plane.height / square_units, (column, row) => {
@@ -34,8 +38,12 @@ pub fn isobars(grid: Grid, interval: Interval) -> List<Isobar> {
 // A line that runs along the floor of a trough leaves tiny rings there, which look like knots.
 fn is_speck(contour: Contour) -> Bool { contour.is_closed() and contour.dots.size < 24 }
 
-pub fn Isobar.line(self) -> List<Vector> {
-  @contour.dots.map(dot => Vector { x: F64(dot.x), y: F64(dot.y) } / F64(dots_per_unit))
+pub fn Isobar.line(self) -> List<Vector> { @contour.dots.map(dot => dot.vector()) }
+
+pub spec fn is_on_its_line(label: Label, all: [Isobar]) -> Bool {
+  any isobar in all {
+    label.hectopascals == isobar.hectopascals and isobar.contour.dots.has(label.dot)
+  }
 }
 
 const label_spacing = 46.0
@@ -44,36 +52,42 @@ const repeat_spacing = 430.0
 // Labels each line where there's room, and again further along if it's a long one. `is_clear` says
 // whether a place is free of everything else on the map.
 pub fn labels(all: [Isobar], is_clear: fn(Vector) -> Bool) -> List<Label> {
-  claim every label in result {
-    any isobar in all { label.hectopascals == isobar.hectopascals }
-  }
+  claim every label in result { is_on_its_line(label, all) }
 
   var placed = List<Label>()
   for isobar in all {
     first = placed.size
     for spot in label_spots(isobar.line()) {
-      if placed[first..].any(label => label.at.distance_to(spot.at) < repeat_spacing) { continue }
-      if placed.any(label => label.at.distance_to(spot.at) < label_spacing) { continue }
-      if not spot.at.is_on_sheet(margin: 28.0) or not is_clear(spot.at) { continue }
-      placed.push(Label {
-        hectopascals: isobar.hectopascals,
-        at: spot.at,
-        degrees: upright(spot.heading),
-      })
+      dot = isobar.contour.dots[spot.index]
+      at = dot.vector()
+      if placed[first..].any(label => label.at().distance_to(at) < repeat_spacing) { continue }
+      if placed.any(label => label.at().distance_to(at) < label_spacing) { continue }
+      if not at.is_on_sheet(margin: 28.0) or not is_clear(at) { continue }
+      placed.push(Label { hectopascals: isobar.hectopascals, dot, degrees: upright(spot.heading) })
     }
   }
 
   placed
 }
 
+// One of a line's points, and the way that the line runs on either side of it.
+data Spot { index: Int, heading: Vector }
+
 // The places where a line is straight enough to write on, with the most nearly level first.
-fn label_spots(line: [Vector]) -> List<Station> {
+fn label_spots(line: [Vector]) -> List<Spot> {
   stations = lines.stations(line, (lines.length(line) / 16.0).to_int_clamped(0, 10_000))
-  var spots = List<Station>()
+  var spots = List<Spot>()
   for i in 1..stations.size - 1 {
-    (before, after) = (stations[i - 1], stations[i + 1])
+    (before, here, after) = (stations[i - 1], stations[i], stations[i + 1])
     if before.heading.dot(after.heading) > 0.7 {
-      spots.push(Station { ..stations[i], heading: (after.at - before.at).with_length(1.0) })
+      (start, end) = (here.segment - 1, here.segment)
+      index = if here.at.distance_to(line[start]) < here.at.distance_to(line[end]) {
+        start
+      } else {
+        end
+      }
+
+      spots.push(Spot { index, heading: (after.at - before.at).with_length(1.0) })
     }
   }
 
@@ -87,5 +101,6 @@ fn upright(heading: Vector) -> F64 {
 // The outline of the gap that a label needs in the lines.
 pub fn Label.gap(self) -> List<Vector> {
   (along, across) = (Vector.toward(@degrees) * 19.0, Vector.toward(@degrees + 90.0) * 7.0)
-  [@at - along - across, @at + along - across, @at + along + across, @at - along + across]
+  at = @at()
+  [at - along - across, at + along - across, at + along + across, at - along + across]
 }

@@ -14,7 +14,8 @@ test "a low of 989 has a line at each multiple of the interval from there up to 
 
 test "labels keep off the places that aren't clear" {
   found = labels(isobars(pressure_grid(Field([low(600, 390)], [])), 4), at => at.y > 390.0)
-  expect found.size >= 4 and found.all(label => label.at.y > 390.0 and label.degrees.abs() <= 90.0)
+  expect found.size >= 4
+    and found.all(label => label.at().y > 390.0 and label.degrees.abs() <= 90.0)
 }
 
 test "a label is on a line of its own pressure, and clear of the others" {
@@ -24,9 +25,9 @@ test "a label is on a line of its own pressure, and clear of the others" {
     found = labels(all, _ => true)
     expect not found.is_empty()
     for label in found {
-      nearest = all.min_by(it => (lines.distance(it.line(), label.at) * 1000.0).to_int_clamped())
+      nearest = all.min_by(it => (lines.distance(it.line(), label.at()) * 1000.0).to_int_clamped())
       expect nearest?.hectopascals == label.hectopascals
-      expect found.count(other => other.at.distance_to(label.at) < 40.0) == 1
+      expect found.count(other => other.at().distance_to(label.at()) < 40.0) == 1
     }
   }
 }

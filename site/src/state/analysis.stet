@@ -25,7 +25,7 @@ pub live front_symbols = document.chart.fronts.map(front => symbols.symbols(fron
 pub live labels = isobars.labels(@pressure_lines, point => is_clear(point))
 
 pub live wind_marks = barbs.wind_marks(@air, point => {
-  is_clear(point) and @labels.all(label => label.at.distance_to(point) > 32.0)
+  is_clear(point) and @labels.all(label => label.at().distance_to(point) > 32.0)
 })
 
 live all_symbols = @front_symbols.flat_map(found => found)

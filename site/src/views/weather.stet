@@ -22,7 +22,7 @@ pub view PressureLines() {
     </g>
   </g>
   for i, label in analysis.labels key i {
-    <text class="isobar-label" transform={placed(label.at, label.degrees)}>
+    <text class="isobar-label" transform={placed(label.at(), label.degrees)}>
       "{label.hectopascals}"
     </text>
   }

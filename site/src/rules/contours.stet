@@ -31,13 +31,46 @@ pub spec fn follows(contour: Contour, grid: Grid) -> Bool {
   }
 }
 
+// Whether a line comes to no dot twice, except to close a ring that has three sides or more.
+pub spec fn is_simple(dots: [Dot]) -> Bool {
+  every j in 0..dots.size {
+    every i in 0..j {
+      dots[i] != dots[j] or (i == 0 and j == dots.size - 1 and j >= 3)
+    }
+  }
+}
+
+pub spec fn share_no_dot(one: [Dot], other: [Dot]) -> Bool {
+  every dot in one { not other.has(dot) }
+}
+
+pub spec fn keep_apart(one: Contour, other: Contour) -> Bool {
+  one.level != other.level or share_no_dot(one.dots, other.dots)
+}
+
+pub spec fn all_keep_apart(all: [Contour]) -> Bool {
+  every k, one in all {
+    every l, other in all { k == l or keep_apart(one, other) }
+  }
+}
+
 // The grid's contours at every multiple of `step`.
 pub fn trace(grid: Grid, step: Step) -> List<Contour> {
   claim every contour in result { contour.level % step == 0 and follows(contour, grid) }
+  claim every contour in result { is_simple(contour.dots) }
+  claim all_keep_apart(result)
 
+  by_level = pieces_by_level(grid, step)
   var contours = List<Contour>()
-  for level, pieces in pieces_by_level(grid, step) {
-    for dots in join(pieces) { contours.push(Contour { level, dots }) }
+  for level, pieces in by_level {
+    invariant every contour in contours { contour.level % step == 0 and follows(contour, grid) }
+    invariant all_keep_apart(contours)
+    invariant every contour in contours { not _rest.has(contour.level) }
+
+    lines = join(pieces).map(dots => Contour { level, dots })
+    prove all_keep_apart(lines)
+    prove every line in lines { follows(line, grid) }
+    contours.append(lines)
   }
 
   contours.sort_by(contour => contour.level)
@@ -88,6 +121,11 @@ fn join(pieces: [Piece]) -> List<List<Dot>> {
     every i in 1..dots.size { are_linked(pieces, dots[i - 1], dots[i]) }
   }
 
+  claim every dots in result { is_simple(dots) }
+  claim every k, one in result {
+    every l, other in result { k == l or share_no_dot(one, other) }
+  }
+
   var neighbors = Neighbors()
   for piece in pieces {
     neighbors.get_or_insert(piece.from, []).push(piece.to)
@@ -106,7 +144,11 @@ fn join(pieces: [Piece]) -> List<List<Dot>> {
       every other in others { are_linked(pieces, dot, other) }
     }
 
-    if not neighbors[start].is_empty() { lines.push(follow(edit neighbors, start)) }
+    invariant every dots in lines {
+      every dot in dots { not neighbors.has(dot) }
+    }
+
+    if neighbors.has(start) { lines.push(follow(edit neighbors, start)) }
   }
 
   lines
@@ -116,23 +158,33 @@ spec fn is_neighbor(neighbors: Neighbors, dot: Dot, other: Dot) -> Bool {
   neighbors.get(dot) is some(others) and others.has(other)
 }
 
-// Walks from `start` to the end of its line, and uses up the pieces on the way.
+// Walks from `start` to the end of its line, and uses up the dots on the way.
 fn follow(edit neighbors: Neighbors, start: Dot) -> List<Dot> {
   claim every i in 1..result.size { is_neighbor(old neighbors, result[i - 1], result[i]) }
-  claim every dot, others in neighbors {
-    every other in others { is_neighbor(old neighbors, dot, other) }
-  }
+  claim is_simple(result)
+  claim every dot in result { (old neighbors).has(dot) and not neighbors.has(dot) }
+  claim every dot, others in neighbors { (old neighbors).get(dot) == others }
 
-  var dots: List<Dot> = [start], here = start
+  var dots = List<Dot>(), here = start
   loop {
-    invariant dots.last() == here
-    invariant every dot, others in neighbors {
-      every other in others { is_neighbor(old neighbors, dot, other) }
+    invariant if dots.last() is some(last) {
+      dots[0] == start and is_neighbor(old neighbors, last, here)
+    } else {
+      here == start
     }
 
-    next = neighbors[here].pop() else return dots
-    neighbors[next].retain(dot => dot != here)
-    dots.push(next)
-    here = next
+    invariant every i in 1..dots.size { is_neighbor(old neighbors, dots[i - 1], dots[i]) }
+    invariant every dot in dots { (old neighbors).has(dot) and not neighbors.has(dot) }
+    invariant every dot, others in neighbors { (old neighbors).get(dot) == others }
+    invariant every j in 0..dots.size {
+      every i in 0..j { dots[i] != dots[j] }
+    }
+
+    others = neighbors.swap_remove(here) else panic("a line only goes on to an unused dot")
+    dots.push(here)
+    here = others.last_where(dot => neighbors.has(dot)) else {
+      if dots.size >= 3 and others.has(start) { dots.push(start) }
+      return dots
+    }
   }
 }

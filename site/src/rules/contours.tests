@@ -44,8 +44,9 @@ test "the lines use every piece once, and nothing else" (bumps: [Bump; 20]) {
       expect unused.swap_remove((level, from, to)) or unused.swap_remove((level, to, from))
     }
 
-    end = contour.dots[0]
-    expect contour.is_closed() or end.x % 2400 == 0 or end.y % 1800 == 0
+    for end in [contour.dots[0], contour.dots[contour.dots.size - 1]] {
+      expect contour.is_closed() or end.x % 2400 == 0 or end.y % 1800 == 0
+    }
   }
 
   expect unused.is_empty()

@@ -31,6 +31,11 @@ pub fn isobars(grid: Grid, interval: Interval) -> List<Isobar> {
     isobar.hectopascals == 1000 + isobar.contour.level and contours.follows(isobar.contour, grid)
   }
 
+  claim every isobar in result { contours.is_simple(isobar.contour.dots) }
+  claim every k, one in result {
+    every l, other in result { k == l or contours.keep_apart(one.contour, other.contour) }
+  }
+
   drawn = contours.trace(grid, interval).filter(contour => not is_speck(contour))
   drawn.map(contour => Isobar { hectopascals: datum + contour.level, contour })
 }

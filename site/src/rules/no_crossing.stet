@@ -1,14 +1,16 @@
-// The proof that contour lines never cross. None of this runs. The two `pub` theorems at the end
-// rest on three arguments:
+// The proof that contour lines never cross. None of this runs. The theorem at the end, about the
+// lines that the page draws, rests on four arguments:
 //
 // 1. A piece stays inside its triangle, so pieces of different triangles can only meet at their
 //    ends.
 // 2. Within one triangle, pieces of different levels keep their order along every side.
 // 3. A dot on a side belongs to one level, so ends that meet are of the same level.
-import ./contours { Contour, follows, is_piece }
+// 4. The lines of one level use each dot once, so ends that meet are a joint of one line.
+import ./contours { Contour, follows, is_piece, is_simple, keep_apart }
 import ./grid {
   Corner, Dot, Grid, Height, Level, Piece, Triangle, crossing, dots_along, square_side,
 }
+import ./isobars { Interval }
 
 // A point of a piece is a weighted mean of its two ends. Pieces whose ends are whole numbers can
 // only meet at a fraction of the way along, so whole weights reach every point that matters.
@@ -211,9 +213,13 @@ proof fn one_level_to_a_dot(grid: Grid, dot: Dot, m: Level, n: Level) {
   claim m == n
 }
 
+spec fn end_of(piece: Piece, weights: Weights) -> Dot {
+  if weights.to == 0 { piece.from } else { piece.to }
+}
+
 proof fn same_end(p: Piece, a: Weights, q: Piece, b: Weights) {
   require meet(p, a, q, b) and is_end(a) and is_end(b)
-  claim (if a.to == 0 { p.from } else { p.to }) == (if b.to == 0 { q.from } else { q.to })
+  claim end_of(p, a) == end_of(q, b)
 }
 
 // Whatever the heights, two different pieces only ever meet end to end, and then they're of the
@@ -249,7 +255,7 @@ pub proof fn contours_never_cross(
   ends_are_crossings(grid, s, m, p)
   ends_are_crossings(grid, t, n, q)
   same_end(p, a, q, b)
-  one_level_to_a_dot(grid, if a.to == 0 { p.from } else { p.to }, m, n)
+  one_level_to_a_dot(grid, end_of(p, a), m, n)
 }
 
 spec fn segment(contour: Contour, index: Int) -> Piece {
@@ -258,7 +264,8 @@ spec fn segment(contour: Contour, index: Int) -> Piece {
   Piece { from: contour.dots[index - 1], to: contour.dots[index] }
 }
 
-proof fn levels_never_meet(
+// The same, without naming the triangles.
+proof fn pieces_meet_end_to_end(
   grid: Grid,
   m: Level,
   p: Piece,
@@ -267,24 +274,63 @@ proof fn levels_never_meet(
   q: Piece,
   b: Weights,
 ) {
-  require is_piece(grid, m, p) and is_piece(grid, n, q) and m != n
-  claim not meet(p, a, q, b)
+  require is_piece(grid, m, p) and is_piece(grid, n, q) and meet(p, a, q, b)
+  claim m == n and (p == q or (is_end(a) and is_end(b)))
 
   prove every s: Triangle {
     every t: Triangle {
       if grid.has(s) and grid.piece(s, m) == p and grid.has(t) and grid.piece(t, n) == q {
-        not meet(p, a, q, b)
+        m == n and (p == q or (is_end(a) and is_end(b)))
       }
     }
   } by {
     if grid.has(s) and grid.piece(s, m) == p and grid.has(t) and grid.piece(t, n) == q {
-      contours_never_cross(grid, s, m, p, a, t, n, q, b)
+      if s != t or m != n { contours_never_cross(grid, s, m, p, a, t, n, q, b) }
     }
   }
 }
 
-// The same for whole lines, as the page draws them: no part of one touches any part of a line of
-// another pressure. `isobars` claims what this requires, of all the lines that it returns.
+// A line may run through a piece backward. This gives the same point, on the piece itself.
+spec fn as_piece(grid: Grid, level: Level, part: Piece, weights: Weights) -> (Piece, Weights) {
+  if is_piece(grid, level, part) { return (part, weights) }
+  (Piece { from: part.to, to: part.from }, Weights { from: weights.to, to: weights.from })
+}
+
+// Two segments that meet are of one level, and either are the same piece or meet at a dot.
+proof fn segments_meet_at_dots(
+  grid: Grid,
+  one: Contour,
+  i: Int,
+  a: Weights,
+  other: Contour,
+  j: Int,
+  b: Weights,
+) {
+  require follows(one, grid) and follows(other, grid)
+  require 0 < i < one.dots.size and 0 < j < other.dots.size
+  require meet(segment(one, i), a, segment(other, j), b)
+  claim one.level == other.level
+  claim {
+    (p, q) = (segment(one, i), segment(other, j))
+    p == q
+      or (p.from == q.to and p.to == q.from)
+      or (is_end(a) and is_end(b) and end_of(p, a) == end_of(q, b))
+  }
+
+  (p, c) = as_piece(grid, one.level, segment(one, i), a)
+  (q, d) = as_piece(grid, other.level, segment(other, j), b)
+  pieces_meet_end_to_end(grid, one.level, p, c, other.level, q, d)
+  if is_end(a) and is_end(b) { same_end(segment(one, i), a, segment(other, j), b) }
+}
+
+// Whether two points of a line are just where one segment ends and the next begins. In a ring, the
+// first segment comes after the last.
+spec fn is_joint(line: Contour, i: Int, a: Weights, j: Int, b: Weights) -> Bool {
+  (j == i + 1 and a.from == 0 and b.to == 0)
+    or (line.is_closed() and i == 1 and j == line.dots.size - 1 and a.to == 0 and b.from == 0)
+}
+
+// No part of a line touches any part of another, even of the same level.
 pub proof fn lines_never_meet(
   grid: Grid,
   one: Contour,
@@ -294,17 +340,54 @@ pub proof fn lines_never_meet(
   j: Int,
   b: Weights,
 ) {
-  require follows(one, grid) and follows(other, grid) and one.level != other.level
+  require follows(one, grid) and follows(other, grid) and keep_apart(one, other)
   require 0 < i < one.dots.size and 0 < j < other.dots.size
   claim not meet(segment(one, i), a, segment(other, j), b)
 
-  (p, c) = as_piece(grid, one.level, segment(one, i), a)
-  (q, d) = as_piece(grid, other.level, segment(other, j), b)
-  levels_never_meet(grid, one.level, p, c, other.level, q, d)
+  if not meet(segment(one, i), a, segment(other, j), b) { return }
+  segments_meet_at_dots(grid, one, i, a, other, j, b)
 }
 
-// A line may run through a piece backward. This gives the same point, on the piece itself.
-spec fn as_piece(grid: Grid, level: Level, part: Piece, weights: Weights) -> (Piece, Weights) {
-  if is_piece(grid, level, part) { return (part, weights) }
-  (Piece { from: part.to, to: part.from }, Weights { from: weights.to, to: weights.from })
+// Nor does a line cross itself, touch itself or double back.
+proof fn line_never_meets_itself(
+  grid: Grid,
+  line: Contour,
+  i: Int,
+  a: Weights,
+  j: Int,
+  b: Weights,
+) {
+  require follows(line, grid) and is_simple(line.dots) and 0 < i < j < line.dots.size
+  claim if meet(segment(line, i), a, segment(line, j), b) { is_joint(line, i, a, j, b) }
+
+  if not meet(segment(line, i), a, segment(line, j), b) { return }
+  segments_meet_at_dots(grid, line, i, a, line, j, b)
+}
+
+// Pressure lines never cross. Take any point on segment `i` of line `k`, and any on a later segment
+// or a later line. If they're the same point, it's only a joint of one line.
+pub proof fn isobars_never_cross(
+  grid: Grid,
+  interval: Interval,
+  k: Int,
+  i: Int,
+  a: Weights,
+  l: Int,
+  j: Int,
+  b: Weights,
+) {
+  spec all = isobars.isobars(grid, interval)
+
+  require 0 <= k <= l < all.size and (k < l or i < j)
+  require 0 < i < all[k].contour.dots.size and 0 < j < all[l].contour.dots.size
+
+  claim if meet(segment(all[k].contour, i), a, segment(all[l].contour, j), b) {
+    k == l and is_joint(all[k].contour, i, a, j, b)
+  }
+
+  if k == l {
+    line_never_meets_itself(grid, all[k].contour, i, a, j, b)
+  } else {
+    lines_never_meet(grid, all[k].contour, i, a, all[l].contour, j, b)
+  }
 }

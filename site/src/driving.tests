@@ -18,8 +18,12 @@ fn open_sea() -> Country {
 pub fn open_with(weather: [Center], fronts: [Front] = []) -> BrowserTab {
   var centers = Centers()
   for center in weather { centers.add(center) }
+  open_chart(Chart { country: open_sea(), centers, fronts })
+}
+
+pub fn open_chart(chart: Chart) -> BrowserTab {
   tab = open_blank_tab()
-  tab.store(:local, "chart", json.encode(Chart { country: open_sea(), centers, fronts }))
+  tab.store(:local, "chart", json.encode(chart))
   tab.visit("/")
   tab
 }

@@ -1,6 +1,9 @@
 // Page tests for paper and for small screens.
 import test_tabs { css, open_tab }
-import ./driving { draw }
+import ./driving { draw, open_chart, surface }
+import ./rules/country { Town }
+import ./rules/plane { Point }
+import ./rules/scenes
 
 with test_tabs
 
@@ -21,6 +24,33 @@ test "a printout is the chart alone, and fits on one page with any number of tow
     expect sheet.y + sheet.height <= 718.0 and sheet.width >= 700.0
     tab.set_printing(false)
     tab.resize(1280, 800)
+  }
+}
+
+test "long names shrink the printed map, which keeps its shape and is clear of the forecasts" {
+  set_time_limit(2m)
+  (count, name) = each((7, "Wwwwwwwwwwww Mmmmmmmmmm0"), (12, "WWWWWWWWWWWWWWWWWWWWWWWW"))
+  var chart = scenes.first_chart()
+  chart.country.name = name
+  chart.country.towns =
+    List.filled_by(count, i => Town { name, at: Point { x: 200 + i * 70, y: 100 + i * 50 } })
+  tab = open_chart(chart)
+  tab.resize(979, 718)
+  tab.set_printing(true)
+
+  (map, forecasts) = (tab.bounding_box(css(".picture")), tab.bounding_boxes(css(".forecasts li")))
+  expect map.width >= 600.0 and (map.width / map.height).is_near(1200.0 / 780.0, 0.005)
+  expect tab.bounding_box(surface) == map
+  expect forecasts.size == count
+  for box in forecasts {
+    expect box.y > map.y + map.height and box.y + box.height <= 718.0 and box.x + box.width <= 979.0
+    expect forecasts.count(other => other.overlaps(box)) == 1
+  }
+
+  // Nothing is cut off a name, so the pressure that follows it still shows.
+  headings = tab.bounding_boxes(css(".forecasts h3"))
+  for i, reading in tab.bounding_boxes(css(".forecasts small")) {
+    expect reading.y + reading.height <= headings[i].y + headings[i].height + 0.5
   }
 }
 

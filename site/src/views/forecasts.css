@@ -18,9 +18,12 @@ p { margin: 0; font-size: 0.8rem; line-height: 1.3; }
 .sky :global(svg) { width: 1.8rem; height: 1.8rem; stroke-width: 1.5; }
 
 @media print {
-  .forecasts { grid-template-columns: repeat(6, 1fr); gap: 1.5mm 2.5mm; margin-top: 1.5mm; padding-top: 1.5mm; }
+  .forecasts { grid-template-columns: repeat(6, minmax(0, 1fr)); gap: 1.5mm 2.5mm; margin-top: 1.5mm; padding-top: 1.5mm; }
   li { gap: 1.2mm; }
-  h3 { font-size: 9pt; }
+  li > div { min-width: 0; }
+
+  /* Five lines hold 24 of the widest letters. A name that needs more mustn't squeeze out the map. */
+  h3 { display: -webkit-box; overflow: hidden; font-size: 9pt; -webkit-box-orient: vertical; -webkit-line-clamp: 5; }
   p, small { font-size: 6.5pt; }
   small { display: inline-block; margin: 0; }
   .sky :global(svg) { width: 5mm; height: 5mm; }

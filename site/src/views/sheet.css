@@ -32,10 +32,14 @@ h2 {
   h2 { font-size: 1.1rem; }
 }
 
-/* The sheet is as wide as it can be while it fits on one page of A4 or Letter. */
+/* The sheet fits on one page of A4 or Letter. The map takes the height that the words leave it. */
 @media print {
   .sheet {
+    display: flex;
+    flex-direction: column;
+    container-type: inline-size;
     max-width: 228mm;
+    max-height: 188mm;
     margin: auto;
     padding: 0;
     background: none;
@@ -43,7 +47,15 @@ h2 {
     print-color-adjust: exact;
   }
 
-  .sheet.many-towns { max-width: 190mm; }
-  header { min-height: 9mm; }
+  .map {
+    align-self: center;
+    box-sizing: content-box;
+    height: calc((100cqw - 3px) * 780 / 1200);
+    min-height: 0;
+    aspect-ratio: 1200 / 780;
+  }
+
+  .picture { position: absolute; height: 100%; }
+  header { flex: none; min-height: 9mm; }
   .flight-buttons { display: none; }
 }

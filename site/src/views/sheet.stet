@@ -10,7 +10,7 @@ import ./surface { Surface }
 import ./weather
 
 pub view Sheet() {
-  <article class="sheet light" class.many-towns={document.chart.country.towns.size > 6}>
+  <article class="sheet light">
     <header>
       <h2>{document.chart.country.chart_title()}</h2>
       <div class="flight-buttons"><sky.FlightButtons/></div>

@@ -46,3 +46,30 @@ test "a front in slack air leaves no tiny rings along its trough" {
   expect contours.trace(grid, 4).count(it => it.level == 8) > 1
   expect isobars(grid, 4).count(it => it.hectopascals == 1008) == 1
 }
+
+test "the only lines that are left out are rings a few squares across" {
+  set_time_limit(2m)
+  weather = random_weather(each(0..6))
+  grid = pressure_grid(Field(weather.centers, weather.fronts))
+  drawn = isobars(grid, 2).map(it => it.contour)
+  for contour in contours.trace(grid, 2).filter(it => not drawn.has(it)) {
+    expect contour.is_closed()
+    expect contour.dots.all(dot => dot.vector().distance_to(contour.dots[0].vector()) < 50.0)
+  }
+}
+
+test "a short line across a corner of the map is drawn, and so is a small ring round a low" {
+  in_corner = isobars(pressure_grid(Field([low(0, 0, strength: 14)], [])), 10)
+  expect in_corner.map(it => it.hectopascals) == [1000, 1010]
+
+  // 1013 - 14 / (1 + 0.6 × (r / 150)²)^1.5 is 1000 where r is 44, which is 15 squares across.
+  in_middle = isobars(pressure_grid(Field([low(600, 390, strength: 14)], [])), 10)
+  expect in_middle.count(it => it.hectopascals == 1000) == 1
+}
+
+// The grid holds 250 hPa either side of 1000, and would quietly flatten anything beyond that.
+test "no chart's pressure is far outside that of its centers" (seed: u32, x: u8, y: u8) {
+  weather = random_weather(seed)
+  point = Vector { x: F64(x) * 4.7, y: F64(y) * 3.0 }
+  expect 958.0 < Field(weather.centers, weather.fronts).at(point) < 1063.001
+}

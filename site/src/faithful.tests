@@ -1,0 +1,102 @@
+// No claim says what a view draws. So these page tests read the whole map back, on awkward charts,
+// and compare it with what the proved functions give.
+import test_tabs { BrowserTab, css }
+import ./driving { hold, numbers, open_with }
+import ./rules/isobars { Isobar }
+import ./rules/plane { Vector }
+import ./rules/pressure { Field }
+import ./rules/samples { Weather, front, high, low, random_weather }
+import ./rules/symbols
+import ./rules/wind { Air, Hemisphere }
+
+with test_tabs
+
+// Where something is drawn, and the way that it points.
+fn placing(tab: BrowserTab, selector: Str) -> (Vector, Vector) {
+  [x, y, degrees] = numbers(tab, selector, "transform") else panic("{selector} isn't placed")
+  (Vector { x, y }, Vector.toward(degrees))
+}
+
+fn expect_lines(tab: BrowserTab, all: [Isobar]) {
+  expect tab.count(css(".isobars path")) == all.size
+  for i, isobar in all {
+    drawn = numbers(tab, ".isobars path:nth-child({i + 1})", "d")
+    expect drawn == isobar.contour.dots.flat_map(dot => [F64(dot.x), F64(dot.y)])
+  }
+}
+
+fn expect_labels(tab: BrowserTab, all: [Isobar], interval: Int) {
+  texts = tab.texts(css(".isobar-label"))
+  expect not texts.is_empty()
+  for i, text in texts {
+    hectopascals = text.to_int() else panic("{text} isn't a whole number")
+    (at, _) = placing(tab, ".isobar-label:nth-of-type({i + 1})")
+    expect hectopascals % interval == 0
+    expect all.any(isobar => {
+      isobar.hectopascals == hectopascals and isobar.line().any(it => it.distance_to(at) < 0.1)
+    })
+  }
+}
+
+fn expect_symbols(tab: BrowserTab, weather: Weather, air: Air) {
+  for f, drawn in weather.fronts {
+    group = ".map .front:nth-child({f + 1} of .front)"
+    all = symbols.symbols(drawn, air)
+    expect tab.count(css("{group} .symbol")) == all.size
+    for i, it in all {
+      (at, way) =
+        placing(tab, "{group} > .{it.look.name}.{it.shape.name}:nth-child({i + 1}) .symbol")
+      expect at.distance_to(it.at) < 0.1
+      expect way.distance_to(it.facing.vector().with_length(1.0)) < 0.002
+    }
+  }
+}
+
+fn expect_wind_marks(tab: BrowserTab, air: Air) {
+  count = tab.count(css(".wind-marks path"))
+  expect count > 20
+  for nth in 1..=count {
+    (at, way) = placing(tab, ".wind-marks path:nth-child({nth})")
+    expect air.wind(at) == Vector {} or way.distance_to(air.wind(at).with_length(1.0)) < 0.002
+  }
+}
+
+fn expect_map(tab: BrowserTab, weather: Weather, hemisphere: Hemisphere, interval: Int) {
+  air = Air { field: Field(weather.centers, weather.fronts), hemisphere }
+  all = isobars.isobars(isobars.pressure_grid(air.field), interval)
+  expect_lines(tab, all)
+  expect_labels(tab, all, interval)
+  expect_symbols(tab, weather, air)
+  expect_wind_marks(tab, air)
+}
+
+test "the page draws the lines, labels, symbols and winds that the rules give" {
+  set_time_limit(2m)
+  weather = random_weather(each(1106, 2930))
+  expect weather.fronts.size >= 2
+  tab = open_with(weather.centers, fronts: weather.fronts)
+  expect_map(tab, weather, :north, 4)
+  tab.click("Southern")
+  tab.click("5 hPa")
+  expect_map(tab, weather, :south, 5)
+}
+
+test "the whole map keeps up in the middle of a drag, and goes back if that's canceled" {
+  set_time_limit(2m)
+  before = Weather {
+    centers: [low(300, 400), high(900, 300)],
+    fronts: [front(:natural, [(400, 150), (560, 380), (500, 650)])],
+  }
+
+  tab = open_with(before.centers, fronts: before.fronts)
+  hold(tab, [(300, 400), (700, 500)])
+  expect_map(tab, Weather { ..before, centers: [low(700, 500), high(900, 300)] }, :north, 4)
+  tab.press("escape")
+  expect_map(tab, before, :north, 4)
+
+  tab.pointer_up()
+  tab.click("Move")
+  hold(tab, [(400, 150), (150, 150)])
+  moved = front(:natural, [(150, 150), (310, 380), (250, 650)])
+  expect_map(tab, Weather { ..before, fronts: [moved] }, :north, 4)
+}

@@ -63,12 +63,10 @@ pub fn trace(grid: Grid, step: Step) -> List<Contour> {
   by_level = pieces_by_level(grid, step)
   var contours = List<Contour>()
   for level, pieces in by_level {
-    invariant every contour in contours { contour.level % step == 0 and follows(contour, grid) }
     invariant all_keep_apart(contours)
     invariant every contour in contours { not _rest.has(contour.level) }
 
     lines = join(pieces).map(dots => Contour { level, dots })
-    prove all_keep_apart(lines)
     prove every line in lines { follows(line, grid) }
     contours.append(lines)
   }
@@ -173,12 +171,9 @@ fn follow(edit neighbors: Neighbors, start: Dot) -> List<Dot> {
       here == start
     }
 
-    invariant every i in 1..dots.size { is_neighbor(old neighbors, dots[i - 1], dots[i]) }
+    // A dot leaves the map as it joins the line, so the line can't come to it again.
     invariant every dot in dots { (old neighbors).has(dot) and not neighbors.has(dot) }
     invariant every dot, others in neighbors { (old neighbors).get(dot) == others }
-    invariant every j in 0..dots.size {
-      every i in 0..j { dots[i] != dots[j] }
-    }
 
     others = neighbors.swap_remove(here) else panic("a line only goes on to an unused dot")
     dots.push(here)

@@ -244,7 +244,7 @@ pub proof fn contours_never_cross(
 
   // Each piece keeps to its own triangle.
   stays_inside(grid, s, m, p)
-  stays_inside(grid, t, n, q)
+  stays_inside(grid, t, n, q)  // The argument needs both, though the prover finds this one itself.
   if not is_end(a) { same_triangle(p, s, a, q, t, b) }
   if not is_end(b) { same_triangle(q, t, b, p, s, a) }
   if s == t and m < n { apart_in_one_triangle(grid, s, m, p, a, n, q, b) }

@@ -3,6 +3,7 @@
 import test_tabs { BrowserTab, css }
 import ./driving { hold, numbers, open_with }
 import ./rules/isobars { Isobar }
+import ./rules/lines
 import ./rules/plane { Vector }
 import ./rules/pressure { Field }
 import ./rules/samples { Weather, front, high, low, random_weather }
@@ -79,6 +80,19 @@ test "the page draws the lines, labels, symbols and winds that the rules give" {
   tab.click("Southern")
   tab.click("5 hPa")
   expect_map(tab, weather, :south, 5)
+}
+
+test "no label or wind mark is under a letter or a front" {
+  weather = random_weather(2930)
+  tab = open_with(weather.centers, fronts: weather.fronts)
+  labels =
+    List.filled_by(tab.count(css(".isobar-label")), i => ".isobar-label:nth-of-type({i + 1})")
+  marks = List.filled_by(tab.count(css(".wind-marks path")), i => ".wind-marks :nth-child({i + 1})")
+  for selector in labels + marks {
+    (at, _) = placing(tab, selector)
+    expect weather.centers.all(center => center.at.vector().distance_to(at) > 50.0)
+    expect weather.fronts.all(drawn => lines.distance(drawn.line(), at) > 30.0)
+  }
 }
 
 test "the whole map keeps up in the middle of a drag, and goes back if that's canceled" {

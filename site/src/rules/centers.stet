@@ -58,6 +58,15 @@ pub type Centers { pub readonly all: List<Center> = [] }
 
 pub Centers is Json
 
+// The same in kilometers, without `are_apart` or `min_spacing`, so that a slip in those would show.
+pub proof fn centers_keep_apart(centers: Centers, i: Int, j: Int) {
+  require 0 <= i < j < centers.all.size
+
+  spec east = 4 * (centers.all[i].at.x - centers.all[j].at.x)
+  spec south = 4 * (centers.all[i].at.y - centers.all[j].at.y)
+  claim east * east + south * south >= 360 * 360
+}
+
 pub fn Centers.new() -> Centers { Centers {} }
 
 // Returns false, and changes nothing, if there's no room.

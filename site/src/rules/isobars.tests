@@ -1,3 +1,4 @@
+import ./centers { Center }
 import ./samples { low, random_weather }
 
 test "a low of 989 has a line at each multiple of the interval from there up to 1013" {
@@ -32,6 +33,22 @@ test "a label is on a line of its own pressure, and clear of the others" {
   }
 }
 
+test "a label is written along its line, in a gap that's long enough for four figures" {
+  found = labels(isobars(pressure_grid(Field([low(600, 390)], [])), 4), at => at.x > 660.0)
+  expect found.any(label => 20.0 < label.degrees.abs() < 70.0)
+  for label in found {
+    outward = (label.at() - Vector { x: 600.0, y: 390.0 }).with_length(1.0)
+    way = Vector.toward(label.degrees)
+    expect way.dot(outward).abs() < 0.1
+
+    gap = label.gap() + [label.gap()[0]]
+    for side in [-1.0, 1.0] {
+      expect lines.encloses(gap, label.at() + way * (16.0 * side))
+      expect not lines.encloses(gap, label.at() + outward * (9.0 * side))
+    }
+  }
+}
+
 test "the pressure along a line is what the line says" {
   field =
     Field([low(400, 390), samples.high(850, 300)], [samples.front(:cold, [(400, 390), (200, 700)])])
@@ -62,8 +79,9 @@ test "a short line across a corner of the map is drawn, and so is a small ring r
   in_corner = isobars(pressure_grid(Field([low(0, 0, strength: 14)], [])), 10)
   expect in_corner.map(it => it.hectopascals) == [1000, 1010]
 
-  // 1013 - 14 / (1 + 0.6 × (r / 150)²)^1.5 is 1000 where r is 44, which is 15 squares across.
-  in_middle = isobars(pressure_grid(Field([low(600, 390, strength: 14)], [])), 10)
+  // 1013 - 14 / (1 + 0.6 × (r / 50)²)^1.5 is 1000 where r is 14.5, which is five squares across.
+  tight = Center { ..low(600, 390, strength: 14), radius: 50 }
+  in_middle = isobars(pressure_grid(Field([tight], [])), 10)
   expect in_middle.count(it => it.hectopascals == 1000) == 1
 }
 

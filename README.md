@@ -7,7 +7,7 @@ the wind. It prints on one landscape page.
 It's written in Stet, whose web pages are experimental. It has only been tried in Chromium.
 
     stet run --watch    # serves it at http://127.0.0.1:8080, and needs Node 22.15 or later
-    stet test           # runs the tests
+    stet test           # runs the tests, and with --scripts prints some charts to PDF too
     stet prove          # proves the claims
     stet release        # writes the site to site/dist
 
@@ -24,32 +24,41 @@ The chart is kept in the browser, and can be saved to a file. Press `?` for the 
 
 ## The rules that it keeps
 
-**Pressure lines never cross.** It's proved, for any grid of pressures, that no part of a line
-touches a line of another pressure, and that two different pieces of line only ever meet end to end.
-The proof is about the whole numbers that the page draws, and nothing smooths or rounds them
-afterward. That the lines are complete, lie where the pressure has their value, and are written into
-the SVG correctly is only tested.
+**Pressure lines never cross.** It's proved, for any grid of pressures, that no line touches another,
+whatever their pressures, and that no line crosses or touches itself, except to close a ring. The
+proof is about the whole numbers that the page draws, and nothing smooths or rounds them afterward.
+It treats a line as having no width. That the lines are complete, and lie where the pressure has
+their value, is only tested.
 
 **Labels are exact multiples of the interval.** It's proved that every line's pressure is one, and
-that every label gives some line's pressure. That a label sits on that very line is only tested.
+that every label is centered on a point of a line and gives that very line's pressure. That lines
+get labels at all, written along them and clear of other things, is only tested.
 
-**A front's symbols go on the side toward which the wind moves it.** Each symbol goes by the wind at
-its own place. Given that wind and the line's heading, it's proved that the symbol stands square to
-the line on its downwind side, and that cold fronts get triangles and warm ones bumps. Finding the
-wind and the heading, spacing the symbols evenly and drawing them are only tested. Where the wind
-across a front rounds to 0 knots there's no such side, so it's drawn as a stationary front.
+**A front's symbols go on the side toward which the wind moves it.** It's proved that every symbol is
+on its front's line and square to it, and faces the way that the wind at its own place pushes the
+line. Where that wind crosses at under half a knot there's no such side, and the symbol is
+stationary there and nowhere else. It's proved that cold fronts get triangles and warm ones bumps,
+and that a front with its points in reverse order has the same line and symbols. Smoothing the line,
+the number and spacing of its symbols, and which side the cold air is on are only tested.
 
-**Switching hemispheres reverses the circulation round every high and low.** Given a slope of
-pressure, it's proved that the wind along the pressure line is exactly reversed, that high pressure
-is on its right in the north and its left in the south, and that it leans toward low pressure in
-both. That every H is a true peak and every L a true pit, with the wind going round it, is only
-tested, on generated charts that are crowded and extreme.
+**Switching hemispheres reverses the circulation round every high and low.** Barbs, fronts and
+balloons all go by one wind. It's proved of that wind, on any chart and at any point, that switching
+exactly reverses the part that's along the pressure line, that uphill is on its right in the north
+and its left in the south, and that it leans downhill in both. So wherever the pressure rises away
+from a low or falls away from a high, the wind is proved to go round it one way in the north and the
+other in the south. The proofs start from the computed uphill direction. That it really is uphill
+is only tested, by two `tested claim`s and by examples. So is that every H is a true peak and every
+L a true pit. On generated charts that are crowded and extreme, the circulation is tested on rings
+out to the edge of each center's own wind (see below), and on six of them along every closed line.
 
-It's also proved that highs and lows stay at least 360 km apart, and that the feathers counted for a
-barb add up to within 2 knots of its wind's whole knots.
+It's also proved that highs and lows stay at least 360 km apart, which is checked at run time when
+a chart is read from a file or from storage. And it's proved that the feathers counted for a barb add
+up to within 2 knots of its wind's whole knots.
 
-The kinks at fronts, the reading of strokes, balloons, coasts, forecasts, Undo, saving and the
-printed layout are only tested. No test presses the Print button itself.
+No claim says what the page draws. Tests read its lines, labels, symbols and wind marks back, even in
+the middle of a drag, and compare them with what the proved functions give. The kinks at fronts, the
+reading of strokes, balloons, coasts, forecasts, Undo, saving and printing are only tested.
+test/one_page.mjs presses Print, and counts the pages of Chromium's PDF on Letter and A4.
 
 ## What was decided
 
@@ -58,6 +67,13 @@ printed layout are only tested. No test presses the Print button itself.
   rules of thumb.
 - Friction turns the wind 14° toward low pressure, so balloons spiral into lows and out of highs.
 - Two highs, or two lows, limit each other's size, so that a weak one isn't swallowed by a strong one.
+- A center's own wind reaches as far as its loop, or halfway to a neighbor, or a quarter of the way to
+  a stronger one of its own kind. Beyond that the neighbors may take over. So the nearest barbs to a
+  weak low that's crowded by deep ones can go round those, and not round it.
+- If one end of a front is due north of the other, neither side is toward the pole, and the cold air is
+  on the west. If its ends meet, the side is arbitrary, but the same whichever way it was drawn.
+- On paper, the map shrinks to leave room for the forecasts. A town's name is cut off there after five
+  lines, which is enough for 24 of the widest Latin letters.
 - Rings of pressure line that are only a few grid squares round are left out. A line with no room for
   a label has none.
 - A chart holds 12 highs and lows, 12 fronts, 12 towns and 24 outlines of land. Balloons aren't saved.

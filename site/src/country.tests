@@ -20,6 +20,15 @@ test "a loop with the Land tool becomes a coast in the same place" {
   expect numbers(tab, ".tier-coast", "d").is_empty() and tab.is_disabled("Clear the land")
 }
 
+test "a small loop makes an island, even where the coast's roughness would drown it" {
+  tab = open_with([])
+  tab.click("Land")
+  circle(tab, 350, 300, 14.0)
+  coast = numbers(tab, ".tier-coast", "d")
+  expect not coast.is_empty()
+  expect coast.chunks(2).all(dot => (dot[0] - 35_600.0).hypot(dot[1] - 30_600.0) < 6000.0)
+}
+
 test "a town is placed, named and dragged, and a name is kept without leaving its field" {
   tab = open_with([])
   tab.click("Town")

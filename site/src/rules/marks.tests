@@ -1,3 +1,4 @@
+import ./land { Land, Terrain }
 import ./scenes
 
 test "a letter is found before the front that starts under it" {
@@ -41,4 +42,31 @@ test "a full chart refuses more, and says why" {
 
   for _ in 10..24 { add_land(edit chart, [Vector {}]) }
   expect add_land(edit chart, [Vector {}]) fails Refusal.too_much_land
+}
+
+// Strokes this small are mostly specks and slivers, and some of them lie along the sheet's edge.
+type Wobble = Int where -30 <= it <= 30
+
+test "any stroke with the Land tool makes land, close to where it was drawn" (
+  seed: u32,
+  x: u8,
+  y: u8,
+  wobbles: [(Wobble, Wobble); 4],
+) {
+  start = Vector { x: F64(x) * 4.7, y: F64(y) * 3.0 }
+  stroke = wobbles.map(((east, south)) => {
+    (start + Vector { x: F64(east), y: F64(south) }).kept_on_sheet()
+  })
+
+  var chart = scenes.first_chart()
+  chart.country.land = Land { seed }
+  add_land(edit chart, stroke)
+
+  terrain = Terrain(chart.country.land)
+  nearby = List.filled_by(61 * 61, i => {
+    start + Vector { x: F64(i % 61 - 30), y: F64(i / 61 - 30) } * 3.0
+  })
+
+  expect chart.country.land.outlines.size == 1
+  expect nearby.count(point => point.is_on_sheet() and terrain.height(point) > 0.0) >= 4
 }

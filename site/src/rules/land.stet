@@ -64,6 +64,20 @@ pub fn Terrain.height(self, point: Vector) -> F64 {
   rise * (30.0 + 62.0 * max(@relief.sample(point.x, point.y), -0.3))
 }
 
+// Whether an outline, by itself, puts more land on the sheet than a speck.
+pub fn shows(outline: Outline, seed: u32) -> Bool {
+  terrain = Terrain(Land { seed, outlines: [outline] })
+  var dry_corners = 0
+  for y in square_units..plane.height by square_units {
+    for x in square_units..plane.width by square_units {
+      if terrain.height(Vector { x: F64(x), y: F64(y) }) > 0.0 { dry_corners += 1 }
+      if dry_corners == 6 { return true }
+    }
+  }
+
+  false
+}
+
 // SVG path data for each tier, in dots from one square above and to the left of the sheet. That rim
 // of sea, which is out of sight, closes every contour so that it can be filled.
 pub fn Terrain.tier_paths(self) -> List<(Tier, Text)> {

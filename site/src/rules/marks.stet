@@ -4,7 +4,7 @@ import ./centers { Center }
 import ./chart { Chart }
 import ./country { Town }
 import ./fronts { Front }
-import ./land
+import ./land { Outline }
 import ./lines
 import ./plane { Point, Vector }
 import ./sketch
@@ -47,7 +47,20 @@ pub fn add_town(edit chart: Chart, at: Vector, seed: Int) -> Mark {
 
 pub fn add_land(edit chart: Chart, stroke: [Vector]) {
   if chart.country.land.outlines.size == land.max_outlines { fail Refusal.too_much_land }
-  chart.country.land.outlines = chart.country.land.outlines + [sketch.outline(stroke)]
+  outline = dry_outline(stroke, chart.country.land.seed)
+  chart.country.land.outlines = chart.country.land.outlines + [outline]
+}
+
+// A rough coast can drown a small or thin outline. That gives way to the smallest islet that shows.
+fn dry_outline(stroke: [Vector], seed: u32) -> Outline {
+  drawn = sketch.outline(stroke)
+  if land.shows(drawn, seed) { return drawn }
+  for radius in 12..=90 by 6 {
+    islet = sketch.islet(lines.mean(stroke).kept_on_sheet(), F64(radius))
+    if land.shows(islet, seed) { return islet }
+  }
+
+  panic("an islet that's twice as wide as the coast's roughness always shows")
 }
 
 pub fn all(chart: Chart) -> List<Mark> {

@@ -92,12 +92,14 @@ fn snapped(point: Point, others: [Front]) -> Point {
 pub fn outline(stroke: [Vector]) -> Outline {
   require not stroke.is_empty()
 
-  if is_tap(stroke) {
-    return List.filled_by(8, i => Point.near(stroke[0] + Vector.toward(F64(i * 45)) * islet_radius))
-  }
+  if is_tap(stroke) { return islet(stroke[0], islet_radius) }
 
   gap = max(24.0, lines.length(stroke) / F64(land.max_points - 4))
   lines.evened(stroke, gap).map(point => Point.near(past_edge(point)))
+}
+
+pub fn islet(middle: Vector, radius: F64) -> Outline {
+  List.filled_by(8, i => Point.near(middle + Vector.toward(F64(i * 45)) * radius))
 }
 
 // Land that's drawn up against the sheet's edge is meant to go on beyond it, with no coast there.

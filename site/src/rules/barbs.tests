@@ -13,3 +13,7 @@ test "a wind of under three knots is a ring" {
   expect barb_path(2, :north) == calm_ring and barb_path(3, :north) != calm_ring
   expect arrow_path(2) == calm_ring and arrow_path(3) != calm_ring
 }
+
+test "a hurricane's arrow isn't the one that the key gives for 50 knots" {
+  expect arrow_path(80) != arrow_path(50)
+}

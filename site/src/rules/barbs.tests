@@ -17,3 +17,14 @@ test "a wind of under three knots is a ring" {
 test "a hurricane's arrow isn't the one that the key gives for 50 knots" {
   expect arrow_path(80) != arrow_path(50)
 }
+
+// How far an arrow reaches to either side of its place. Its path begins at its tail.
+fn reach(knots: Size) -> F64 {
+  arrow_path(knots).strip_prefix("M-")?.cut(' ').0.to_float() else panic("an arrow has no tail")
+}
+
+// No wind is over 100 knots, and a mark has 32 units of room from labels and fronts.
+test "every knot makes an arrow longer, and the longest still fits its place" {
+  knots = each(3..100)
+  expect reach(knots) < reach(knots + 1) <= 32.0
+}

@@ -68,7 +68,7 @@ test "a wind mark shows the speed at its place, in the chosen style" {
   tab.click("Southern")
   expect numbers(tab, mark, "d")[4..8] == [-15.0, 0.0, -19.0, 11.0]
   tab.click("Arrows")
-  expect numbers(tab, mark, "d")[0] == -16.7
+  expect numbers(tab, mark, "d")[0] == -16.3
   tab.click("None")
   expect tab.count(css(mark)) == 0
 }

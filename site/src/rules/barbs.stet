@@ -62,10 +62,11 @@ pub fn barb_path(knots: Size, hemisphere: Hemisphere) -> Text {
   path
 }
 
-// The same for a plain arrow, whose length gives the speed.
+// The same for a plain arrow, whose length gives the speed. It grows by the square root, so that a
+// breeze's can be seen and a hurricane's still fits.
 pub fn arrow_path(knots: Size) -> Text {
   if is_calm(knots) { return calm_ring }
-  tip = Vector { x: min(5.0 + F64(knots) * 0.45, 26.0) }
+  tip = Vector { x: 3.2 * F64(knots).sqrt() }
   head = [tip + Vector { x: -6.0, y: -3.0 }, tip, tip + Vector { x: -6.0, y: 3.0 }]
   lines.path([-tip, tip]) + lines.path(head) + "Z"
 }

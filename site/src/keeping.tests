@@ -21,3 +21,65 @@ test "a tab that missed another's save doesn't save over it" {
   tab.reload()
   expect readings(tab) == newer_readings
 }
+
+type Change = draw | drag | nudge | remove | rename | clear | open_file | undo | redo
+
+fn make(change: Change, tab: BrowserTab) {
+  match change {
+    :draw => draw(tab, [(900, 400)])
+    :drag => draw(tab, [(300, 400), (500, 400)])
+    :nudge => for key in ["n", "right"] { tab.press(key) }
+    :remove => for key in ["n", "delete"] { tab.press(key) }
+    :rename => tab.type("Country's name", "X")
+    :clear => tab.click("Clear the weather")
+    :open_file => {
+      chart = scenes.stage(:cyclone, scenes.first_chart())
+      tab.add_file("cyclone.json", "application/json", json.encode(chart).bytes)
+      tab.type("Open file", "cyclone.json")
+    }
+    :undo => tab.click("Undo")
+    :redo => tab.click("Redo")
+  }
+}
+
+test "whatever a tab that's behind tries, it shows the newer chart, and says why" {
+  set_time_limit(2m)
+  change = Change.all[each(0..9)]
+  tab = open_with([low(300, 400)])
+  for button in ["5 hPa", "8 hPa", "Undo"] { tab.click(button) }
+  save_unheard(tab)
+  make(change, tab)
+  expect readings(tab) == newer_readings and tab.is_disabled("Undo") and tab.is_disabled("Redo")
+  expect tab.count(css(".highlight")) == 0 and not tab.has_text(css("body"), "Opened")
+  expect tab.is_visible("Another tab has changed the chart. Here it is, without your last change.")
+  expect tab.stored(:local, "chart") == json.encode(scenes.first_chart())
+
+  // It has caught up, so its next change is kept.
+  tab.click("Southern")
+  tab.reload()
+  expect readings(tab) == newer_readings and tab.has_text(css(".legend"), "Southern")
+}
+
+test "changes that couldn't be saved go with the next save, unless that would erase another tab's" {
+  has_other_saved = each(false, true)
+  tab = open_with([low(300, 400)])
+  tab.set_storage_full(true)
+  for key in ["n", "delete"] { tab.press(key) }
+  tab.set_storage_full(false)
+  if has_other_saved {
+    tab.store(:local, "chart", json.encode(scenes.first_chart()))
+  }
+
+  tab.click("Southern")
+  tab.reload()
+  expect readings(tab) == if has_other_saved { newer_readings[..] } else { [] }
+}
+
+test "if storage is emptied under an open chart, the chart stays, and its next change saves it" {
+  tab = open_with([low(300, 400)])
+  tab.store(:local, "chart", none, is_heard: each(true, false))
+  expect readings(tab) == ["L 989"]
+  tab.click("Southern")
+  tab.reload()
+  expect readings(tab) == ["L 989"] and tab.has_text(css(".legend"), "Southern")
+}

@@ -7,12 +7,12 @@ import ./rules/scenes
 
 with test_tabs
 
-const newer_readings: List<Text> = ["L 977", "H 1031", "H 1023", "L 999"]
+const newer_readings: List<Text> = ["H 1034", "L 995", "L 1005"]
+
+fn newer_chart() -> Text { json.encode(scenes.stage(:summer, scenes.first_chart())) }
 
 // Another tab saves a chart, and this one misses the news, as it can while it's asleep.
-fn save_unheard(tab: BrowserTab) {
-  tab.store(:local, "chart", json.encode(scenes.first_chart()), is_heard: false)
-}
+fn save_unheard(tab: BrowserTab) { tab.store(:local, "chart", newer_chart(), is_heard: false) }
 
 test "a tab that missed another's save doesn't save over it" {
   tab = open_with([low(300, 400)])
@@ -52,7 +52,7 @@ test "whatever a tab that's behind tries, it shows the newer chart, and says why
   expect readings(tab) == newer_readings and tab.is_disabled("Undo") and tab.is_disabled("Redo")
   expect tab.count(css(".highlight")) == 0 and not tab.has_text(css("body"), "Opened")
   expect tab.is_visible("Another tab has changed the chart. Here it is, without your last change.")
-  expect tab.stored(:local, "chart") == json.encode(scenes.first_chart())
+  expect tab.stored(:local, "chart") == newer_chart()
 
   // It has caught up, so its next change is kept.
   tab.click("Southern")
@@ -66,9 +66,7 @@ test "changes that couldn't be saved go with the next save, unless that would er
   tab.set_storage_full(true)
   for key in ["n", "delete"] { tab.press(key) }
   tab.set_storage_full(false)
-  if has_other_saved {
-    tab.store(:local, "chart", json.encode(scenes.first_chart()))
-  }
+  if has_other_saved { tab.store(:local, "chart", newer_chart()) }
 
   tab.click("Southern")
   tab.reload()

@@ -1,12 +1,14 @@
 // The chart that's open, its history, and what's selected on it.
 import storage
 import extra/undo
+import widgets/toasts
 import ../rules/chart { Chart }
 import ../rules/marks { Mark }
 import ../rules/scenes
 import ./pen
 
-live saved = storage.slot("chart", scenes.first_chart(), on.outside_change: take_saved())
+var stand_in = scenes.first_chart()
+live saved = storage.slot("chart", @stand_in, on.outside_change: take_saved())
 
 // While a mark is being dragged, the page shows `draft`, and `settled` is as it was before.
 pub var settled = @saved.value
@@ -22,18 +24,17 @@ var last_control: Text? = none
 pub fn is_first_visit() -> Bool { @saved.found is none }
 
 // Makes a change as one step for Undo. Changes in a row from the same `control`, such as a slider
-// or a text field, count as one step together.
-pub fn commit(take changed: Chart, control: Str? = none) {
+// or a text field, count as one step together. Returns false if another tab's chart took its place.
+pub fn commit(take changed: Chart, control: Str? = none) -> ignorable Bool {
   pen.cancel()
-  if changed == @settled { return }
+  if changed == @settled { return true }
   if control is none or control != @last_control { @history.record(@settled) }
   @last_control = control
-  @settled = changed
-  @saved.set(@settled)
+  settle(changed)
 }
 
 // The same, for a change after which the selection would be some other mark, or none at all.
-pub fn replace(take changed: Chart) {
+pub fn replace(take changed: Chart) -> ignorable Bool {
   let_go()
   commit(changed)
 }
@@ -54,19 +55,43 @@ pub fn remove_selected() {
 
 pub fn undo_step() {
   let_go()
-  if @history.undo(edit @settled) { @saved.set(@settled) }
+  var earlier = @settled
+  if @history.undo(edit earlier) { settle(earlier) }
 }
 
 pub fn redo_step() {
   let_go()
-  if @history.redo(edit @settled) { @saved.set(@settled) }
+  var later = @settled
+  if @history.redo(edit later) { settle(later) }
 }
 
-// Another tab has saved. The history goes too, or Undo would erase that tab's work.
+// Every change is saved here. This tab may have missed another's save, so a change only replaces
+// the chart that it was made from, or the stand-in for empty storage.
+fn settle(take changed: Chart) -> ignorable Bool {
+  replaceable = [@settled, @stand_in]
+  is_kept = @saved.change(it => {
+    if not replaceable.has(it) { return false }
+    it = copy changed
+    true
+  })
+
+  if is_kept {
+    @settled = changed
+  } else {
+    take_saved()
+    toasts.show("Another tab has changed the chart. Here it is, without your last change.")
+  }
+
+  is_kept
+}
+
+// Another tab has saved. The history goes too, or Undo would erase that tab's work. If storage has
+// only been emptied, the open chart is the one copy that's left, so it stays.
 fn take_saved() {
+  newer = @saved.found else return
   let_go()
   @history.clear()
-  @settled = @saved.value
+  @settled = newer
 }
 
 // Drops the gesture and the selection. A mark is a position in a list, so nothing may hold one

@@ -18,7 +18,7 @@ pub action open(file: File) {
 
   text = if Files.size(file) <= max_bytes { await Files.read_text(file) } else { none }
   if json.try_decode<Chart>(text else "") is some(opened) {
-    document.replace(opened)
+    if not document.replace(opened) { return }
     toasts.show("Opened {Files.name(file)}. Undo brings back the chart that you had.")
   } else {
     toasts.show("{Files.name(file)} isn't a chart that this page saved.", kind: :error)

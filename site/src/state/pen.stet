@@ -148,6 +148,5 @@ fn draw(stroke: [Vector]) {
     }
   }
 
-  document.commit(chart)
-  document.select(mark)
+  if document.commit(chart) { document.select(mark) }
 }

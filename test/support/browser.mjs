@@ -1,0 +1,92 @@
+// Serves the built site and drives a real Chromium, for what a page test can't show.
+import { spawn } from "node:child_process";
+import { once } from "node:events";
+import fs from "node:fs";
+import http from "node:http";
+import os from "node:os";
+import path from "node:path";
+import { setTimeout as sleep } from "node:timers/promises";
+
+const types = { ".html": "text/html", ".js": "text/javascript", ".css": "text/css" };
+
+// Runs `steps` with a function that starts Chromium, always on one profile, and then tidies up.
+export async function withSite(steps) {
+  const server = http.createServer((request, response) => {
+    const { pathname } = new URL(request.url, "http://127.0.0.1");
+    const file = path.join(process.env.SITE, pathname === "/" ? "index.html" : pathname);
+    fs.readFile(file, (error, body) => {
+      response.writeHead(error ? 404 : 200, { "content-type": types[path.extname(file)] ?? "" });
+      response.end(body);
+    });
+  });
+  await once(server.listen(0, "127.0.0.1"), "listening");
+
+  const profile = fs.mkdtempSync(path.join(os.tmpdir(), "weather-map-"));
+  let latest;
+  try {
+    await steps(() => (latest = start(profile, `http://127.0.0.1:${server.address().port}/`)));
+  } finally {
+    await latest?.close();
+    server.close();
+    server.closeAllConnections();
+    fs.rmSync(profile, { recursive: true, force: true, maxRetries: 10 });
+  }
+}
+
+function start(profile, url) {
+  // It only opens this site. Chromium's own sandbox won't start for root.
+  const flags = ["--headless", "--remote-debugging-pipe", `--user-data-dir=${profile}`];
+  const browser = spawn(
+    process.env.CHROME_PATH || process.env.CHROME || "chromium",
+    process.getuid?.() === 0 ? [...flags, "--no-sandbox"] : flags,
+    { stdio: ["ignore", "ignore", "ignore", "pipe", "pipe"], timeout: 120_000 },
+  );
+  const closed = once(browser, "close");
+  browser.stdio[3].on("error", () => {}); // `call` reports a browser that has gone.
+
+  // The DevTools protocol is JSON, with a zero byte after each message.
+  const waiting = new Map();
+  let unread = "", lastId = 0;
+  browser.stdio[4].setEncoding("utf8").on("data", (text) => {
+    const messages = (unread + text).split("\0");
+    unread = messages.pop();
+    for (const message of messages.map((it) => JSON.parse(it))) waiting.get(message.id)?.(message);
+  });
+
+  async function call(method, params = {}, sessionId) {
+    browser.stdio[3].write(JSON.stringify({ id: ++lastId, method, params, sessionId }) + "\0");
+    const { result, error } = await Promise.race([
+      new Promise((resolve) => waiting.set(lastId, resolve)),
+      closed.then(() => ({ error: { message: "Chromium has stopped" } })),
+    ]);
+    if (error) throw new Error(`${method}: ${error.message}`);
+    return result;
+  }
+
+  return {
+    // Opens the page in a new tab, which runs `source` first.
+    async open(source = "") {
+      const { targetId } = await call("Target.createTarget", { url: "about:blank" });
+      const { sessionId } = await call("Target.attachToTarget", { targetId, flatten: true });
+      const tab = {
+        call: (method, params) => call(method, params, sessionId),
+        evaluate: async (expression) =>
+          (await tab.call("Runtime.evaluate", { expression, returnByValue: true })).result.value,
+        click: (label) => tab.evaluate(`[...document.querySelectorAll("button")]
+          .find((button) => button.textContent.trim() === ${JSON.stringify(label)}).click()`),
+      };
+
+      await tab.call("Page.enable");
+      await tab.call("Page.addScriptToEvaluateOnNewDocument", { source });
+      await tab.call("Page.navigate", { url });
+      while (!(await tab.evaluate(`document.querySelector(".sheet") !== null`))) await sleep(50);
+      return tab;
+    },
+
+    // If it were killed, its helpers would still be writing to the profile. It may not stop to reply.
+    async close() {
+      await call("Browser.close").catch(() => {});
+      await closed;
+    },
+  };
+}

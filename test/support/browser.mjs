@@ -39,10 +39,10 @@ function start(profile, url) {
   const browser = spawn(
     process.env.CHROME_PATH || process.env.CHROME || "chromium",
     process.getuid?.() === 0 ? [...flags, "--no-sandbox"] : flags,
-    { stdio: ["ignore", "ignore", "ignore", "pipe", "pipe"], timeout: 120_000 },
+    { stdio: ["ignore", "ignore", "ignore", "pipe", "pipe"], timeout: 120_000, detached: true },
   );
   const closed = once(browser, "close");
-  browser.stdio[3].on("error", () => {}); // `call` reports a browser that has gone.
+  for (const pipe of browser.stdio.slice(3)) pipe.on("error", () => {}); // `call` reports it.
 
   // The DevTools protocol is JSON, with a zero byte after each message.
   const waiting = new Map();
@@ -81,6 +81,12 @@ function start(profile, url) {
       await tab.call("Page.navigate", { url });
       while (!(await tab.evaluate(`document.querySelector(".sheet") !== null`))) await sleep(50);
       return tab;
+    },
+
+    // It has a process group of its own, so its helpers die with it, as in a crash.
+    async kill() {
+      process.kill(-browser.pid, "SIGKILL");
+      await closed;
     },
 
     // If it were killed, its helpers would still be writing to the profile. It may not stop to reply.

@@ -25,6 +25,7 @@ function chart(count, name) {
 await withSite(async (startBrowser) => {
   const browser = startBrowser();
   for (const [count, name] of cases) {
+    // The chart goes where earlier versions kept it, which the page reads until it has saved one.
     // The tab counts the calls to `print` in place of showing a dialog.
     const { call, click, evaluate } = await browser.open(`
       localStorage.setItem("chart", ${JSON.stringify(JSON.stringify(chart(count, name)))});

@@ -21,6 +21,7 @@ pub fn open_with(weather: [Center], fronts: [Front] = []) -> BrowserTab {
   open_chart(Chart { country: open_sea(), centers, fronts })
 }
 
+// A test can't write to `:unsent` before the page opens, so this uses the chart's earlier place.
 pub fn open_chart(chart: Chart) -> BrowserTab {
   tab = open_blank_tab()
   tab.store(:local, "chart", json.encode(chart))

@@ -30,7 +30,8 @@ test "a saved file opens as the same chart in another browser" {
   other.add_file(file.name, "application/json", file.body)
   other.type("Open file", file.name)
   expect other.is_visible("The weather over Oz") and readings(other) == ["L 989"]
-  expect other.stored(:local, "chart") == tab.stored(:local, "chart")
+  expect other.stored(:unsent, "chart") == file.text()
+  expect tab.stored(:unsent, "chart") == file.text()
   other.click("Undo")
   expect readings(other).size == 4
 }

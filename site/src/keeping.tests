@@ -1,6 +1,6 @@
 // Page tests that what someone has made isn't lost.
 import json
-import test_tabs { BrowserTab, css }
+import test_tabs { BrowserTab, css, open_blank_tab }
 import ./driving { draw, open_with, readings }
 import ./rules/samples { low }
 import ./rules/scenes
@@ -12,7 +12,7 @@ const newer_readings: List<Text> = ["H 1034", "L 995", "L 1005"]
 fn newer_chart() -> Text { json.encode(scenes.stage(:summer, scenes.first_chart())) }
 
 // Another tab saves a chart, and this one misses the news, as it can while it's asleep.
-fn save_unheard(tab: BrowserTab) { tab.store(:local, "chart", newer_chart(), is_heard: false) }
+fn save_unheard(tab: BrowserTab) { tab.store(:unsent, "chart", newer_chart(), is_heard: false) }
 
 test "a tab that missed another's save doesn't save over it" {
   tab = open_with([low(300, 400)])
@@ -52,7 +52,7 @@ test "whatever a tab that's behind tries, it shows the newer chart, and says why
   expect readings(tab) == newer_readings and tab.is_disabled("Undo") and tab.is_disabled("Redo")
   expect tab.count(css(".highlight")) == 0 and not tab.has_text(css("body"), "Opened")
   expect tab.is_visible("Another tab has changed the chart. Here it is, without your last change.")
-  expect tab.stored(:local, "chart") == newer_chart()
+  expect tab.stored(:unsent, "chart") == newer_chart()
 
   // It has caught up, so its next change is kept.
   tab.click("Southern")
@@ -66,7 +66,7 @@ test "changes that couldn't be saved go with the next save, unless that would er
   tab.set_storage_full(true)
   for key in ["n", "delete"] { tab.press(key) }
   tab.set_storage_full(false)
-  if has_other_saved { tab.store(:local, "chart", newer_chart()) }
+  if has_other_saved { tab.store(:unsent, "chart", newer_chart()) }
 
   tab.click("Southern")
   tab.reload()
@@ -75,9 +75,23 @@ test "changes that couldn't be saved go with the next save, unless that would er
 
 test "if storage is emptied under an open chart, the chart stays, and its next change saves it" {
   tab = open_with([low(300, 400)])
-  tab.store(:local, "chart", none, is_heard: each(true, false))
+  tab.store(:unsent, "chart", none, is_heard: each(true, false))
   expect readings(tab) == ["L 989"]
   tab.click("Southern")
   tab.reload()
   expect readings(tab) == ["L 989"] and tab.has_text(css(".legend"), "Southern")
+}
+
+test "a chart that an earlier version of the page kept opens, and can be changed and changed back" {
+  tab = open_blank_tab()
+  tab.store(:local, "chart", newer_chart())
+  tab.visit("/")
+  expect readings(tab) == newer_readings and tab.count(css(".balloon")) == 0
+
+  for button in ["Clear the weather", "Undo"] { tab.click(button) }
+  tab.reload()
+  expect readings(tab) == newer_readings
+  tab.click("Clear the weather")
+  tab.reload()
+  expect readings(tab).is_empty() and tab.stored(:local, "chart") == newer_chart()
 }

@@ -7,8 +7,11 @@ import ../rules/marks { Mark }
 import ../rules/scenes
 import ./pen
 
-var stand_in = scenes.first_chart()
-live saved = storage.slot("chart", @stand_in, on.outside_change: take_saved())
+// `:unsent` outlasts a crash. Until something is saved there, the page shows the chart that its
+// earlier versions kept in `:local`, or else the first chart.
+live legacy = storage.slot("chart", scenes.first_chart())
+var stand_in = @legacy.value
+live saved = storage.slot("chart", @stand_in, area: :unsent, on.outside_change: take_saved())
 
 // While a mark is being dragged, the page shows `draft`, and `settled` is as it was before.
 pub var settled = @saved.value
@@ -21,7 +24,7 @@ pub var history = undo.History<Chart>.new(max_steps: 200)
 // The control that made the latest change, if it's one whose changes come in bursts.
 var last_control: Text? = none
 
-pub fn is_first_visit() -> Bool { @saved.found is none }
+pub fn is_first_visit() -> Bool { @saved.found is none and @legacy.found is none }
 
 // Makes a change as one step for Undo. Changes in a row from the same `control`, such as a slider
 // or a text field, count as one step together. Returns false if another tab's chart took its place.

@@ -95,3 +95,12 @@ test "a chart that an earlier version of the page kept opens, and can be changed
   tab.reload()
   expect readings(tab).is_empty() and tab.stored(:local, "chart") == newer_chart()
 }
+
+const unreadable_notice = "The chart that this browser kept couldn't be read, so this is another."
+
+test "someone whose saved chart can't be read is told so" {
+  tab = open_blank_tab()
+  tab.store(:local, "chart", "\{nonsense")
+  tab.visit("/")
+  expect tab.is_visible(unreadable_notice)
+}

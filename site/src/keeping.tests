@@ -104,3 +104,22 @@ test "someone whose saved chart can't be read is told so" {
   tab.visit("/")
   expect tab.is_visible(unreadable_notice)
 }
+
+test "the notice shows just when the latest saved chart can't be read, and until one is saved" {
+  (good, bad) = (newer_chart(), newer_chart().replace(`"interval":4`, `"interval":3`))
+  texts: List<Text?> = [none, good, bad]
+  (legacy, current) = (texts[each(0..3)], texts[each(0..3)])
+  tab = open_blank_tab()
+  tab.store(:local, "chart", legacy)
+  tab.visit("/")
+  tab.store(:unsent, "chart", current)
+  tab.reload()
+  expect tab.is_visible(unreadable_notice) == ((current else legacy else good) == bad)
+
+  // The text that couldn't be read is never erased.
+  tab.click("Southern")
+  tab.reload()
+  expect not tab.is_visible(unreadable_notice) and tab.has_text(css(".legend"), "Southern")
+  expect tab.stored(:local, "chart") == legacy
+  expect current != bad or tab.stored(:unsent, "chart.unread") == bad
+}

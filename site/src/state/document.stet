@@ -26,6 +26,16 @@ var last_control: Text? = none
 
 pub fn is_first_visit() -> Bool { @saved.found is none and @legacy.found is none }
 
+task report_unreadable {
+  if @saved.is_unreadable or (@saved.found is none and @legacy.is_unreadable) {
+    toasts.show(
+      "The chart that this browser kept couldn't be read, so this is another.",
+      kind: :error,
+      duration: 0s,
+    )
+  }
+}
+
 // Makes a change as one step for Undo. Changes in a row from the same `control`, such as a slider
 // or a text field, count as one step together. Returns false if another tab's chart took its place.
 pub fn commit(take changed: Chart, control: Str? = none) -> ignorable Bool {

@@ -36,6 +36,16 @@ test "a saved file opens as the same chart in another browser" {
   expect readings(other).size == 4
 }
 
+test "opening the chart that's already open doesn't promise anything of Undo" {
+  tab = open_with([low(300, 300)])
+  tab.click("Southern")
+  tab.click("Save file")
+  tab.add_file("same.json", "application/json", tab.downloads()[0].body)
+  tab.type("Open file", "same.json")
+  expect not tab.has_text(css("body"), "Undo brings back")
+  expect tab.is_visible("same.json is the chart that's already open.")
+}
+
 test "a file that breaks a rule is refused, and the chart is left alone" {
   tab = open_with([low(300, 300)])
   good = tab.stored(:local, "chart") else ""

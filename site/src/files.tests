@@ -46,6 +46,20 @@ test "opening the chart that's already open doesn't promise anything of Undo" {
   expect tab.is_visible("same.json is the chart that's already open.")
 }
 
+test "Undo is offered just when a file changes the chart, and it then brings back what was there" {
+  tab = open_with([low(300, 300)])
+  for button in ["Save file", "Southern", "Save file"] { tab.click(button) }
+  before = tab.stored(:unsent, "chart")
+  files = tab.downloads().map(file => file.text()) + ["\{}"]
+  tab.add_file("any.json", "application/json", files[each(0..3)].bytes)
+  tab.type("Open file", "any.json")
+
+  is_offered = tab.has_text(css("body"), "Undo brings back")
+  expect is_offered == (tab.stored(:unsent, "chart") != before)
+  if is_offered { tab.click("Undo") }
+  expect tab.stored(:unsent, "chart") == before
+}
+
 test "a file that breaks a rule is refused, and the chart is left alone" {
   tab = open_with([low(300, 300)])
   good = tab.stored(:local, "chart") else ""

@@ -17,10 +17,14 @@ pub action open(file: File) {
   restart if running
 
   text = if Files.size(file) <= max_bytes { await Files.read_text(file) } else { none }
-  if json.try_decode<Chart>(text else "") is some(opened) {
-    if not document.replace(opened) { return }
-    toasts.show("Opened {Files.name(file)}. Undo brings back the chart that you had.")
-  } else {
-    toasts.show("{Files.name(file)} isn't a chart that this page saved.", kind: :error)
+  name = Files.name(file)
+  opened = json.try_decode<Chart>(text else "") else {
+    return toasts.show("{name} isn't a chart that this page saved.", kind: :error)
+  }
+
+  if opened == document.settled {
+    toasts.show("{name} is the chart that's already open.")
+  } else if document.replace(opened) {
+    toasts.show("Opened {name}. Undo brings back the chart that you had.")
   }
 }

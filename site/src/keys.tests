@@ -17,6 +17,14 @@ test "a chart can be made with the keyboard alone" {
   expect numbers(tab, ".center.high", "transform") == [590.0, 290.0]
 }
 
+test "the keyboard can draw a front that runs south" {
+  tab = open_with([low(600, 340)])
+  tab.press_in(surface, "f")
+  for key in ["space"] + List.filled(4, "shift+down") + ["space"] { tab.press(key) }
+  expect tab.is_visible("The wind pushes the cold front east.")
+  expect numbers(tab, ".map .front > :last-child .symbol", "transform") == [600.0, 570.0, 0.0]
+}
+
 test "the arrows move the selection in one step for Undo, and Delete removes it" {
   tab = open_with([low(300, 400), high(700, 400)])
   for key in ["n", "n", "right", "shift+down"] { tab.press(key) }

@@ -1,6 +1,6 @@
 // Page tests for the keyboard.
 import test_tabs { css, role }
-import ./driving { hold, numbers, open_with, readings, surface }
+import ./driving { draw, hold, numbers, open_with, readings, surface }
 import ./rules/samples { high, low }
 
 with test_tabs
@@ -23,6 +23,73 @@ test "the keyboard can draw a front that runs south" {
   for key in ["space"] + List.filled(4, "shift+down") + ["space"] { tab.press(key) }
   expect tab.is_visible("The wind pushes the cold front east.")
   expect numbers(tab, ".map .front > :last-child .symbol", "transform") == [600.0, 570.0, 0.0]
+}
+
+table Way | east: Int | south: Int {
+  left    | -50       | 0
+  right   | 50        | 0
+  up      | 0         | -50
+  down    | 0         | 50
+}
+
+// The keys' cursor starts in the middle of the map.
+fn points_along(ways: [Way]) -> List<(Int, Int)> {
+  var points: List<(Int, Int)> = [(600, 390)]
+  for i, way in ways {
+    points.push((points[i].0 + way.east, points[i].1 + way.south))
+  }
+
+  points
+}
+
+test "with each tool, the keys draw just what the mouse does along the same path" {
+  set_time_limit(2m)
+  tool = each("Move", "Low", "High", "Front", "Land")
+  ways: List<Way> = each([Way.down, :down, :left, :down, :left][..], [
+    Way.right,
+    :right,
+    :right,
+    :right,
+    :up,
+    :up,
+    :left,
+    :left,
+    :left,
+    :left,
+    :down,
+    :down,
+  ])
+
+  tab = open_with([if tool == "Move" { low(610, 400) } else { low(200, 200) }])
+  tab.click(tool)
+  tab.press_in(surface, "space")
+  for way in ways { tab.press("shift+{way.name}") }
+  tab.press("space")
+  by_keys = tab.stored(:unsent, "chart")
+
+  tab.press("ctrl+z")
+  draw(tab, points_along(ways))
+  expect tab.stored(:unsent, "chart") == by_keys
+
+  // A drag that ends where it began changes nothing.
+  expect (by_keys is none) == (tool == "Move" and points_along(ways).last() == (600, 390))
+}
+
+test "a stroke by the keys ignores a passing mouse, and ends with Enter, Escape or a click" {
+  ending = each("enter", "escape", "click")
+  tab = open_with([])
+  for key in ["space", "shift+right"] { tab.press_in(surface, key) }
+  tab.point_at(surface, 100.0, 100.0)
+  tab.press("shift+right")
+  expect numbers(tab, ".ink", "d") == [600.0, 390.0, 650.0, 390.0, 700.0, 390.0]
+
+  if ending == "click" { draw(tab, [(200, 200)]) } else { tab.press(ending) }
+  expect tab.count(css(".ink")) == 0
+  match ending {
+    "enter" => expect numbers(tab, ".center", "transform") == [650.0, 390.0]
+    "click" => expect numbers(tab, ".center", "transform") == [200.0, 200.0]
+    else => expect readings(tab).is_empty()
+  }
 }
 
 test "the arrows move the selection in one step for Undo, and Delete removes it" {

@@ -45,7 +45,7 @@ fn points_along(ways: [Way]) -> List<(Int, Int)> {
 test "with each tool, the keys draw just what the mouse does along the same path" {
   set_time_limit(2m)
   tool = each("Move", "Low", "High", "Front", "Land")
-  ways: List<Way> = each([Way.down, :down, :left, :down, :left][..], [
+  ways: List<Way> = each([Way.down, :down, :left, :down, :left, :down, :left, :left][..], [
     Way.right,
     :right,
     :right,

@@ -62,15 +62,19 @@ pub fn press_on_map(event: KeyEvent) {
     "ArrowUp" => nudge(Vector { y: -step })
     "ArrowDown" => nudge(Vector { y: step })
     "Enter" => if not event.repeat { pen.stamp() }
+    " " => if not event.repeat { pen.lower_or_lift() }
     else => return
   }
 
   event.prevent_default()
 }
 
-// The arrows move what's selected, or else the place where Enter draws.
+// The arrows move what's selected, or else the cursor, where Enter and Space draw.
 fn nudge(by: Vector) {
-  mark = document.selected else return pen.move_cursor(by)
-  var moved = document.settled
-  if marks.shift(edit moved, mark, by) { document.commit(moved, control: "arrows") }
+  if not pen.is_held_by_keys and document.selected is some(mark) {
+    var moved = document.settled
+    if marks.shift(edit moved, mark, by) { document.commit(moved, control: "arrows") }
+  } else {
+    pen.move_cursor(by)
+  }
 }

@@ -28,6 +28,10 @@ pub var front_kind = fronts.Kind.natural
 var gesture: Gesture? = none
 var pointer_id = 0
 
+// The keyboard can hold the pen too, as a pointer whose id no browser gives.
+const keyboard_id = -2
+pub live is_held_by_keys = @gesture is not none and @pointer_id == keyboard_id
+
 // Where the pointer is over the map, or where the arrow keys have put it.
 pub var cursor: Vector? = none
 pub var is_cursor_keyed = false
@@ -51,7 +55,7 @@ pub fn grabbed_at(point: Vector) -> Mark? {
 }
 
 pub fn press(point: Vector, id: Int) {
-  if @gesture is not none and id != @pointer_id { return }
+  if @gesture is not none and id != @pointer_id and not @is_held_by_keys { return }
   cancel()
   @pointer_id = id
   mark = grabbed_at(point)
@@ -64,20 +68,30 @@ pub fn press(point: Vector, id: Int) {
 }
 
 pub fn hover(point: Vector?) {
+  if @is_held_by_keys { return }
   @cursor = point
   @is_cursor_keyed = false
 }
 
-pub fn move_cursor(by: Vector) {
+pub fn move_cursor(by: Vector) -> ignorable Vector {
   middle = Vector { x: F64(plane.width), y: F64(plane.height) } / 2.0
-  @cursor = ((@cursor else middle) + by).kept_on_sheet()
+  to = ((@cursor else middle) + by).kept_on_sheet()
+  @cursor = to
   @is_cursor_keyed = true
+  drag(to, keyboard_id)
+  to
 }
 
-// Uses the tool without a pointer: a tap at the cursor, or a straight front that starts there.
+// Puts the pen down at the cursor, for the arrows to draw with, or else lifts it.
+pub fn lower_or_lift() {
+  if @is_held_by_keys { release(keyboard_id) } else { press(move_cursor(Vector {}), keyboard_id) }
+}
+
+// Uses the tool without a pointer: a tap at the cursor, or a straight front that starts there. If
+// the keys have begun a stroke, it finishes that instead.
 pub fn stamp() {
-  move_cursor(Vector {})
-  at = @cursor else return
+  if @is_held_by_keys { return release(keyboard_id) }
+  at = move_cursor(Vector {})
   if @tool == :move { return document.select(marks.find(document.settled, at)) }
   reach = if at.x < F64(plane.width) - stamped_front_length {
     stamped_front_length

@@ -9,7 +9,8 @@ pub view Help() {
     <shortcuts.Sheet commands={keys.commands}/>
     <p>
       "On the map, the arrows move what's selected, or else a cursor, and Shift makes them faster. "
-      "Enter uses the tool at the cursor."
+      "Enter uses the tool at the cursor. To draw a line or a loop, press Space, trace it with the "
+      "arrows, and press Space again."
     </p>
     <footer><button on.click={keys.show_help(false)}>"Close"</button></footer>
   </dialog.Dialog>

@@ -91,3 +91,21 @@ test "no chart's pressure is far outside that of its centers" (seed: u32, x: u8,
   point = Vector { x: F64(x) * 4.7, y: F64(y) * 3.0 }
   expect 958.0 < Field(weather.centers, weather.fronts).at(point) < 1063.001
 }
+
+// The claims would all hold of a chart with no lines, so this counts what ought to be there.
+test "at the map's full size, a line crosses every side whose ends are on either side of its level" {
+  set_time_limit(2m)
+  weather = random_weather(each(0, 1106, 2930))
+  grid = pressure_grid(Field(weather.centers, weather.fronts))
+  var crossings = 0
+  for (east, south) in [(1, 0), (0, 1), (1, 1)] {
+    for row in 0..=grid.rows - south {
+      for column in 0..=grid.columns - east {
+        (from, to) = (grid.corner(column, row), grid.corner(column + east, row + south))
+        crossings += (from.height.floor_div(4000) - to.height.floor_div(4000)).abs()
+      }
+    }
+  }
+
+  expect crossings > 0 and contours.trace(grid, 4).sum(it => Set.of(it.dots).size) == crossings
+}

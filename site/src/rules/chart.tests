@@ -1,0 +1,40 @@
+import ./lines
+import ./marks
+import ./plane { Vector }
+import ./pressure { Field }
+import ./symbols
+import ./wind { Air }
+
+// A file as the page saves it, with every part of the format.
+const sample = concat([
+  `{"country":{"name":"Oz","land":{"seed":7,"outlines":[[{"x":-70,"y":9},{"x":400,"y":80},`,
+  `{"x":90,"y":500}]]},"towns":[{"name":"Löwen","at":{"x":120,"y":200}}]},"centers":{"all":[`,
+  `{"kind":"low","at":{"x":470,"y":230},"strength":36,"radius":150,"stretch":135,"degrees":-25},`,
+  `{"kind":"high","at":{"x":960,"y":590},"strength":18,"radius":210,"stretch":100,"degrees":0}]},`,
+  `"fronts":[{"kind":"natural","points":[{"x":470,"y":230},{"x":270,"y":715}],"is_swapped":true}],`,
+  `"hemisphere":"south","interval":5,"wind_style":"arrows"}`,
+]).utf8_lossy()
+
+// A file can hold what no stroke makes, such as a front that has no length or is off the sheet.
+fn expect_usable(take chart: Chart) {
+  air = Air { field: Field(chart.centers.all, chart.fronts), hemisphere: chart.hemisphere }
+  for front in chart.fronts {
+    found = symbols.symbols(front, air)
+    expect lines.split(front.line(), found.size).size == max(found.size, 1)
+    expect not symbols.describe(found).is_empty()
+  }
+
+  for mark in marks.all(chart) { marks.shift(edit chart, mark, Vector { x: 30.0 }) }
+  for mark in marks.all(chart).reversed() { marks.remove(edit chart, mark) }
+  expect marks.all(chart).is_empty()
+}
+
+test "a saved file is read, and written back the same" {
+  chart = json.decode<Chart>(sample)
+  expect json.encode(chart) == sample
+  expect_usable(chart)
+}
+
+test "any weather that a file can hold can be drawn, moved and removed" (chart: Chart) {
+  expect_usable(chart)
+}

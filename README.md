@@ -7,9 +7,23 @@ the wind. It prints on one landscape page.
 It's written in Stet, whose web pages are experimental. It has only been tried in Chromium.
 
     stet run --watch    # serves it at http://127.0.0.1:8080, and needs Node 22.15 or later
-    stet test           # runs the tests, and with --scripts prints some charts to PDF too
+    stet test           # runs the tests, and with --scripts prints to PDF and crashes a browser too
     stet prove          # proves the claims
     stet release        # writes the site to site/dist
+
+## Open questions for the owner
+
+- **Should a weak center be allowed right beside a strong one of its kind?** It is. Its own wind then
+  reaches only a little way, and the nearest barbs can go round the strong one, while the panel still
+  says that the wind goes round the weak one. The strong one also shrinks, whatever its Size says.
+  The page could keep such centers further apart, or have a new pressure model, which would redraw
+  every saved chart.
+- **Should crowded pressure lines be thinned out?** They aren't. Between a deep low and a strong high
+  that are close together, lines 2 hPa apart don't cross, but their ink runs together, and a label's
+  gap cuts its neighbors too. The page could leave some lines out there, or keep such centers apart.
+- **Should Undo outlast a reload?** It doesn't. Open file, Examples, Invent another and the two Clear
+  buttons don't ask first, so after a reload, what they replaced is gone unless it's in a file. Clear
+  the land takes the towns too. They could ask first, or the page could keep the chart before.
 
 ## Using it
 
@@ -20,7 +34,8 @@ It's written in Stet, whose web pages are experimental. It has only been tried i
 - **Land, Town.** Outline your own coasts and name your own towns, or have a country invented.
 - **Move.** Drag a high, a low, a front or a town, or click one to change or remove it.
 
-The chart is kept in the browser, and can be saved to a file. Press `?` for the keys.
+The chart is kept in the browser, and can be saved to a file. Press `?` for the keys. On the map,
+Space lowers and lifts the pen, and the arrows draw with it.
 
 ## The rules that it keeps
 
@@ -44,12 +59,13 @@ the number and spacing of its symbols, and which side the cold air is on are onl
 **Switching hemispheres reverses the circulation round every high and low.** Barbs, fronts and
 balloons all go by one wind. It's proved of that wind, on any chart and at any point, that switching
 exactly reverses the part that's along the pressure line, that uphill is on its right in the north
-and its left in the south, and that it leans downhill in both. So wherever the pressure rises away
-from a low or falls away from a high, the wind is proved to go round it one way in the north and the
-other in the south. The proofs start from the computed uphill direction. That it really is uphill
-is only tested, by two `tested claim`s and by examples. So is that every H is a true peak and every
-L a true pit. On generated charts that are crowded and extreme, the circulation is tested on rings
-out to the edge of each center's own wind (see below), and on six of them along every closed line.
+and its left in the south, and that it leans downhill in both. So wherever uphill is within 75° of
+straight away from a low, or of straight toward a high, the wind is proved to go round it one way in
+the north and the other in the south. At a wider angle it needn't, since friction doesn't reverse.
+The proofs start from the computed uphill direction. That it really is uphill is only tested, by two
+`tested claim`s and by examples. So is that every H is a true peak and every L a true pit. On
+generated charts that are crowded and extreme, the circulation is tested on rings out to the edge of
+each center's own wind (see below), and on six of them along every closed line.
 
 It's also proved that highs and lows stay at least 360 km apart, which is checked at run time when
 a chart is read from a file or from storage. And it's proved that the feathers counted for a barb add
@@ -59,6 +75,7 @@ No claim says what the page draws. Tests read its lines, labels, symbols and win
 the middle of a drag, and compare them with what the proved functions give. The kinks at fronts, the
 reading of strokes, balloons, coasts, forecasts, Undo, saving and printing are only tested.
 test/one_page.mjs presses Print, and counts the pages of Chromium's PDF on Letter and A4.
+test/crash.mjs kills Chromium just after a change, and finds the change when it starts again.
 
 ## What was decided
 
@@ -76,6 +93,11 @@ test/one_page.mjs presses Print, and counts the pages of Chromium's PDF on Lette
   lines, which is enough for 24 of the widest Latin letters.
 - Rings of pressure line that are only a few grid squares round are left out. A line with no room for
   a label has none.
+- An outline that's too small or thin to survive the coast's roughness becomes a round islet.
+- All of a browser's tabs share one chart. A tab that has missed another's save drops its own next
+  change, shows the newer chart, and says so. The page also says if the saved chart can't be read.
+- Earlier versions kept the chart in another storage area. It's read from there until it's first
+  changed, so going back to such a version would show the chart as it was then.
 - A chart holds 12 highs and lows, 12 fronts, 12 towns and 24 outlines of land. Balloons aren't saved.
 
 ## The code

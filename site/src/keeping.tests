@@ -123,3 +123,23 @@ test "the notice shows just when the latest saved chart can't be read, and until
   expect tab.stored(:local, "chart") == legacy
   expect current != bad or tab.stored(:unsent, "chart.unread") == bad
 }
+
+test "trouble with storage isn't blamed on another tab, and doesn't stop the drawing" {
+  trouble = each("full", "damaged", "damaged unheard")
+  tab = open_with([low(300, 400)])
+  if each(false, true) { tab.click("2 hPa") }
+  if trouble == "full" {
+    tab.set_storage_full(true)
+  } else {
+    tab.store(:unsent, "chart", "\{nonsense", is_heard: trouble == "damaged")
+  }
+
+  tab.type("Country's name", "Å\"🌧")
+  for button in ["Southern", "10 hPa", "Undo"] { tab.click(button) }
+  tab.set_storage_full(false)
+  tab.click("5 hPa")
+  expect not tab.has_text(css("body"), "Another tab")
+  tab.reload()
+  expect readings(tab) == ["L 989"] and tab.value("Country's name") == "Å\"🌧"
+  expect tab.is_visible("Lines every 5 hPa · Southern hemisphere")
+}

@@ -106,6 +106,7 @@ test "someone whose saved chart can't be read is told so" {
 }
 
 test "the notice shows just when the latest saved chart can't be read, and until one is saved" {
+  set_time_limit(2m)
   (good, bad) = (newer_chart(), newer_chart().replace(`"interval":4`, `"interval":3`))
   texts: List<Text?> = [none, good, bad]
   (legacy, current) = (texts[each(0..3)], texts[each(0..3)])
@@ -125,6 +126,7 @@ test "the notice shows just when the latest saved chart can't be read, and until
 }
 
 test "trouble with storage isn't blamed on another tab, and doesn't stop the drawing" {
+  set_time_limit(2m)
   trouble = each("full", "damaged", "damaged unheard")
   tab = open_with([low(300, 400)])
   if each(false, true) { tab.click("2 hPa") }

@@ -18,9 +18,8 @@ pub action open(file: File) {
 
   text = if Files.size(file) <= max_bytes { await Files.read_text(file) } else { none }
   name = Files.name(file)
-  opened = json.try_decode<Chart>(text else "") else {
-    return toasts.show("{name} isn't a chart that this page saved.", kind: :error)
-  }
+  opened = json.try_decode<Chart>(text else "")
+    else return toasts.show("{name} isn't a chart that this page saved.", kind: :error)
 
   if opened == document.settled {
     toasts.show("{name} is the chart that's already open.")

@@ -11,20 +11,6 @@ It's written in Stet, whose web pages are experimental. It has only been tried i
     stet prove          # proves the claims
     stet release        # writes the site to site/dist
 
-## Open questions for the owner
-
-- **Should a weak center be allowed right beside a strong one of its kind?** It is. Its own wind then
-  reaches only a little way, and the nearest barbs can go round the strong one, while the panel still
-  says that the wind goes round the weak one. The strong one also shrinks, whatever its Size says.
-  The page could keep such centers further apart, or have a new pressure model, which would redraw
-  every saved chart.
-- **Should crowded pressure lines be thinned out?** They aren't. Between a deep low and a strong high
-  that are close together, lines 2 hPa apart don't cross, but their ink runs together, and a label's
-  gap cuts its neighbors too. The page could leave some lines out there, or keep such centers apart.
-- **Should Undo outlast a reload?** It doesn't. Open file, Examples, Invent another and the two Clear
-  buttons don't ask first, so after a reload, what they replaced is gone unless it's in a file. Clear
-  the land takes the towns too. They could ask first, or the page could keep the chart before.
-
 ## Using it
 
 - **Low, High.** Draw a loop. Its size sets the strength, and its shape sets the oval.
@@ -83,7 +69,10 @@ test/crash.mjs kills Chromium just after a change, and finds the change when it 
   atmosphere: nothing moves but the balloons, hills don't affect the wind, and the forecasts are
   rules of thumb.
 - Friction turns the wind 14° toward low pressure, so balloons spiral into lows and out of highs.
-- Two highs, or two lows, limit each other's size, so that a weak one isn't swallowed by a strong one.
+- A weak center may stay beside a strong one of its kind, as close as any two centers, which is 360 km.
+  Two highs, or two lows, limit each other's size, so that the weak one isn't swallowed: neither's loop
+  reaches further from its middle than 0.6 of the distance between them. The spacing and the pressure
+  model stay as they are, so that every saved chart keeps its weather.
 - A center's own wind reaches as far as its loop, or halfway to a neighbor, or a quarter of the way to
   a stronger one of its own kind. Beyond that the neighbors may take over. So the nearest barbs to a
   weak low that's crowded by deep ones can go round those, and not round it.
@@ -91,6 +80,9 @@ test/crash.mjs kills Chromium just after a change, and finds the change when it 
   on the west. If its ends meet, the side is arbitrary, but the same whichever way it was drawn.
 - On paper, the map shrinks to leave room for the forecasts. A town's name is cut off there after five
   lines, which is enough for 24 of the widest Latin letters.
+- Crowded pressure lines aren't thinned. Between a deep low and a strong high that are close together,
+  lines 2 hPa apart don't cross, but their ink runs together, and a label's gap cuts its neighbors too.
+  For fewer lines, pick a wider interval.
 - Rings of pressure line that are only a few grid squares round are left out. A line with no room for
   a label has none.
 - An outline that's too small or thin to survive the coast's roughness becomes a round islet.

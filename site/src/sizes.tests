@@ -2,7 +2,9 @@
 import test_tabs { BrowserTab, css }
 import ./driving { circle, draw, numbers, open_with }
 import ./rules/centers { Center }
-import ./rules/samples { low }
+import ./rules/plane { Vector }
+import ./rules/pressure { Field }
+import ./rules/samples { low, random_weather }
 
 with test_tabs
 
@@ -17,4 +19,43 @@ test "a storm that a small low has shrunk gives the size that it's left with" {
   tab = open_with([storm(), small_low()])
   tab.press("n")
   expect size(tab) == "611 km" and half_axes(tab) == [76.4, 76.4]
+}
+
+// A slow model of the pressure, which knows of each center's size only what the page has shown.
+fn pressure_from_sizes(all: [Center], kilometers: [F64], point: Vector) -> F64 {
+  var weighted = 0.0, weights = 0.0
+  for i, center in all {
+    (offset, axis) = (point - center.at.vector(), Vector.toward(F64(center.degrees)))
+    (radius, stretch) = (kilometers[i] / 8.0, F64(center.stretch) / 100.0)
+    spread = offset.dot(axis).pow(2.0) / stretch + offset.cross(axis).pow(2.0) * stretch
+    rise = F64(center.pressure() - 1013) * (1.0 + 0.6 * spread / (radius * radius)).pow(-1.5)
+    weighted += rise / offset.length().pow(3.0)
+    weights += 1.0 / offset.length().pow(3.0)
+  }
+
+  1013.0 + weighted / weights
+}
+
+test "every center's Size, loop and glow are the size that its weather is drawn with" {
+  set_time_limit(2m)
+  all = random_weather(each(1, 2, 1106, 2930, 3657)).centers
+  tab = open_with(all)
+  var kilometers = List<F64>()
+  for i, center in all {
+    tab.press("n")
+    kilometers.push(size(tab).replace(",", "").replace(" km", "").to_float() else panic("no Size"))
+    (radius, aspect) = (kilometers[i] / 8.0, (F64(center.stretch) / 100.0).sqrt())
+    expect half_axes(tab)[0].is_near(radius * aspect, 0.15)
+    expect half_axes(tab)[1].is_near(radius / aspect, 0.15)
+    expect numbers(tab, ".map circle:nth-child({i + 1} of [class^=glow-])", "transform")
+      == numbers(tab, ".selected-loop", "transform")
+  }
+
+  field = Field(all, [])
+  for center in all {
+    for degrees in 0..360 by 45 {
+      point = center.at.vector() + Vector.toward(F64(degrees)) * 40.0
+      expect pressure_from_sizes(all, kilometers, point).is_near(field.at(point), 0.06)
+    }
+  }
 }

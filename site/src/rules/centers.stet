@@ -39,6 +39,9 @@ pub data Center is Json {
 
 pub fn Center.pressure(self) -> Int { normal_pressure + @kind.sign * @strength }
 
+// An oval is this many times as long as a circle of its size, and this many times as narrow.
+pub fn Center.aspect(self) -> F64 { (F64(@stretch) / 100.0).sqrt() }
+
 pub fn Center.is_clockwise(self, hemisphere: Hemisphere) -> Bool {
   (@kind == :high) == (hemisphere == :north)
 }

@@ -9,6 +9,7 @@ import ./centers { Center, normal_pressure }
 import ./fronts { Front }
 import ./lines
 import ./plane { Vector }
+import ./sizes
 
 // In hectopascals. It's less than the weakest low, so a trough never outdoes one.
 const trough_depth = 4.5
@@ -34,19 +35,9 @@ pub fn Field.new(centers: [Center], fronts: [Front]) -> Field {
 }
 
 fn dome(center: Center, all: [Center]) -> Dome {
-  at = center.at.vector()
-  aspect = (F64(center.stretch) / 100.0).sqrt()
-
-  // A broad, weak high would be lost on the flank of a strong one, so like centers give way.
-  var length = F64(center.radius) * aspect
-  for other in all {
-    if other.kind == center.kind and other.at != center.at {
-      length = min(length, 0.6 * at.distance_to(other.at.vector()))
-    }
-  }
-
+  (length, aspect) = (sizes.half_length(center, all), center.aspect())
   Dome {
-    at,
+    at: center.at.vector(),
     rise: F64(center.pressure() - normal_pressure),
     along: Vector.toward(F64(center.degrees)) / length,
     across: Vector.toward(F64(center.degrees) + 90.0) * (aspect * aspect / length),
@@ -85,7 +76,7 @@ pub fn Field.at(self, point: Vector) -> F64 {
   F64(normal_pressure) + weighted / weights - trough_depth * trough_scale * @trough_share(point)
 }
 
-// From 1 at a center, to about a half on the loop that was drawn round it, and on toward 0.
+// From 1 at a center, to about a half on its loop, and on toward 0.
 fn falloff(distance_squared: F64) -> F64 {
   spread = 1.0 + 0.6 * distance_squared
   1.0 / (spread * spread.sqrt())

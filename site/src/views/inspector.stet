@@ -5,6 +5,7 @@ import ../rules/country { Town }
 import ../rules/fronts { Front }
 import ../rules/marks { Mark }
 import ../rules/plane { kilometers_per_unit }
+import ../rules/sizes
 import ../rules/symbols
 import ../state/analysis
 import ../state/document
@@ -35,7 +36,6 @@ view Heading(title: Str) {
 }
 
 view CenterControls(index: Int, center: Center) {
-  live kilometers = (2.0 * F64(center.radius) * kilometers_per_unit).to_int_clamped()
   live turning = if center.is_clockwise(document.chart.hemisphere) {
     "clockwise"
   } else {
@@ -56,7 +56,7 @@ view CenterControls(index: Int, center: Center) {
   />
   <Slider
     label="Size"
-    reading="{@kilometers.with_commas()} km"
+    reading={across(sizes.radius(center, document.chart.centers.all))}
     amount={center.radius}
     least={50}
     most={360}
@@ -65,6 +65,10 @@ view CenterControls(index: Int, center: Center) {
   <button class="small" on.click={edits.change_center(index, it => it.kind = it.kind.opposite())}>
     "Make it a {center.kind.opposite().name}"
   </button>
+}
+
+fn across(radius: F64) -> Text {
+  "{(2.0 * radius * kilometers_per_unit).round().to_int_clamped().with_commas()} km"
 }
 
 view FrontControls(index: Int, front: Front) {

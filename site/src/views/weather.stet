@@ -4,6 +4,7 @@ import ../rules/centers { Center }
 import ../rules/grid { dots_per_unit }
 import ../rules/lines
 import ../rules/plane { Vector, height, width }
+import ../rules/sizes
 import ../rules/symbols { Symbol }
 import ../state/analysis
 import ../state/document
@@ -98,10 +99,10 @@ pub view Glows() {
   }
 }
 
-// The transform that turns a circle of radius 1 into the loop that was drawn.
+// The transform that turns a circle of radius 1 into a center's loop, at its real size.
 pub fn oval(center: Center) -> Text {
-  aspect = (F64(center.stretch) / 100.0).sqrt()
-  size = Vector { x: aspect, y: 1.0 / aspect } * F64(center.radius)
+  radius = sizes.radius(center, document.chart.centers.all)
+  size = Vector { x: radius * center.aspect(), y: radius / center.aspect() }
   "{placed(center.at.vector(), F64(center.degrees))} scale({size.coordinates()})"
 }
 

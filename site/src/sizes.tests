@@ -1,10 +1,10 @@
 // Page tests for the size of a high or low, and for what's said of its neighbors.
-import test_tabs { BrowserTab, css }
-import ./driving { circle, draw, numbers, open_with }
+import test_tabs { BrowserTab, css, open_tab }
+import ./driving { circle, draw, hold, numbers, open_with }
 import ./rules/centers { Center }
 import ./rules/plane { Vector }
 import ./rules/pressure { Field }
-import ./rules/samples { low, random_weather }
+import ./rules/samples { high, low, random_weather }
 
 with test_tabs
 
@@ -15,10 +15,69 @@ fn small_low() -> Center { Center { ..low(917, 533, strength: 9), radius: 50 } }
 fn size(tab: BrowserTab) -> Text { tab.texts(css(".caption .number"))[1] }
 fn half_axes(tab: BrowserTab) -> List<F64> { numbers(tab, ".selected-loop", "transform")[3..] }
 
+// The panel's sentences: one on the wind, and then one on any neighbor that holds the center.
+fn remarks(tab: BrowserTab) -> List<Text> { tab.texts(css(".current .about")) }
+
+const storm_is_held = "The 1004 hPa low holds it below the 1,840 km that you asked for."
+
 test "a storm that a small low has shrunk gives the size that it's left with" {
   tab = open_with([storm(), small_low()])
   tab.press("n")
   expect size(tab) == "611 km" and half_axes(tab) == [76.4, 76.4]
+  expect remarks(tab)[1..] == [storm_is_held]
+  tab.press("n")
+  expect size(tab) == "400 km" and remarks(tab).size == 1
+}
+
+test "the size that was asked for comes back when the neighbor goes, even by way of a file" {
+  set_time_limit(2m)
+  var tab = open_with([storm(), small_low()])
+  if each(false, true) {
+    tab.click("Save file")
+    file = tab.downloads()[0]
+    tab = open_tab("/", browser: "school")
+    tab.add_file(file.name, "application/json", file.body)
+    tab.type("Open file", file.name)
+  }
+
+  for _ in 0..2 { tab.press("n") }
+  match each("remove", "change", "move") {
+    "remove" => tab.click("Remove")
+    "change" => tab.click("Make it a high")
+    else => draw(tab, [(917, 533), (1180, 533)])
+  }
+
+  for key in ["escape", "n"] { tab.press(key) }
+  expect size(tab) == "1,840 km" and half_axes(tab) == [230.0, 230.0] and remarks(tab).size == 1
+}
+
+test "the slider sets the size that's asked for, while the center is held too" {
+  tab = open_with([storm(), small_low()])
+  tab.press("n")
+  expect tab.value("Size") == "230"
+  tab.type("Size", "77")
+  expect size(tab) == "611 km" and remarks(tab)[1..] == [storm_is_held.replace("1,840", "616")]
+  tab.type("Size", "76")
+  expect size(tab) == "608 km" and remarks(tab).size == 1
+}
+
+test "an oval is held by its length, and keeps its shape" {
+  oval = Center { ..high(300, 390, strength: 20), radius: 200, stretch: 144 }
+  tab = open_with([oval, Center { ..high(600, 390, strength: 8), radius: 50 }])
+  tab.press("n")
+  expect size(tab) == "1,200 km" and half_axes(tab) == [180.0, 125.0]
+  expect remarks(tab)[1..] == ["The 1021 hPa high holds it below the 1,600 km that you asked for."]
+  tab.press("n")
+  expect remarks(tab) == ["The wind goes clockwise round it, and spirals out."]
+  tab.click("Make it a low")
+  tab.press("n")
+  expect size(tab) == "1,600 km" and remarks(tab).size == 1
+}
+
+test "the size keeps up in the middle of a drag" {
+  tab = open_with([storm(), small_low()])
+  hold(tab, [(790, 542), (717, 533)])
+  expect size(tab) == "960 km" and half_axes(tab) == [120.0, 120.0]
 }
 
 // A slow model of the pressure, which knows of each center's size only what the page has shown.

@@ -39,6 +39,8 @@ pub data Center is Json {
 
 pub fn Center.pressure(self) -> Int { normal_pressure + @kind.sign * @strength }
 
+pub fn Center.title(self) -> Text { "{@pressure()} hPa {@kind.name}" }
+
 // An oval is this many times as long as a circle of its size, and this many times as narrow.
 pub fn Center.aspect(self) -> F64 { (F64(@stretch) / 100.0).sqrt() }
 

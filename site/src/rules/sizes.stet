@@ -6,7 +6,7 @@ pub fn half_length(center: Center, all: [Center]) -> F64 {
   // A broad, weak high would be lost on the flank of a strong one, so like centers give way.
   var length = F64(center.radius) * center.aspect()
   for other in all {
-    if other.kind == center.kind and other.at != center.at {
+    if is_like(other, center) {
       length = min(length, 0.6 * center.at.vector().distance_to(other.at.vector()))
     }
   }
@@ -16,3 +16,44 @@ pub fn half_length(center: Center, all: [Center]) -> F64 {
 
 // The radius of a circle that's as large as its loop.
 pub fn radius(center: Center, all: [Center]) -> F64 { half_length(center, all) / center.aspect() }
+
+// The neighbor that holds a center below the size that was asked for.
+pub fn holder(center: Center, all: [Center]) -> Center? {
+  claim (result is none) == every other in all { not holds(other, center) }
+  claim if result is some(found) { holds(found, center) and all.has(found) }
+  claim if result is some(found) {
+    every other in all {
+      not holds(other, center) or squared_distance(center, found) <= squared_distance(center, other)
+    }
+  }
+
+  nearest(center, all.filter(other => {
+    is_like(other, center) and squared_limit(center, other) < squared_ask(center)
+  }))
+}
+
+// Whether 0.6 of the way to a neighbor of its kind is less than the half-length that was asked for.
+spec fn holds(other: Center, center: Center) -> Bool {
+  (east, south) = (other.at.x - center.at.x, other.at.y - center.at.y)
+  other.kind == center.kind
+    and 0 < 6 * 6 * (east * east + south * south) < center.radius * center.radius * center.stretch
+}
+
+fn is_like(other: Center, center: Center) -> Bool {
+  other.kind == center.kind and other.at != center.at
+}
+
+// On a tie, it's the first that was drawn.
+fn nearest(center: Center, others: [Center]) -> Center? {
+  others.min_by(other => squared_distance(center, other))
+}
+
+fn squared_distance(a: Center, b: Center) -> Int {
+  (x, y) = (Int(a.at.x) - b.at.x, Int(a.at.y) - b.at.y)
+  x * x + y * y
+}
+
+// These are the squares of half-lengths, in tenths of a unit. They're whole numbers, so a center
+// that's exactly at a limit is never put on the wrong side of it by rounding.
+fn squared_ask(center: Center) -> Int { center.radius * center.radius * center.stretch }
+fn squared_limit(center: Center, other: Center) -> Int { 36 * squared_distance(center, other) }

@@ -62,6 +62,11 @@ view CenterControls(index: Int, center: Center) {
     most={360}
     on.slide={edits.change_center(index, it => it.radius = value, control: "size")}
   />
+  if sizes.holder(center, document.chart.centers.all) is some(holder) {
+    <p class="about muted">
+      "The {holder.title()} holds it below the {across(F64(center.radius))} that you asked for."
+    </p>
+  }
   <button class="small" on.click={edits.change_center(index, it => it.kind = it.kind.opposite())}>
     "Make it a {center.kind.opposite().name}"
   </button>

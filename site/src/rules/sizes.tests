@@ -1,0 +1,28 @@
+import ./samples { high, low, random_weather }
+
+test "the nearest of its kind holds a center, or on a tie the first that was drawn" {
+  (center, east, west) = (low(600, 400), low(800, 400), low(400, 400, strength: 6))
+  expect holder(center, [east, center, west]) == east
+  expect holder(center, [west, center, east]) == west
+  expect holder(center, [west, center, east, high(600, 300), low(600, 599)]) == low(600, 599)
+  expect holder(center, [center]) is none
+}
+
+test "a center that exactly fits isn't held" {
+  oval = Center { ..high(300, 390), stretch: 144 }
+  expect holder(oval, [oval, high(600, 390)]) is none
+  expect holder(oval, [oval, high(599, 390)]) is not none
+}
+
+test "a holder is named just when a center is too small, and it alone accounts for that" (
+  seed: u32,
+) {
+  all = random_weather(seed).centers
+  for center in all {
+    found = holder(center, all)
+    expect (found is none) == radius(center, all).is_near(F64(center.radius), 1e-9)
+    if found is some(other) {
+      expect radius(center, [center, other]) == radius(center, all)
+    }
+  }
+}

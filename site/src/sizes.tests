@@ -24,9 +24,17 @@ test "a storm that a small low has shrunk gives the size that it's left with" {
   tab = open_with([storm(), small_low()])
   tab.press("n")
   expect size(tab) == "611 km" and half_axes(tab) == [76.4, 76.4]
-  expect remarks(tab)[1..] == [storm_is_held]
-  tab.press("n")
-  expect size(tab) == "400 km" and remarks(tab).size == 1
+  expect remarks(tab) == ["The wind goes anticlockwise round it, and spirals in.", storm_is_held]
+}
+
+test "beside a storm, a small low isn't held, but its wind is only its own close in" {
+  tab = open_with([storm(), small_low()])
+  for _ in 0..2 { tab.press("n") }
+  sentence =
+    "The wind goes anticlockwise round it close in, and the 972 hPa low may take over further out."
+  expect size(tab) == "400 km" and remarks(tab) == [sentence]
+  tab.click("Southern")
+  expect remarks(tab) == [sentence.replace("anticlockwise", "clockwise")]
 }
 
 test "the size that was asked for comes back when the neighbor goes, even by way of a file" {

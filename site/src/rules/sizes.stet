@@ -39,6 +39,21 @@ spec fn holds(other: Center, center: Center) -> Bool {
     and 0 < 6 * 6 * (east * east + south * south) < center.radius * center.radius * center.stretch
 }
 
+// The stronger center of its kind that cuts a center's own wind short of its loop, by leaving that
+// wind only a quarter of the way. An oval counts as a circle of its size.
+pub fn rival(center: Center, all: [Center]) -> Center? {
+  claim if result is some(found) {
+    found.kind == center.kind and found.strength > center.strength
+  }
+
+  own = squared_length(center, all)
+  nearest(center, all.filter(other => {
+    is_like(other, center)
+      and other.strength > center.strength
+      and squared_distance(center, other) * center.stretch < 4 * 4 * own
+  }))
+}
+
 fn is_like(other: Center, center: Center) -> Bool {
   other.kind == center.kind and other.at != center.at
 }
@@ -57,3 +72,8 @@ fn squared_distance(a: Center, b: Center) -> Int {
 // that's exactly at a limit is never put on the wrong side of it by rounding.
 fn squared_ask(center: Center) -> Int { center.radius * center.radius * center.stretch }
 fn squared_limit(center: Center, other: Center) -> Int { 36 * squared_distance(center, other) }
+
+fn squared_length(center: Center, all: [Center]) -> Int {
+  other = holder(center, all) else return squared_ask(center)
+  squared_limit(center, other)
+}

@@ -26,3 +26,29 @@ test "a holder is named just when a center is too small, and it alone accounts f
     }
   }
 }
+
+test "only a stronger one of its kind, within four times its real radius, cuts a center's wind" {
+  center = low(100, 400)
+  expect rival(center, [center, low(699, 400, strength: 25)]) is not none
+  expect rival(center, [center, low(700, 400, strength: 25)]) is none
+  expect rival(center, [center, low(200, 400), high(100, 300, strength: 50)]) is none
+
+  // A weak neighbor leaves it a radius of 60, which is less than a quarter of the way.
+  expect rival(center, [center, low(341, 400, strength: 25), low(100, 300, strength: 6)]) is none
+}
+
+test "the rival is the nearest that's stronger, by the README's rule" (seed: u32) {
+  all = random_weather(seed).centers
+  for center in all {
+    var reach = radius(center, all) - 1e-9, expected: Center? = none
+    for other in all {
+      quarter = center.at.vector().distance_to(other.at.vector()) / 4.0
+      if other.kind == center.kind and other.strength > center.strength and quarter < reach {
+        reach = quarter
+        expected = other
+      }
+    }
+
+    expect rival(center, all) == expected
+  }
+}

@@ -44,7 +44,11 @@ view CenterControls(index: Int, center: Center) {
 
   <Heading title={center.kind.label}/>
   <p class="about">
-    "The wind goes {@turning} round it, and spirals {if center.kind == :low { "in" } else { "out" }}."
+    if sizes.rival(center, document.chart.centers.all) is some(rival) {
+      "The wind goes {@turning} round it close in, and the {rival.title()} may take over further out."
+    } else {
+      "The wind goes {@turning} round it, and spirals {if center.kind == :low { "in" } else { "out" }}."
+    }
   </p>
   <Slider
     label="Strength"

@@ -1,6 +1,6 @@
 // Page tests for the size of a high or low, and for what's said of its neighbors.
-import test_tabs { BrowserTab, css, open_tab }
-import ./driving { circle, draw, hold, numbers, open_with }
+import test_tabs { BrowserTab, css, open_tab, wait }
+import ./driving { circle, draw, hold, numbers, open_with, surface }
 import ./rules/centers { Center }
 import ./rules/plane { Vector }
 import ./rules/pressure { Field }
@@ -125,4 +125,28 @@ test "every center's Size, loop and glow are the size that its weather is drawn 
       expect pressure_from_sizes(all, kilometers, point).is_near(field.at(point), 0.06)
     }
   }
+}
+
+fn notices(tab: BrowserTab) -> List<Text> {
+  tab.texts(css(".toast")).map(it => it.replace(" ×", ""))
+}
+
+const advice = "shrunk to make room for the new one. Moving them apart will undo that."
+
+test "one notice says that a new low has shrunk the storm" {
+  tab = open_with([storm()])
+  circle(tab, 917, 533, 50.0)
+  expect notices(tab) == ["The 972 hPa low has {advice}"] and size(tab) == "400 km"
+  draw(tab, [(790, 542)])
+  expect size(tab) == "611 km" and remarks(tab)[1..] == [storm_is_held]
+}
+
+test "one notice covers several centers, and there's none if only the new one is held" {
+  tab = open_with([low(450, 390), low(750, 390), Center { ..low(600, 100), radius: 50 }])
+  tab.press_in(surface, "enter")
+  expect notices(tab) == ["2 lows have {advice}"]
+  wait(10s)
+
+  draw(tab, [(700, 100)])
+  expect size(tab) == "480 km" and notices(tab).is_empty()
 }

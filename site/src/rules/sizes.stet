@@ -54,6 +54,11 @@ pub fn rival(center: Center, all: [Center]) -> Center? {
   }))
 }
 
+// The centers that lose more than a fifth of the size that they had, now that another is added.
+pub fn shrunk(before: [Center], after: [Center]) -> List<Center> {
+  before.filter(it => 5 * 5 * squared_length(it, after) < 4 * 4 * squared_length(it, before))
+}
+
 fn is_like(other: Center, center: Center) -> Bool {
   other.kind == center.kind and other.at != center.at
 }

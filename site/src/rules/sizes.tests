@@ -52,3 +52,22 @@ test "the rival is the nearest that's stronger, by the README's rule" (seed: u32
     expect rival(center, all) == expected
   }
 }
+
+test "a center has shrunk if it has lost more than a fifth of the size that it really had" {
+  center = low(100, 400)
+  expect shrunk([center], [center, low(300, 400)]).is_empty()
+  expect shrunk([center], [center, low(299, 400)]) == [center]
+  expect shrunk([center], [center, high(190, 400)]).is_empty()
+
+  // The first neighbor has already taken it from 150 to 90.
+  held: List<Center> = [center, low(250, 400)]
+  expect shrunk(held, held + [low(100, 280)]).is_empty()
+  expect shrunk(held, held + [low(100, 281)]) == [center]
+}
+
+test "the centers that are said to have shrunk are those whose radius has" (seed: u32) {
+  after = random_weather(seed).centers
+  before = after[..after.size - 1]
+  expect shrunk(before, after)
+    == before.filter(it => radius(it, after) < 0.8 * radius(it, before) - 1e-9)
+}

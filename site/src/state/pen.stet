@@ -1,8 +1,10 @@
 // The chosen tool, and what the pointer is doing with it.
 import widgets/toasts
+import ../rules/centers { Center }
 import ../rules/fronts
 import ../rules/marks { Mark, Refusal }
 import ../rules/plane { Vector }
+import ../rules/sizes
 import ../rules/sketch
 import ./document
 import ./flights
@@ -162,5 +164,19 @@ fn draw(stroke: [Vector]) {
     }
   }
 
-  if document.commit(chart) { document.select(mark) }
+  shrunk = sizes.shrunk(document.settled.centers.all, chart.centers.all)
+  if not document.commit(chart) { return }
+  document.select(mark)
+  report_shrunk(shrunk)
+}
+
+fn report_shrunk(shrunk: [Center]) {
+  first = shrunk.first() else return
+  subject = if shrunk.size == 1 {
+    "The {first.title()} has"
+  } else {
+    "{shrunk.size} {first.kind.name}s have"
+  }
+
+  toasts.show("{subject} shrunk to make room for the new one. Moving them apart will undo that.")
 }

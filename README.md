@@ -53,6 +53,13 @@ The proofs start from the computed uphill direction. That it really is uphill is
 generated charts that are crowded and extreme, the circulation is tested on rings out to the edge of
 each center's own wind (see below), and on six of them along every closed line.
 
+**A center's Size is the size that its weather is drawn with.** The panel, the dashed loop, the glow
+and the pressure all take it from one function. That they agree is tested, by rebuilding the pressure
+from the sizes that the page shows. It's proved that a neighbor is found to hold a center just when
+one of its kind is close enough to, and that it's the nearest such. It's proved that a center that's
+found to take over another's wind is of its kind, and stronger. When that's said, the choice on a tie,
+and the notice of shrinking are only tested.
+
 It's also proved that highs and lows stay at least 360 km apart, which is checked at run time when
 a chart is read from a file or from storage. And it's proved that the feathers counted for a barb add
 up to within 2 knots of its wind's whole knots.
@@ -73,9 +80,16 @@ test/crash.mjs kills Chromium just after a change, and finds the change when it 
   Two highs, or two lows, limit each other's size, so that the weak one isn't swallowed: neither's loop
   reaches further from its middle than 0.6 of the distance between them. The spacing and the pressure
   model stay as they are, so that every saved chart keeps its weather.
+- Size gives the real size, to the nearest km, as the width of a circle that's as large as the loop.
+  The slider sets the size that's asked for, which is what's saved, and which comes back once there's
+  room. Until then the panel gives it, and names the nearest neighbor that holds the center, or on a tie
+  the first drawn. Drawing a center gives one notice if others lose over a fifth of the size that they
+  had. Moving one, or changing its kind, gives none.
 - A center's own wind reaches as far as its loop, or halfway to a neighbor, or a quarter of the way to
   a stronger one of its own kind. Beyond that the neighbors may take over. So the nearest barbs to a
-  weak low that's crowded by deep ones can go round those, and not round it.
+  weak low that's crowded by deep ones can go round those, and not round it. The panel warns of that
+  when a quarter of the way to a stronger one is less than half of the center's Size, even if another
+  neighbor cuts its wind shorter still. It names the nearest stronger one.
 - If one end of a front is due north of the other, neither side is toward the pole, and the cold air is
   on the west. If its ends meet, the side is arbitrary, but the same whichever way it was drawn.
 - On paper, the map shrinks to leave room for the forecasts. A town's name is cut off there after five

@@ -150,3 +150,13 @@ test "one notice covers several centers, and there's none if only the new one is
   draw(tab, [(700, 100)])
   expect size(tab) == "480 km" and notices(tab).is_empty()
 }
+
+test "the sliders and the settings stay put as the panel's sentences come and go" {
+  tab = open_with([storm(), Center { ..small_low(), strength: 50 }])
+  for _ in 0..2 { tab.press("n") }
+  before = (tab.bounding_box("Size"), tab.bounding_box("Southern"))
+  tab.type("Strength", "9")
+  tab.type("Size", "360")
+  expect remarks(tab).size == 2 and remarks(tab)[0].contains("close in")
+  expect (tab.bounding_box("Size"), tab.bounding_box("Southern")) == before
+}

@@ -43,7 +43,7 @@ view CenterControls(index: Int, center: Center) {
   }
 
   <Heading title={center.kind.label}/>
-  <p class="about">
+  <p class="about wind">
     if sizes.rival(center, document.chart.centers.all) is some(rival) {
       "The wind goes {@turning} round it close in, and the {rival.title()} may take over further out."
     } else {

@@ -1,5 +1,5 @@
 // Page tests for paper and for small screens.
-import test_tabs { css, open_tab }
+import test_tabs { css, open_tab, role }
 import ./driving { draw, open_chart, surface }
 import ./rules/country { Town }
 import ./rules/plane { Point }
@@ -25,6 +25,14 @@ test "a printout is the chart alone, and fits on one page with any number of tow
     tab.set_printing(false)
     tab.resize(1280, 800)
   }
+}
+
+test "with the Keys dialog open, the chart is printed and the keys aren't" {
+  tab = open_tab("/")
+  tab.click("Keys")
+  expect tab.is_visible(role(:dialog))
+  tab.set_printing(true)
+  expect tab.is_visible(css(".picture")) and not tab.is_visible(role(:dialog))
 }
 
 test "long names shrink the printed map, which keeps its shape and is clear of the forecasts" {

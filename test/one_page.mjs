@@ -14,12 +14,40 @@ const cases = [
   [12, "W".repeat(96)], // Only a file can hold a name this long.
 ];
 
+// Each has a way to open it, and a selector that finds it. A low that's too close to the
+// chart's own is refused with a notice.
+const press = (tab, ...keys) => tab.evaluate(`for (const key of ${JSON.stringify(keys)}) document
+  .querySelector("#surface").dispatchEvent(new KeyboardEvent("keydown", { key, bubbles: true }))`);
+const refuse = (tab) => press(tab, ...Array(6).fill("ArrowDown"), "Enter");
+const failToSave = async (tab) => {
+  await tab.evaluate(`Storage.prototype.setItem = () => { throw new Error("full") }`);
+  for (const label of ["Southern", "Northern"]) await tab.click(label);
+};
+const overlays = [
+  ["nothing open", () => {}, ".sheet"],
+  ["a menu", (tab) => tab.click("Examples"), "[role=menuitem]"],
+  ["a notice", refuse, ".toast"],
+  ["Stet's own notice", failToSave, "[role=alert]:not(:empty)"],
+  ["the Keys dialog", (tab) => tab.click("Keys"), "dialog"],
+  ["a notice over the dialog", (tab) => refuse(tab).then(() => tab.click("Keys")), "dialog .toast"],
+];
+
 // The towns are under a cold front, which gives them the wordiest forecast.
 function chart(count, name) {
   const towns = Array.from({ length: count }, (_, i) => ({ name, at: { x: 300 + i * 50, y: 330 } }));
   const low = { kind: "low", at: { x: 600, y: 390 }, strength: 50, radius: 200 };
   const fronts = [{ kind: "cold", points: [{ x: 250, y: 340 }, { x: 900, y: 340 }] }];
   return { country: { name, land: { seed: 1 }, towns }, centers: { all: [low] }, fronts };
+}
+
+// The size of each page, and all that's drawn on them. The tags for screen readers are left out,
+// since Chromium gives none to what's behind a dialog.
+async function print(tab) {
+  const options = { preferCSSPageSize: true, generateTaggedPDF: false };
+  const pdf = atob((await tab.call("Page.printToPDF", options)).data);
+  const streams = [...pdf.matchAll(/>> stream\n(.*?)\nendstream/gs)].map(([, bytes]) => bytes);
+  assert.ok(streams.length > 0, "the PDF can't be read");
+  return pdf.match(/\/MediaBox \[.*?\]/g) + streams.join("");
 }
 
 await withSite(async (startBrowser) => {
@@ -45,5 +73,17 @@ await withSite(async (startBrowser) => {
     }
 
     await call("Page.close");
+  }
+
+  // Whatever is open, the browser's own Print gives the very same page.
+  let plain;
+  for (const [title, open, selector] of overlays) {
+    const tab = await browser.open(`
+      localStorage.setItem("chart", ${JSON.stringify(JSON.stringify(chart(6, "Thistleminster")))});`);
+    await open(tab);
+    await tab.until(`document.querySelector(${JSON.stringify(selector)})?.checkVisibility()`);
+    const drawing = await print(tab);
+    assert.ok(drawing === (plain ??= drawing), `the page is different with ${title}`);
+    await tab.call("Page.close");
   }
 });

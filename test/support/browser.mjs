@@ -74,12 +74,18 @@ function start(profile, url) {
           (await tab.call("Runtime.evaluate", { expression, returnByValue: true })).result.value,
         click: (label) => tab.evaluate(`[...document.querySelectorAll("button")]
           .find((button) => button.textContent.trim() === ${JSON.stringify(label)}).click()`),
+        async until(expression) {
+          for (let tries = 0; !(await tab.evaluate(expression)); tries++) {
+            if (tries === 600) throw new Error(`never true: ${expression}`);
+            await sleep(50);
+          }
+        },
       };
 
       await tab.call("Page.enable");
       await tab.call("Page.addScriptToEvaluateOnNewDocument", { source });
       await tab.call("Page.navigate", { url });
-      while (!(await tab.evaluate(`document.querySelector(".sheet") !== null`))) await sleep(50);
+      await tab.until(`document.querySelector(".sheet") !== null`);
       return tab;
     },
 

@@ -2,7 +2,7 @@
 
 Circle highs and lows and draw fronts over an invented country, and the page fills in the rest of a
 weather chart: pressure lines, wind marks, a forecast for each town, and picnic balloons that ride
-the wind. It prints on one landscape page.
+the wind. It prints on one landscape page, whatever dialog, menu or notice is open.
 
 It's written in Stet, whose web pages are experimental. It has only been tried in Chromium.
 
@@ -67,7 +67,8 @@ up to within 2 knots of its wind's whole knots.
 No claim says what the page draws. Tests read its lines, labels, symbols and wind marks back, even in
 the middle of a drag, and compare them with what the proved functions give. The kinks at fronts, the
 reading of strokes, balloons, coasts, forecasts, Undo, saving and printing are only tested.
-test/one_page.mjs presses Print, and counts the pages of Chromium's PDF on Letter and A4.
+test/one_page.mjs presses Print, and counts the pages of Chromium's PDF on Letter and A4. It also
+checks that the page is the same with a dialog, a menu or a notice open.
 test/crash.mjs kills Chromium just after a change, and finds the change when it starts again.
 
 ## What was decided

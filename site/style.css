@@ -18,4 +18,13 @@
 html, body { background: light-dark(#e9e4d8, #1b1f24); }
 
 @page { size: landscape; margin: 10mm; }
-@media print { html, body { background: none; } }
+
+@media print {
+  html, body { background: none; }
+
+  /* The look would print an open dialog in place of the chart. Menus and notices are popovers. */
+  dialog, [popover] { display: none !important; }
+
+  /* Stet's own notices make room for themselves here, which would spill onto a second page. */
+  body { padding: 0 !important; }
+}

@@ -8,11 +8,9 @@ import ./rules/scenes
 
 with test_tabs
 
-// The whole chart that's open, as a file holds it.
+// The whole chart, as it's kept.
 fn chart(tab: BrowserTab) -> Text {
-  tab.click("Save file")
-  files = tab.downloads()
-  files[files.size - 1].text()
+  tab.stored(:unsent, "chart") else tab.stored(:local, "chart") else panic("no chart is kept")
 }
 
 test "an island and its town come back after Invent another and a reload" {
@@ -105,4 +103,85 @@ test "whatever is changed, undone, redone or reloaded, Undo gives the chart that
   }
 
   expect tab.is_disabled("Undo")
+}
+
+// Each of these changes leaves a chart unlike any before it.
+fn rename(tab: BrowserTab, number: Int) {
+  tab.type("Country's name", "{number}")
+  tab.press_in(surface, "escape")
+}
+
+test "the latest twenty steps are kept, even when Undo has gone back past some" {
+  set_time_limit(3m)
+  undone = each(0, 3)
+  first = open_with([])
+  for number in 1..=25 { rename(first, number) }
+  for _ in 0..undone { first.click("Undo") }
+  first.close()
+
+  tab = open_tab("/")
+  for number in reverse 5 - undone..25 - undone {
+    tab.click("Undo")
+    expect tab.value("Country's name") == "{number}"
+  }
+}
+
+test "a slider's drag is one step after a reload, and a drag after that is another" {
+  tab = open_with([low(300, 400)])
+  for strengths in [["30", "40"], ["10", "20"]] {
+    tab.press("n")
+    for strength in strengths { tab.type("Strength", strength) }
+    tab.reload()
+  }
+
+  tab.click("Undo")
+  expect readings(tab) == ["L 973"]
+  tab.click("Undo")
+  expect readings(tab) == ["L 989"] and tab.is_disabled("Undo")
+}
+
+test "the steps that are kept are those of the tab that saved last" {
+  first = open_with([])
+  is_open_early = each(false, true)
+  early = if is_open_early { some(open_tab("/")) } else { none }
+  first.press_in(surface, "enter")
+  second = early else open_tab("/")
+  for key in ["h"] + List.filled(4, "shift+up") + ["enter"] { second.press_in(surface, key) }
+  expect readings(first) == ["L 988", "H 1028"] and first.is_disabled("Undo")
+
+  first.reload()
+  first.click("Undo")
+  expect readings(first) == ["L 988"] and first.is_disabled("Undo") == is_open_early
+}
+
+test "a tab that's behind leaves the other's steps alone" {
+  tab = open_with([])
+  for number in 1..=2 { rename(tab, number) }
+  (newer, its_steps) = (chart(tab), tab.stored(:unsent, "steps"))
+  tab.click("Southern")
+  tab.store(:unsent, "chart", newer, is_heard: false)
+  tab.store(:unsent, "steps", its_steps, is_heard: false)
+  tab.click("5 hPa")
+  tab.reload()
+  tab.click("Undo")
+  expect tab.value("Country's name") == "1"
+}
+
+test "steps that are damaged, or aren't this chart's, leave the chart open with Undo off" {
+  set_time_limit(2m)
+  tab = open_with([low(300, 400)])
+  rename(tab, 1)
+  stale = tab.stored(:unsent, "steps")
+  rename(tab, 2)
+  good = tab.stored(:unsent, "steps") else panic("no steps are kept")
+  spoiled: List<Text?> = [none, "", "\{nonsense", good.replace(`"x":300`, `"x":301`), stale]
+  tab.store(:unsent, "steps", spoiled[each(0..5)])
+  tab.reload()
+  expect tab.value("Country's name") == "2" and readings(tab) == ["L 989"]
+  expect tab.is_disabled("Undo") and tab.count(css(".toast, [role=alert]")) == 0
+
+  rename(tab, 3)
+  tab.reload()
+  tab.click("Undo")
+  expect tab.value("Country's name") == "2" and tab.is_disabled("Undo")
 }

@@ -1,10 +1,11 @@
 // The chart that's open, its history, and what's selected on it.
 import storage
-import extra/undo
 import widgets/toasts
 import ../rules/chart { Chart }
 import ../rules/marks { Mark }
 import ../rules/scenes
+import ../rules/steps
+import ./kept_steps
 import ./pen
 
 // `:unsent` outlasts a crash. Until something is saved there, the page shows the chart that its
@@ -19,7 +20,7 @@ var draft: Chart? = none
 pub live chart = @draft else @settled
 
 pub var selected: Mark? = none
-pub var history = undo.History<Chart>.new(max_steps: 200)
+pub var history = kept_steps.load(@saved.found)
 
 // The control that made the latest change, if it's one whose changes come in bursts.
 var last_control: Text? = none
@@ -41,7 +42,7 @@ task report_unreadable {
 pub fn commit(take changed: Chart, control: Str? = none) -> ignorable Bool {
   pen.cancel()
   if changed == @settled { return true }
-  if control is none or control != @last_control { @history.record(@settled) }
+  if control is none or control != @last_control { @history.record(steps.of(@settled)) }
   @last_control = control
   settle(changed)
 }
@@ -68,14 +69,14 @@ pub fn remove_selected() {
 
 pub fn undo_step() {
   let_go()
-  var earlier = @settled
-  if @history.undo(edit earlier) { settle(earlier) }
+  var earlier = steps.of(@settled)
+  if @history.undo(edit earlier) { settle(earlier.chart) }
 }
 
 pub fn redo_step() {
   let_go()
-  var later = @settled
-  if @history.redo(edit later) { settle(later) }
+  var later = steps.of(@settled)
+  if @history.redo(edit later) { settle(later.chart) }
 }
 
 // Every change is saved here. This tab may have missed another's save, so a change only replaces
@@ -90,6 +91,7 @@ fn settle(take changed: Chart) -> ignorable Bool {
 
   if is_kept {
     @settled = changed
+    kept_steps.save(@history, @settled)
   } else {
     take_saved()
     toasts.show("Another tab has changed the chart. Here it is, without your last change.")

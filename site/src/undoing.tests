@@ -185,3 +185,31 @@ test "steps that are damaged, or aren't this chart's, leave the chart open with 
   tab.click("Undo")
   expect tab.value("Country's name") == "2" and tab.is_disabled("Undo")
 }
+
+test "changes that couldn't be saved are each a step, once a later one is saved" {
+  tab = open_with([])
+  rename(tab, 1)
+  tab.set_storage_full(true)
+  for number in 2..=3 { rename(tab, number) }
+  tab.set_storage_full(false)
+  rename(tab, 4)
+  tab.reload()
+  for name in ["3", "2", "1", "Nowhere"] {
+    tab.click("Undo")
+    expect tab.value("Country's name") == name
+  }
+}
+
+test "a tab that couldn't save, and then missed another's save, harms neither chart nor steps" {
+  tab = open_with([])
+  for number in 1..=2 { rename(tab, number) }
+  (newer, its_steps) = (chart(tab), tab.stored(:unsent, "steps"))
+  rename(tab, 3)
+  tab.set_storage_full(true)
+  rename(tab, 4)
+  tab.set_storage_full(false)
+  tab.store(:unsent, "chart", newer, is_heard: false)
+  tab.store(:unsent, "steps", its_steps, is_heard: false)
+  tab.click("Southern")
+  expect chart(tab) == newer and tab.stored(:unsent, "steps") == its_steps
+}

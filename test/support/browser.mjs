@@ -73,7 +73,7 @@ function start(profile, url) {
         evaluate: async (expression) =>
           (await tab.call("Runtime.evaluate", { expression, returnByValue: true })).result.value,
         click: (label) => tab.evaluate(`[...document.querySelectorAll("button")]
-          .find((button) => button.textContent.trim() === ${JSON.stringify(label)}).click()`),
+          .find((button) => (button.textContent.trim() || button.ariaLabel) === ${JSON.stringify(label)}).click()`),
         async until(expression) {
           for (let tries = 0; !(await tab.evaluate(expression)); tries++) {
             if (tries === 600) throw new Error(`never true: ${expression}`);

@@ -91,13 +91,20 @@ fn settle(take changed: Chart) -> ignorable Bool {
 
   if is_kept {
     @settled = changed
-    kept_steps.save(@history, @settled)
+    if @saved.has_failed { kept_steps.make_room(() => save_again()) }
+    if not @saved.has_failed { kept_steps.save(@history, @settled) }
   } else {
     take_saved()
     toasts.show("Another tab has changed the chart. Here it is, without your last change.")
   }
 
   is_kept
+}
+
+// Unlike `set`, this can't save over a chart that another tab has saved meanwhile.
+fn save_again() -> Bool {
+  @saved.change(_ => {})
+  not @saved.has_failed
 }
 
 // Another tab has saved. The history goes too, or Undo would erase that tab's work. If storage has

@@ -11,6 +11,20 @@ pub fn load(chart: Chart?) -> History {
   steps.unpack(Storage.get(:unsent, storage_key) else "", kept) else steps.no_history()
 }
 
+// Keeps fewer if there's no room for them all.
 pub fn save(history: History, chart: Chart) {
-  _ = Storage.set(:unsent, storage_key, steps.pack(history, chart, max_steps))
+  var count: Size = max_steps
+  while count > 0 {
+    if Storage.set(:unsent, storage_key, steps.pack(history, chart, count)) { return }
+    count /= 2
+  }
+
+  _ = Storage.set(:unsent, storage_key, none)
+}
+
+// Gives the steps' room to a chart that didn't fit. If it still isn't saved, they go back.
+pub fn make_room(save_chart: fn() -> Bool) {
+  text = Storage.get(:unsent, storage_key) else return
+  _ = Storage.set(:unsent, storage_key, none)
+  if not save_chart() { _ = Storage.set(:unsent, storage_key, text) }
 }

@@ -1,5 +1,6 @@
 #!/usr/bin/env node
 // Changes the chart, kills Chromium soon afterward, and looks for the change when it starts again.
+// Then it takes the change back.
 import assert from "node:assert/strict";
 import { setTimeout as sleep } from "node:timers/promises";
 import { withSite } from "./support/browser.mjs";
@@ -17,4 +18,7 @@ await withSite(async (startBrowser) => {
   const key = () => tab.evaluate(`document.querySelector(".legend .note").textContent`);
   for (let tries = 0; tries < 100 && !(await key()).includes("Southern"); tries++) await sleep(100);
   assert.match(await key(), /Southern/);
+
+  await tab.click("Undo");
+  assert.match(await key(), /Northern/, "the step comes back with the chart");
 });

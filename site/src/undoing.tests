@@ -1,7 +1,7 @@
 // Page tests that Undo outlasts a reload.
 import json
 import random
-import test_tabs { BrowserTab, css, open_tab }
+import test_tabs { BrowserTab, css, open_tab, wait }
 import ./driving { circle, draw, open_with, readings, surface }
 import ./rules/samples { low }
 import ./rules/scenes
@@ -144,9 +144,12 @@ test "the steps that are kept are those of the tab that saved last" {
   first = open_with([])
   is_open_early = each(false, true)
   early = if is_open_early { some(open_tab("/")) } else { none }
+  wait(1s)
   first.press_in(surface, "enter")
+  wait(1s)
   second = early else open_tab("/")
   for key in ["h"] + List.filled(4, "shift+up") + ["enter"] { second.press_in(surface, key) }
+  wait(1s)
   expect readings(first) == ["L 988", "H 1028"] and first.is_disabled("Undo")
 
   first.reload()

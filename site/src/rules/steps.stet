@@ -12,22 +12,24 @@ pub fn of(chart: Chart) -> Frozen<Step> { Frozen.of(Step { chart, text: json.enc
 
 pub fn no_history() -> History { undo.History<Frozen<Step>>.new(max_steps: 200) }
 
-// The latest steps that led to a chart, one to a line and newest first, under a checksum.
-pub fn pack(take history: History, chart: Chart, count: Size) -> Text {
+// Its lines are a checksum, the time, and the latest steps that led to the chart, newest first.
+pub fn pack(history: History, chart: Chart, count: Size, now: Moment) -> Text {
   current = of(chart)
-  var step = copy current, lines = ""
+  var rest = copy history, step = copy current, body = "{now.ms()}\n"
   for _ in 0..count {
-    if not history.undo(edit step) { break }
-    lines.add("{step.text}\n")
+    if not rest.undo(edit step) { break }
+    body.add("{step.text}\n")
   }
 
-  "{checksum(current.text, lines)}\n{lines}"
+  "{checksum(current.text, body)}\n{body}"
 }
 
-// Gives none if the text is damaged, or if its steps led to some other chart.
-pub fn unpack(text: Str, chart: Chart) -> History? {
-  (sum, some(lines)) = text.cut('\n') else return none
-  if sum != checksum(json.encode(chart), lines) { return none }
+// Gives none if the text is damaged, was packed too late, or has some other chart's steps.
+pub fn unpack(text: Str, chart: Chart, packed_before: Moment? = none) -> History? {
+  (sum, some(body)) = text.cut('\n') else return none
+  (time, some(lines)) = body.cut('\n') else return none
+  if packed_before is some(limit) and (try time.to_int()) >= limit.ms() { return none }
+  if sum != checksum(json.encode(chart), body) { return none }
 
   var history = no_history()
   for line in lines.lines().reversed() {
@@ -38,6 +40,6 @@ pub fn unpack(text: Str, chart: Chart) -> History? {
 }
 
 // Steps that were changed, or that had one missing, could still be read as charts.
-fn checksum(chart: Str, lines: Str) -> Text {
-  "{xxh.xxh32(lines.bytes, seed: xxh.xxh32(chart.bytes))}"
+fn checksum(chart: Str, body: Str) -> Text {
+  "{xxh.xxh32(body.bytes, seed: xxh.xxh32(chart.bytes))}"
 }

@@ -21,6 +21,7 @@ pub live chart = @draft else @settled
 
 pub var selected: Mark? = none
 pub var history = kept_steps.load(@saved.found)
+var opened_at = Clock.now()
 
 // The control that made the latest change, if it's one whose changes come in bursts.
 var last_control: Text? = none
@@ -112,7 +113,10 @@ fn save_again() -> Bool {
 fn take_saved() {
   newer = @saved.found else return
   let_go()
-  @history.clear()
+
+  // A chart that a crash took comes back this way too, and keeps its steps. Unlike another tab's,
+  // they were saved before this page opened.
+  @history = kept_steps.load(newer, saved_before: @opened_at)
   @settled = newer
 }
 

@@ -6,16 +6,18 @@ import ../rules/steps { History }
 const storage_key = "steps"
 const max_steps = 20
 
-pub fn load(chart: Chart?) -> History {
-  kept = chart else return steps.no_history()
-  steps.unpack(Storage.get(:unsent, storage_key) else "", kept) else steps.no_history()
+// The steps that led to the kept chart, if there are any.
+pub fn load(kept: Chart?, saved_before: Moment? = none) -> History {
+  chart = kept else return steps.no_history()
+  text = Storage.get(:unsent, storage_key) else return steps.no_history()
+  steps.unpack(text, chart, packed_before: saved_before) else steps.no_history()
 }
 
 // Keeps fewer if there's no room for them all.
 pub fn save(history: History, chart: Chart) {
   var count: Size = max_steps
   while count > 0 {
-    if Storage.set(:unsent, storage_key, steps.pack(history, chart, count)) { return }
+    if Storage.set(:unsent, storage_key, steps.pack(history, chart, count, Clock.now())) { return }
     count /= 2
   }
 

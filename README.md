@@ -7,7 +7,7 @@ the wind. It prints on one landscape page, whatever dialog, menu or notice is op
 It's written in Stet, whose web pages are experimental. It has only been tried in Chromium.
 
     stet run --watch    # serves it at http://127.0.0.1:8080, and needs Node 22.15 or later
-    stet test           # runs the tests, and with --scripts prints to PDF and crashes a browser too
+    stet test           # runs the tests, and with --scripts prints to PDF, fills storage and crashes a browser
     stet prove          # proves the claims
     stet release        # writes the site to site/dist
 
@@ -20,8 +20,8 @@ It's written in Stet, whose web pages are experimental. It has only been tried i
 - **Land, Town.** Outline your own coasts and name your own towns, or have a country invented.
 - **Move.** Drag a high, a low, a front or a town, or click one to change or remove it.
 
-The chart is kept in the browser, and can be saved to a file. Press `?` for the keys. On the map,
-Space lowers and lifts the pen, and the arrows draw with it.
+The chart is kept in the browser, along with the latest 20 steps for Undo, and can be saved to a file.
+Press `?` for the keys. On the map, Space lowers and lifts the pen, and the arrows draw with it.
 
 ## The rules that it keeps
 
@@ -56,9 +56,16 @@ each center's own wind (see below), and on six of them along every closed line.
 **A center's Size is the size that its weather is drawn with.** The panel, the dashed loop, the glow
 and the pressure all take it from one function. That they agree is tested, by rebuilding the pressure
 from the sizes that the page shows. It's proved that a neighbor is found to hold a center just when
-one of its kind is close enough to, and that it's the nearest such. It's proved that a center that's
-found to take over another's wind is of its kind, and stronger. When that's said, the choice on a tie,
-and the notice of shrinking are only tested.
+one of its kind is close enough to, and that it's the nearest such. That this neighbor accounts for the
+size, and the choice on a tie, are only tested. It's proved that a center that's said to take over
+another's wind is of its kind, and stronger. When that's said, and the notice of shrinking, are only
+tested.
+
+**Undo gives back exactly the chart that was there, with or without a reload.** This is only tested:
+every kind of change is mixed with Undo, Redo and reloads, and compared with a list of the charts so
+far. test/undo.mjs closes and opens Chromium, and fills its storage.
+
+**Every chart keeps its weather.** A test pins the lines, winds and fronts of three crowded charts.
 
 It's also proved that highs and lows stay at least 360 km apart, which is checked at run time when
 a chart is read from a file or from storage. And it's proved that the feathers counted for a barb add
@@ -66,10 +73,11 @@ up to within 2 knots of its wind's whole knots.
 
 No claim says what the page draws. Tests read its lines, labels, symbols and wind marks back, even in
 the middle of a drag, and compare them with what the proved functions give. The kinks at fronts, the
-reading of strokes, balloons, coasts, forecasts, Undo, saving and printing are only tested.
+reading of strokes, balloons, coasts, forecasts, saving and printing are only tested.
 test/one_page.mjs presses Print, and counts the pages of Chromium's PDF on Letter and A4. It also
 checks that the page is the same with a dialog, a menu or a notice open.
-test/crash.mjs kills Chromium just after a change, and finds the change when it starts again.
+test/crash.mjs kills Chromium just after a change, and finds the change and its step when it starts
+again.
 
 ## What was decided
 
@@ -103,6 +111,13 @@ test/crash.mjs kills Chromium just after a change, and finds the change when it 
 - An outline that's too small or thin to survive the coast's roughness becomes a round islet.
 - All of a browser's tabs share one chart. A tab that has missed another's save drops its own next
   change, shows the newer chart, and says so. The page also says if the saved chart can't be read.
+- Nothing asks before it replaces work, since Undo brings it back. An open page has up to 200 steps, and
+  the latest 20 outlast a reload, a closed browser or a crash. Redo doesn't, and a file holds no steps.
+  Clear the land takes the towns too.
+- The steps that are kept are those of the tab that saved last. A tab that's already open loses its own
+  steps when another saves, so its next change leaves just that one step.
+- The chart comes before its steps. If storage is short, fewer are kept, or none. If they're damaged, or
+  led to some other chart, the chart opens with Undo off. The page doesn't mention either.
 - Earlier versions kept the chart in another storage area. It's read from there until it's first
   changed, so going back to such a version would show the chart as it was then.
 - A chart holds 12 highs and lows, 12 fronts, 12 towns and 24 outlines of land. Balloons aren't saved.

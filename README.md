@@ -23,6 +23,19 @@ It's written in Stet, whose web pages are experimental. It has only been tried i
 The chart is kept in the browser, along with the latest 20 steps for Undo, and can be saved to a file.
 Press `?` for the keys. On the map, Space lowers and lifts the pen, and the arrows draw with it.
 
+## The next 24 hours
+
+- **The hour.** The slider under the map picks any whole hour from Now to +24 h, and Play runs on to
+  +24 h. Lines, winds, fronts, sizes, forecasts, balloons and Print all go by the hour shown. It isn't
+  saved, and isn't a step for Undo. Drawing and dragging belong to Now, and trying either at a later
+  hour only goes back there.
+- **Tracks.** A high or a low can be given a place and a strength at +24 h. It goes there straight and
+  steadily, and its place and pressure are rounded to whole units and hPa, halves up. A change that
+  would bring two centers under 360 km apart at some hour is refused, and so is such a file.
+- **Fronts** go the way that the changing wind blows, and as fast, up to 20 knots. So they move toward
+  their symbols. Each keeps its kind and its cold side, and those that join stay joined.
+- **Towns** name the next front to pass over them, and the first whole hour by which it has.
+
 ## The rules that it keeps
 
 **Pressure lines never cross.** It's proved, for any grid of pressures, that no line touches another,

@@ -4,8 +4,8 @@ import test_tabs { BrowserTab, css, open_blank_tab }
 import ./rules/centers { Center, Centers }
 import ./rules/fronts { Front }
 import ./rules/chart { Chart }
-import ./rules/plane { Vector }
-import ./rules/country { Country }
+import ./rules/plane { Point, Vector }
+import ./rules/country { Country, Town }
 import ./rules/land { Land }
 
 pub const surface = "Drawing surface"
@@ -15,10 +15,11 @@ fn open_sea() -> Country {
 }
 
 // Opens the page on a saved chart that has just this weather.
-pub fn open_with(weather: [Center], fronts: [Front] = []) -> BrowserTab {
-  var centers = Centers()
+pub fn open_with(weather: [Center], fronts: [Front] = [], towns: [(Int, Int)] = []) -> BrowserTab {
+  var centers = Centers(), country = open_sea()
   for center in weather { centers.add(center) }
-  open_chart(Chart { country: open_sea(), centers, fronts })
+  country.towns = towns.map(((x, y)) => Town { name: "Port {x}", at: Point { x, y } })
+  open_chart(Chart { country, centers, fronts })
 }
 
 // A test can't write to `:unsent` before the page opens, so this uses the chart's earlier place.

@@ -16,14 +16,16 @@ pub table Sky    | words: Str {
   cloudy         | "Cloudy"
   bright         | "Sunny spells"
   clear          | "Clear and settled"
+  windy          | "Clear and windy"
 }
 
 pub data Forecast { sky: Sky, hectopascals: Int, wind: Text }
 
 pub fn at(point: Vector, air: Air, symbols: [Symbol]) -> Forecast {
   hectopascals = air.field.at(point).round().to_int_clamped()
-  sky = frontal_sky(point, symbols) else open_sky(hectopascals)
-  Forecast { sky, hectopascals, wind: wind_in_words(air.wind(point)) }
+  wind = air.wind(point)
+  sky = frontal_sky(point, symbols) else open_sky(hectopascals, barbs.whole_knots(wind))
+  Forecast { sky, hectopascals, wind: wind_in_words(wind) }
 }
 
 // A front brings its own weather to the places near it.
@@ -47,12 +49,16 @@ table sky_by_front(look: Look, is_close: Bool, is_ahead: Bool) -> Sky {
   :stationary | false | _     => :cloudy
 }
 
-// This is the dial of an old barometer.
-fn open_sky(hectopascals: Int) -> Sky {
+// This is the dial of an old barometer, except that a near gale is never called settled.
+fn open_sky(hectopascals: Int, knots: Int) -> Sky {
+  claim (result == :clear) == (hectopascals >= 1022 and knots < 28)
+  claim (result == :windy) == (hectopascals >= 1022 and knots >= 28)
+
   if hectopascals < 990 { return :stormy }
   if hectopascals < 1004 { return :showers }
   if hectopascals < 1014 { return :cloudy }
-  if hectopascals < 1022 { :bright } else { :clear }
+  if hectopascals < 1022 { return :bright }
+  if knots < 28 { :clear } else { :windy }
 }
 
 // A wind is named for where it comes from.

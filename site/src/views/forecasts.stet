@@ -22,7 +22,7 @@ pub view Forecasts() {
 }
 
 view SkyIcon(sky: Sky) {
-  <span class="sky" class.sunny={sky is :clear | :bright | :clearing}>
+  <span class="sky" class.sunny={sky is :clear | :windy | :bright | :clearing}>
     <Icon
       name={match sky {
         :stormy | :squalls => icons.cloud_lightning
@@ -32,7 +32,7 @@ view SkyIcon(sky: Sky) {
         :misty => icons.cloud_fog
         :cloudy => icons.cloud
         :bright | :clearing => icons.cloud_sun
-        :clear => icons.sun
+        :clear | :windy => icons.sun
       }}
     />
   </span>

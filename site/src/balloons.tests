@@ -61,3 +61,10 @@ test "nothing moves by itself for someone who has asked for less motion" {
   tab.visit("/")
   expect tab.count(css(".town")) == 6 and tab.count(css(".balloon")) == 0
 }
+
+// SVG paints its elements in order.
+test "every town's name is painted over the balloons" {
+  tab = open_tab("/")
+  expect tab.count(css(".town text")) == 6 and tab.count(css(".balloon ~ .town text")) == 6
+  expect tab.count(css(".town ~ .balloon")) == 0
+}

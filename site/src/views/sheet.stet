@@ -23,7 +23,6 @@ pub view Sheet() {
         <weather.PressureLines/>
         <weather.WindMarks/>
         <weather.Fronts/>
-        <ground.Towns/>
         <weather.Letters/>
         <ScaleBar/>
       </svg>

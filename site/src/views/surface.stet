@@ -1,10 +1,12 @@
 // The clear layer over the map, which takes the pointer and shows the ink and the balloons.
-// It's an SVG of its own, so that the map beneath isn't painted again for each move.
+// It's an SVG of its own, so that the map beneath isn't painted again for each move. The towns
+// are here too, so that no balloon can cover a name.
 import ../rules/lines
 import ../rules/plane { Vector, height, width }
 import ../state/analysis
 import ../state/keys
 import ../state/pen
+import ./ground
 import ./sky
 
 pub view Surface() {
@@ -29,6 +31,7 @@ pub view Surface() {
     on.keydown={keys.press_on_map(event)}
   >
     <sky.Balloons/>
+    <ground.Towns/>
     if pen.is_cursor_keyed and pen.cursor is some(point) {
       <path
         class="cursor"

@@ -1,5 +1,6 @@
 // Highs and lows.
 import json { Json }
+import ./hours { HalfHours, Hour, last_hour }
 import ./plane { Point }
 import ./wind { Hemisphere }
 
@@ -28,6 +29,7 @@ pub type Radius = Int where 50 <= it <= 360
 pub type Stretch = Int where 100 <= it <= 200
 pub type Degrees = Int where -90 <= it <= 90
 
+// `end` and `end_strength` are its track: its place and strength at +24 h, if those are to change.
 pub data Center is Json {
   kind: Kind,
   at: Point,
@@ -35,9 +37,47 @@ pub data Center is Json {
   radius: Radius,
   stretch: Stretch = 100,
   degrees: Degrees = 0,
-} where at.is_on_sheet()
+  end: Point? = none,
+  end_strength: Strength? = none,
+} where at.is_on_sheet() and (end else at).is_on_sheet()
 
 pub fn Center.pressure(self) -> Int { normal_pressure + @kind.sign * @strength }
+
+pub fn Center.end_pressure(self) -> Int {
+  normal_pressure + @kind.sign * (@end_strength else @strength)
+}
+
+// The center as it is at an hour, with what's left of its track.
+pub fn Center.at_hour(self, hour: Hour) -> Center {
+  claim is_partway(result.at.x, @at.x, (@end else @at).x, hour)
+  claim is_partway(result.at.y, @at.y, (@end else @at).y, hour)
+  claim is_partway(result.pressure(), @pressure(), @end_pressure(), hour)
+  claim result == Center { ..self, at: result.at, strength: result.strength }
+  claim if hour == 0 or (@end is none and @end_strength is none) { result == self }
+
+  @after(2 * hour)
+}
+
+// Whether this is the nearest whole number to a steady change's, or the greater of two as near.
+spec fn is_partway(value: Int, from: Int, to: Int, hour: Int) -> Bool {
+  -12 < 24 * (value - from) - (to - from) * hour <= 12
+}
+
+pub fn Center.after(self, time: HalfHours) -> Center {
+  end = @end else @at
+
+  // It's the pressure that's rounded up, so a low's strength is rounded down.
+  pressure = partway(@pressure(), @end_pressure(), time)
+  Center {
+    ..self,
+    at: Point { x: partway(@at.x, end.x, time), y: partway(@at.y, end.y, time) },
+    strength: (pressure - normal_pressure).abs(),
+  }
+}
+
+fn partway(from: Int, to: Int, time: HalfHours) -> Int {
+  from + ((to - from) * time + last_hour).floor_div(2 * last_hour)
+}
 
 pub fn Center.title(self) -> Text { "{@pressure()} hPa {@kind.name}" }
 
@@ -53,34 +93,70 @@ pub fn are_apart(a: Center, b: Center) -> Bool {
   x * x + y * y >= min_spacing * min_spacing
 }
 
+pub fn are_apart_at(hour: Hour, a: Center, b: Center) -> Bool {
+  are_apart(a.at_hour(hour), b.at_hour(hour))
+}
+
+fn stay_apart(a: Center, b: Center) -> Bool {
+  claim result == every hour in 0..=last_hour { are_apart_at(hour, a, b) }
+
+  for hour in 0..=last_hour {
+    if not are_apart_at(hour, a, b) { return false }
+  }
+
+  true
+}
+
 // Two centers in one place would ask for two pressures there, so each has room for its own wind.
 pub type Centers { pub readonly all: List<Center> = [] }
   claim @all.size <= max_centers
   // allow(slow-guard): the claim above keeps the list short.
   claim every i in 0..@all.size {
-    every j in 0..@all.size { i == j or are_apart(@all[i], @all[j]) }
+    every j in 0..@all.size { i == j or stay_apart(@all[i], @all[j]) }
   }
 
 pub Centers is Json
 
 // The same in kilometers, without `are_apart` or `min_spacing`, so that a slip in those would show.
-pub proof fn centers_keep_apart(centers: Centers, i: Int, j: Int) {
+pub proof fn centers_keep_apart(centers: Centers, i: Int, j: Int, hour: Hour) {
   require 0 <= i < j < centers.all.size
 
-  spec east = 4 * (centers.all[i].at.x - centers.all[j].at.x)
-  spec south = 4 * (centers.all[i].at.y - centers.all[j].at.y)
+  spec east = 4 * (centers.all[i].at_hour(hour).at.x - centers.all[j].at_hour(hour).at.x)
+  spec south = 4 * (centers.all[i].at_hour(hour).at.y - centers.all[j].at_hour(hour).at.y)
   claim east * east + south * south >= 360 * 360
 }
 
 pub fn Centers.new() -> Centers { Centers {} }
 
+// The first hour at which a center would crowd one of these, other than the one that it's
+// replacing.
+pub fn Centers.first_clash(self, center: Center, replacing: Int? = none) -> Hour? {
+  claim (result is none) == every i, other in @all { i == replacing or stay_apart(center, other) }
+  claim if result is some(first) {
+    not @has_room(center, replacing, first)
+      and every hour in 0..first { @has_room(center, replacing, hour) }
+  }
+
+  for hour in 0..=last_hour {
+    for i, other in @all {
+      if i != replacing and not are_apart_at(hour, center, other) { return hour }
+    }
+  }
+
+  none
+}
+
+spec fn Centers.has_room(self, center: Center, replacing: Int?, hour: Hour) -> Bool {
+  every i, other in @all { i == replacing or are_apart_at(hour, center, other) }
+}
+
 // Returns false, and changes nothing, if there's no room.
 pub fn Centers.add(edit self, center: Center) -> ignorable Bool {
   claim result
-    == (old @all.size < max_centers and every other in old @all { are_apart(center, other) })
+    == (old @all.size < max_centers and every other in old @all { stay_apart(center, other) })
   claim @all == if result { old @all + [center] } else { old @all }
 
-  if @all.size == max_centers or not @all.all(other => are_apart(center, other)) { return false }
+  if @all.size == max_centers or @first_clash(center) is not none { return false }
   @all.push(center)
   true
 }
@@ -88,13 +164,10 @@ pub fn Centers.add(edit self, center: Center) -> ignorable Bool {
 // Returns false, and changes nothing, if the new center would crowd another.
 pub fn Centers.replace(edit self, index: Int, center: Center) -> ignorable Bool {
   require 0 <= index < @all.size
-  claim result == every i in 0..old @all.size { i == index or are_apart(center, (old @all)[i]) }
+  claim result == every i in 0..old @all.size { i == index or stay_apart(center, (old @all)[i]) }
   claim if result { @all[index] == center } else { @all == old @all }
 
-  for i, other in @all {
-    if i != index and not are_apart(center, other) { return false }
-  }
-
+  if @first_clash(center, replacing: index) is not none { return false }
   @all[index] = center
   true
 }

@@ -35,6 +35,17 @@ test "a saved file is read, and written back the same" {
   expect_usable(chart)
 }
 
+test "a file from before there were tracks has none" {
+  expect json.decode<Chart>(sample).centers.all.all(it => it.at_hour(24) == it and it.end is none)
+}
+
+test "a file keeps its tracks" {
+  tracked =
+    sample.replace(`"degrees":-25`, `"degrees":-25,"end":{"x":600,"y":90},"end_strength":40`)
+  chart = json.decode<Chart>(tracked)
+  expect json.encode(chart) == tracked and chart.centers.all[0].at_hour(24).title() == "973 hPa low"
+}
+
 test "any weather that a file can hold can be drawn, moved and removed" (chart: Chart) {
   expect_usable(chart)
 }

@@ -12,6 +12,8 @@ pub fn high(x: Int, y: Int, strength: Int = 24) -> Center {
   Center { ..low(x, y, strength: strength), kind: :high }
 }
 
+pub fn sent(center: Center, x: Int, y: Int) -> Center { Center { ..center, end: Point { x, y } } }
+
 pub fn front(kind: fronts.Kind, points: [(Int, Int)]) -> Front {
   Front { kind, points: points.map(((x, y)) => Point { x, y }) }
 }

@@ -5,8 +5,7 @@ import ./driving { hold, numbers, open_with }
 import ./rules/isobars { Isobar }
 import ./rules/lines
 import ./rules/plane { Vector }
-import ./rules/pressure { Field }
-import ./rules/samples { Weather, front, high, low, random_weather }
+import ./rules/samples { Weather, field_of, front, high, low, random_weather }
 import ./rules/symbols
 import ./rules/wind { Air, Hemisphere }
 
@@ -42,7 +41,7 @@ fn expect_labels(tab: BrowserTab, all: [Isobar], interval: Int) {
 fn expect_symbols(tab: BrowserTab, weather: Weather, air: Air) {
   for f, drawn in weather.fronts {
     group = ".map .front:nth-child({f + 1} of .front)"
-    all = symbols.symbols(drawn, air)
+    all = symbols.symbols(drawn.boundary(air.hemisphere), air)
     expect tab.count(css("{group} .symbol")) == all.size
     for i, it in all {
       (at, way) =
@@ -63,7 +62,7 @@ fn expect_wind_marks(tab: BrowserTab, air: Air) {
 }
 
 fn expect_map(tab: BrowserTab, weather: Weather, hemisphere: Hemisphere, interval: Int) {
-  air = Air { field: Field(weather.centers, weather.fronts), hemisphere }
+  air = Air { field: field_of(weather.centers, weather.fronts), hemisphere }
   all = isobars.isobars(isobars.pressure_grid(air.field), interval)
   expect_lines(tab, all)
   expect_labels(tab, all, interval)

@@ -1,7 +1,7 @@
 import ./lines
 import ./marks
 import ./plane { Vector }
-import ./pressure { Field }
+import ./samples { field_of }
 import ./symbols
 import ./wind { Air }
 
@@ -17,9 +17,9 @@ const sample = concat([
 
 // A file can hold what no stroke makes, such as a front that has no length or is off the sheet.
 fn expect_usable(take chart: Chart) {
-  air = Air { field: Field(chart.centers.all, chart.fronts), hemisphere: chart.hemisphere }
+  air = Air { field: field_of(chart.centers.all, chart.fronts), hemisphere: chart.hemisphere }
   for front in chart.fronts {
-    found = symbols.symbols(front, air)
+    found = symbols.symbols(front.boundary(air.hemisphere), air)
     expect lines.split(front.line(), found.size).size == max(found.size, 1)
     expect not symbols.describe(found).is_empty()
   }

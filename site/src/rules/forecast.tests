@@ -1,11 +1,14 @@
 import ./centers
 import ./fronts
-import ./pressure { Field }
-import ./samples { front, high, low }
+import ./samples { field_of, front, high, low }
 
 fn sky_at(x: F64, y: F64, centers: [centers.Center], fronts: [fronts.Front]) -> Sky {
-  air = Air { field: Field(centers, fronts), hemisphere: :north }
-  at(Vector { x, y }, air, fronts.flat_map(drawn => symbols.symbols(drawn, air))).sky
+  air = Air { field: field_of(centers, fronts), hemisphere: :north }
+  at(
+    Vector { x, y },
+    air,
+    fronts.flat_map(drawn => symbols.symbols(drawn.boundary(air.hemisphere), air)),
+  ).sky
 }
 
 test "the weather changes as each front of a low goes by" {

@@ -2,6 +2,7 @@
 import json { Json }
 import ./lines
 import ./plane { Point, Vector }
+import ./wind { Hemisphere }
 
 pub const max_fronts = 12
 pub const max_points = 120
@@ -40,4 +41,28 @@ pub fn Front.middle(self) -> Vector { @points[@points.size / 2].vector() }
 
 pub fn Front.moved_by(self, shift: Vector) -> Front {
   Front { ..self, points: @points.map(point => Point.near(point.vector() + shift)) }
+}
+
+// The sides of a front, for someone who's walking along its `course`.
+pub type Side = left | right
+
+pub fn Side.opposite(self) -> Side {
+  if self == :left { :right } else { :left }
+}
+
+// A front as it lies at some hour. Its line always runs the way that its course did, so the cold
+// air stays on the same side however it turns.
+pub data Boundary { kind: Kind, line: List<Vector>, cold_side: Side }
+
+// The front as it lies at Now.
+pub fn Front.boundary(self, hemisphere: Hemisphere) -> Boundary {
+  // A course runs east, with the north on its left, or else due south, with the west on its right.
+  course = @course()
+  runs_east = course[0].x < course[course.size - 1].x
+  usual: Side = if runs_east and hemisphere == :north { :left } else { :right }
+  Boundary {
+    kind: @kind,
+    line: @line(),
+    cold_side: if @is_swapped { usual.opposite() } else { usual },
+  }
 }

@@ -1,5 +1,5 @@
 import ./centers { Center }
-import ./samples { low, random_weather }
+import ./samples { field_of, low, random_weather }
 
 test "a low of 989 has a line at each multiple of the interval from there up to 1013" {
   grid = pressure_grid(Field([low(600, 390)], []))
@@ -22,7 +22,7 @@ test "labels keep off the places that aren't clear" {
 test "a label is on a line of its own pressure, and clear of the others" {
   for seed in 0..6 {
     weather = random_weather(seed)
-    all = isobars(pressure_grid(Field(weather.centers, weather.fronts)), intervals[seed % 5])
+    all = isobars(pressure_grid(field_of(weather.centers, weather.fronts)), intervals[seed % 5])
     found = labels(all, _ => true)
     expect not found.is_empty()
     for label in found {
@@ -50,15 +50,17 @@ test "a label is written along its line, in a gap that's long enough for four fi
 }
 
 test "the pressure along a line is what the line says" {
-  field =
-    Field([low(400, 390), samples.high(850, 300)], [samples.front(:cold, [(400, 390), (200, 700)])])
+  field = field_of(
+    [low(400, 390), samples.high(850, 300)],
+    [samples.front(:cold, [(400, 390), (200, 700)])],
+  )
   for isobar in isobars(pressure_grid(field), 4) {
     expect isobar.line().all(point => field.at(point).is_near(F64(isobar.hectopascals), 0.4))
   }
 }
 
 test "a front in slack air leaves no tiny rings along its trough" {
-  field = Field([low(500, 350)], [samples.front(:cold, [(500, 350), (20, 600)])])
+  field = field_of([low(500, 350)], [samples.front(:cold, [(500, 350), (20, 600)])])
   grid = pressure_grid(field)
   expect contours.trace(grid, 4).count(it => it.level == 8) > 1
   expect isobars(grid, 4).count(it => it.hectopascals == 1008) == 1
@@ -67,7 +69,7 @@ test "a front in slack air leaves no tiny rings along its trough" {
 test "the only lines that are left out are rings a few squares across" {
   set_time_limit(2m)
   weather = random_weather(each(0..6))
-  grid = pressure_grid(Field(weather.centers, weather.fronts))
+  grid = pressure_grid(field_of(weather.centers, weather.fronts))
   drawn = isobars(grid, 2).map(it => it.contour)
   for contour in contours.trace(grid, 2).filter(it => not drawn.has(it)) {
     expect contour.is_closed()
@@ -89,14 +91,14 @@ test "a short line across a corner of the map is drawn, and so is a small ring r
 test "no chart's pressure is far outside that of its centers" (seed: u32, x: u8, y: u8) {
   weather = random_weather(seed)
   point = Vector { x: F64(x) * 4.7, y: F64(y) * 3.0 }
-  expect 958.0 < Field(weather.centers, weather.fronts).at(point) < 1063.001
+  expect 958.0 < field_of(weather.centers, weather.fronts).at(point) < 1063.001
 }
 
 // The claims would all hold of a chart with no lines, so this counts what ought to be there.
 test "at the map's full size, a line crosses every side whose ends are on either side of its level" {
   set_time_limit(2m)
   weather = random_weather(each(0, 1106, 2930))
-  grid = pressure_grid(Field(weather.centers, weather.fronts))
+  grid = pressure_grid(field_of(weather.centers, weather.fronts))
   var crossings = 0
   for (east, south) in [(1, 0), (0, 1), (1, 1)] {
     for row in 0..=grid.rows - south {

@@ -6,7 +6,7 @@
 //
 // Each front then cuts a V-shaped trough, whose crease puts the kink in the pressure lines.
 import ./centers { Center, normal_pressure }
-import ./fronts { Front }
+import ./fronts { Boundary }
 import ./lines
 import ./plane { Vector }
 import ./sizes
@@ -27,10 +27,10 @@ data Stretch { line: List<Vector>, middle: Vector, radius: F64 }
 
 pub type Field { domes: List<Dome>, troughs: List<List<Stretch>> }
 
-pub fn Field.new(centers: [Center], fronts: [Front]) -> Field {
+pub fn Field.new(centers: [Center], fronts: [Boundary]) -> Field {
   Field {
     domes: centers.map(center => dome(center, centers)),
-    troughs: fronts.map(front => stretches(front.line())),
+    troughs: fronts.map(front => stretches(front.line)),
   }
 }
 

@@ -1,4 +1,4 @@
-import ./samples { front, high, low, random_weather }
+import ./samples { field_of, front, high, low, random_weather }
 
 test "an empty map has normal pressure and no slope" {
   expect Field([], []).at(Vector { x: 500.0 }) == 1013.0
@@ -17,7 +17,7 @@ test "an oval reaches further along its length" {
 
 fn expect_true_centers(seed: Int) {
   weather = random_weather(seed)
-  field = Field(weather.centers, weather.fronts)
+  field = field_of(weather.centers, weather.fronts)
   for center in weather.centers {
     at = center.at.vector()
     expect field.at(at).is_near(F64(center.pressure()), 1e-6)
@@ -37,7 +37,7 @@ test "the weakest low is still a pit with a front right beside it" {
 }
 
 test "the slope turns sharply at a front, toward higher pressure on both sides" {
-  field = Field([low(300, 400)], [front(:cold, [(300, 400), (1000, 400)])])
+  field = field_of([low(300, 400)], [front(:cold, [(300, 400), (1000, 400)])])
   slope_at = [-12.0, -4.0, 4.0, 12.0].map(y => field.slope(Vector { x: 600.0, y: 400.0 + y }).y)
   expect slope_at[1] < -0.06 and slope_at[2] > 0.06
   expect slope_at[0].is_near(slope_at[1], 0.015) and slope_at[2].is_near(slope_at[3], 0.015)
@@ -45,7 +45,7 @@ test "the slope turns sharply at a front, toward higher pressure on both sides" 
 
 test "a front has no effect beyond its trough" {
   point = Vector { x: 600.0, y: 531.0 }
-  with_front = Field([low(300, 400)], [front(:cold, [(300, 400), (1000, 400)])])
+  with_front = field_of([low(300, 400)], [front(:cold, [(300, 400), (1000, 400)])])
   expect with_front.at(point) == Field([low(300, 400)], []).at(point)
 }
 

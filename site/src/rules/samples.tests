@@ -3,6 +3,7 @@ import random
 import ./centers { Center, Centers }
 import ./fronts { Front }
 import ./plane { Point, Vector }
+import ./pressure { Field }
 
 pub fn low(x: Int, y: Int, strength: Int = 24) -> Center {
   Center { kind: :low, at: Point { x, y }, strength, radius: 150 }
@@ -16,6 +17,11 @@ pub fn sent(center: Center, x: Int, y: Int) -> Center { Center { ..center, end: 
 
 pub fn front(kind: fronts.Kind, points: [(Int, Int)]) -> Front {
   Front { kind, points: points.map(((x, y)) => Point { x, y }) }
+}
+
+// The pressure at Now, which is the same in either hemisphere.
+pub fn field_of(centers: [Center], fronts: [Front]) -> Field {
+  Field(centers, fronts.map(it => it.boundary(:north)))
 }
 
 pub data Weather { centers: List<Center>, fronts: List<Front> }

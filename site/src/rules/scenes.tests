@@ -1,10 +1,12 @@
-import ./pressure { Field }
+import ./samples { field_of }
 import ./symbols
 import ./wind { Air }
 
 fn looks(chart: Chart) -> List<symbols.Look> {
-  air = Air { field: Field(chart.centers.all, chart.fronts), hemisphere: chart.hemisphere }
-  chart.fronts.flat_map(drawn => symbols.symbols(drawn, air).map(it => it.look))
+  air = Air { field: field_of(chart.centers.all, chart.fronts), hemisphere: chart.hemisphere }
+  chart.fronts.flat_map(
+    drawn => symbols.symbols(drawn.boundary(air.hemisphere), air).map(it => it.look)
+  )
 }
 
 test "a scene has all of its centers, and the same fronts in either hemisphere" {

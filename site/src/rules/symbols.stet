@@ -1,21 +1,14 @@
 // The bumps and triangles along a front. The wind decides which side each one goes on.
-import ./fronts { Front }
+import ./fronts { Boundary, Front, Side }
 import ./lines { Station }
 import ./plane { Vector }
-import ./wind { Air, Arrow, Hemisphere, along, to_right }
+import ./wind { Air, Arrow, along, to_right }
 
 pub const symbol_spacing = 44.0
 
 // A heading is 1000 long and a wind is in thousandths of a knot, so this is half a knot. A front
 // that's crossed by less is moving at 0 knots, to the nearest knot, and is drawn as stationary.
 const least_push = 500_000
-
-// The sides of a front, for someone who's walking along its `course`.
-pub type Side = left | right
-
-fn Side.opposite(self) -> Side {
-  if self == :left { :right } else { :left }
-}
 
 pub table Look | title: Str {
   cold         | "cold front"
@@ -103,14 +96,6 @@ table moving_look(kind: fronts.Kind, is_toward_cold: Bool) -> Look {
   :natural  | false => :cold
 }
 
-fn cold_side(front: Front, hemisphere: Hemisphere) -> Side {
-  // A course runs east, with the north on its left, or else due south, with the west on its right.
-  course = front.course()
-  runs_east = course[0].x < course[course.size - 1].x
-  usual: Side = if runs_east and hemisphere == :north { :left } else { :right }
-  if front.is_swapped { usual.opposite() } else { usual }
-}
-
 // Whether a symbol is on the line, and square to the line's own heading at that place.
 pub spec fn stands_on(it: Symbol, line: [Vector]) -> Bool {
   any station: Station {
@@ -139,12 +124,12 @@ pub spec fn is_drawn_as(it: Symbol, kind: fronts.Kind) -> Bool {
 }
 
 // A front's symbols, in order. Each is in the middle of an equal share of the line.
-pub fn symbols(front: Front, air: Air) -> List<Symbol> {
-  claim every it in result { stands_on(it, front.line()) }
+pub fn symbols(front: Boundary, air: Air) -> List<Symbol> {
+  claim every it in result { stands_on(it, front.line) }
   claim every it in result { goes_with(it, air.exact_wind(it.at)) }
   claim every it in result { is_drawn_as(it, front.kind) }
 
-  spread(front.line(), front.kind, cold_side(front, air.hemisphere), air)
+  spread(front.line, front.kind, front.cold_side, air)
 }
 
 fn spread(line: [Vector], kind: fronts.Kind, cold: Side, air: Air) -> List<Symbol> {
@@ -164,7 +149,10 @@ pub proof fn either_way_round(front: Front, backward: Front, air: Air) {
   require backward.points == front.points.reversed()
   require backward.kind == front.kind and backward.is_swapped == front.is_swapped
   claim identical(backward.line(), front.line())
-  claim identical(symbols(backward, air), symbols(front, air))
+  claim identical(
+    symbols(backward.boundary(air.hemisphere), air),
+    symbols(front.boundary(air.hemisphere), air),
+  )
 
   prove backward.course() == front.course()
 }

@@ -1,10 +1,10 @@
 import ./centers { Center }
 import ./plane { Point }
-import ./pressure { Field }
-import ./samples { front, high, low, random_weather }
+import ./samples { field_of, front, high, low, random_weather }
+import ./wind { Hemisphere }
 
 fn symbols_of(drawn: Front, centers: [Center], hemisphere: Hemisphere) -> List<Symbol> {
-  symbols(drawn, Air { field: Field(centers, [drawn]), hemisphere })
+  symbols(drawn.boundary(hemisphere), Air { field: field_of(centers, [drawn]), hemisphere })
 }
 
 const north = Arrow { east: 0, south: -1000 }
@@ -94,12 +94,12 @@ test "a front in still air is stationary, however it bends" {
 test "a step downwind from any moving symbol ends on that symbol's side" (seed: u32) {
   weather = random_weather(seed)
   air = Air {
-    field: Field(weather.centers, weather.fronts),
+    field: field_of(weather.centers, weather.fronts),
     hemisphere: each(Hemisphere.north, Hemisphere.south),
   }
 
   for drawn in weather.fronts {
-    for it in symbols(drawn, air) {
+    for it in symbols(drawn.boundary(air.hemisphere), air) {
       expect lines.distance(drawn.line(), it.at) < 1e-6
       knots = air.wind(it.at).dot(it.facing.vector().with_length(1.0))
       expect if it.look == :stationary { knots.abs() < 0.501 } else { knots > 0.499 }

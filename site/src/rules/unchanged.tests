@@ -3,14 +3,13 @@
 import crc
 import ./isobars
 import ./plane { Vector }
-import ./pressure { Field }
-import ./samples { random_weather }
+import ./samples { field_of, random_weather }
 import ./symbols
 import ./wind { Air }
 
 fn checksum(seed: Int) -> u32 {
   weather = random_weather(seed)
-  air = Air { field: Field(weather.centers, weather.fronts), hemisphere: :north }
+  air = Air { field: field_of(weather.centers, weather.fronts), hemisphere: :north }
   var drawn = ""
   for isobar in isobars.isobars(isobars.pressure_grid(air.field), 4) {
     drawn.add("{isobar.hectopascals} {isobar.contour.path()}")
@@ -23,7 +22,7 @@ fn checksum(seed: Int) -> u32 {
   }
 
   for front in weather.fronts {
-    for it in symbols.symbols(front, air) {
+    for it in symbols.symbols(front.boundary(air.hemisphere), air) {
       drawn.add("{it.look.name} {it.at.coordinates()} {it.facing.vector().coordinates()}")
     }
   }

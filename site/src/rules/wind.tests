@@ -1,6 +1,6 @@
 import ./centers { Center }
 import ./isobars
-import ./samples { high, low, random_weather }
+import ./samples { field_of, high, low, random_weather }
 
 test "east of a low, the wind blows north in the north and south in the south, and inward in both" {
   field = Field([low(600, 400)], [])
@@ -42,7 +42,7 @@ fn own_reach(center: Center, all: [Center]) -> F64 {
 
 test "switching hemispheres reverses the circulation round every high and low" (seed: u32) {
   weather = random_weather(seed)
-  field = Field(weather.centers, weather.fronts)
+  field = field_of(weather.centers, weather.fronts)
   for center in weather.centers {
     reach = own_reach(center, weather.centers)
     for radius in [5.0, 15.0, reach * 0.75, reach] {
@@ -74,7 +74,7 @@ fn circulation(air: Air, ring: [Vector]) -> F64 {
 test "the wind goes round every closed pressure line, and the other way in the south" {
   set_time_limit(2m)
   weather = random_weather(each(0, 1, 2, 1106, 2930, 3657))
-  field = Field(weather.centers, weather.fronts)
+  field = field_of(weather.centers, weather.fronts)
   rings = isobars.isobars(isobars.pressure_grid(field), 4).filter(it => it.contour.is_closed())
   expect not rings.is_empty()
   for ring in rings {

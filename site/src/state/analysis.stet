@@ -13,14 +13,15 @@ import ./document
 live land = document.chart.country.land
 pub live tier_paths = Terrain(@land).tier_paths()
 
-live field = Field(document.chart.centers.all, document.chart.fronts)
+live fronts = document.chart.fronts.map(front => front.boundary(document.chart.hemisphere))
+live field = Field(document.chart.centers.all, @fronts)
 pub live air = Air { field: @field, hemisphere: document.chart.hemisphere }
 
 live grid = isobars.pressure_grid(@field)
 pub live pressure_lines = isobars.isobars(@grid, document.chart.interval)
 
-pub live front_lines = document.chart.fronts.map(front => front.line())
-pub live front_symbols = document.chart.fronts.map(front => symbols.symbols(front, @air))
+pub live front_lines = @fronts.map(front => front.line)
+pub live front_symbols = @fronts.map(front => symbols.symbols(front, @air))
 
 pub live labels = isobars.labels(@pressure_lines, point => is_clear(point))
 

@@ -2,10 +2,9 @@
 import ./country { Country }
 import ./land { Terrain }
 import ./plane { Vector, kilometers_per_unit }
-import ./wind { Air }
+import ./wind { Air, units_per_knot_hour }
 
 pub const flight_hours = 96.0
-const kilometers_per_knot_hour = 1.852
 
 // Short steps keep a balloon on its curve round a tight low, however slow the screen is.
 const longest_step_hours = 0.1
@@ -34,7 +33,7 @@ pub fn Balloon.drift(edit self, air: Air, hours: F64) {
 
 // It goes by the wind halfway along the step. By the wind at the start, it would creep outward.
 fn Balloon.step(edit self, air: Air, hours: F64) {
-  units_per_knot = hours * kilometers_per_knot_hour / kilometers_per_unit
+  units_per_knot = hours * units_per_knot_hour
   halfway = @at + air.wind(@at) * (units_per_knot / 2.0)
   shift = air.wind(halfway) * units_per_knot
 

@@ -83,6 +83,60 @@ pub fn rounded(line: [Vector]) -> List<Vector> {
   points + [last]
 }
 
+// The very same line, with more points on any segment that's longer than `gap`.
+pub fn divided(line: [Vector], gap: F64) -> List<Vector> {
+  var points: List<Vector> = [line[0]]
+  for i in 1..line.size {
+    segment = line[i] - line[i - 1]
+    count = (segment.length() / gap).ceil().to_int_clamped(1, 10_000)
+    for part in 1..count { points.push(line[i - 1] + segment * (F64(part) / F64(count))) }
+    points.push(line[i])
+  }
+
+  points
+}
+
+// The line with the same ends, and without details that are smaller than `reach`. Points that are
+// that close together are dropped, and sharp corners are cut, each time halving their angle.
+pub fn eased(line: [Vector], reach: F64) -> List<Vector> {
+  var points = thinned(line, reach)
+  if reach > 0.0 {
+    for _ in 0..4 { points = blunted(points, reach) }
+  }
+
+  points
+}
+
+fn thinned(line: [Vector], gap: F64) -> List<Vector> {
+  [first, .., last] = line else return line
+  var points: List<Vector> = [first]
+  for point in line[1..line.size - 1] {
+    if point.distance_to(points[points.size - 1]) >= gap { points.push(point) }
+  }
+
+  if points.size > 1 and points[points.size - 1].distance_to(last) < gap { _ = points.pop() }
+  points + [last]
+}
+
+// A corner is sharp if it turns by over 12°.
+const sharp_cosine = 0.978
+
+fn blunted(line: [Vector], reach: F64) -> List<Vector> {
+  [first, .., last] = line else return line
+  var points: List<Vector> = [first]
+  for i in 1..line.size - 1 {
+    (before, after) = (line[i] - line[i - 1], line[i + 1] - line[i])
+    if before.dot(after) < sharp_cosine * before.length() * after.length() {
+      cut = min(reach, min(before.length(), after.length()) / 4.0)
+      points.extend([line[i] - before.with_length(cut), line[i] + after.with_length(cut)])
+    } else {
+      points.push(line[i])
+    }
+  }
+
+  points + [last]
+}
+
 // This is infinite for a line that has no segments.
 pub fn distance(line: [Vector], point: Vector) -> F64 {
   var least = F64.infinity()

@@ -1,9 +1,11 @@
 // Weather for the other tests to use.
 import random
 import ./centers { Center, Centers }
+import ./day { Day, Snapshot }
 import ./fronts { Front }
 import ./plane { Point, Vector }
 import ./pressure { Field }
+import ./wind { Hemisphere }
 
 pub fn low(x: Int, y: Int, strength: Int = 24) -> Center {
   Center { kind: :low, at: Point { x, y }, strength, radius: 150 }
@@ -55,3 +57,26 @@ pub fn random_weather(seed: Int) -> Weather {
 
   Weather { centers: centers.all, fronts: drawn }
 }
+
+// The same, with tracks for as many centers as have room for them.
+pub fn moving_weather(seed: Int) -> Weather {
+  weather = random_weather(seed)
+  var rng = random.new(seed + 1), centers = Centers()
+  for center in weather.centers { centers.add(center) }
+  for i, center in weather.centers {
+    way = Vector.toward(rng.float() * 360.0) * (rng.float() * 400.0)
+    end = Point.near((center.at.vector() + way).kept_on_sheet())
+    centers.replace(i, Center { ..center, end, end_strength: rng.between(6, 50) })
+  }
+
+  Weather { ..weather, centers: centers.all }
+}
+
+pub fn whole_day(centers: [Center], fronts: [Front], hemisphere: Hemisphere = :north) -> Day {
+  var day = Day(Snapshot(centers, fronts, hemisphere))
+  day.work_out(24)
+  day
+}
+
+// This is at 977 hPa.
+pub fn deep_low() -> Center { Center { ..low(600, 300, strength: 36), radius: 200 } }

@@ -58,6 +58,9 @@ pub proof fn hemispheres_mirror(slope: Vector) {
 const knots_per_slope = 300.0
 const top_knots = 100.0
 
+// How far a knot takes something in an hour, which is 1.852 km.
+pub const units_per_knot_hour = 1.852 / plane.kilometers_per_unit
+
 pub data Air { field: Field, hemisphere: Hemisphere }
 
 // The slope, scaled to the wind that it drives. It's the same in both hemispheres.

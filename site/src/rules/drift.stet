@@ -1,0 +1,90 @@
+// How the wind carries fronts along.
+import ./fronts { Boundary }
+import ./hours { HalfHours, Hour }
+import ./lines
+import ./plane { Vector }
+import ./symbols { Symbol, goes_with }
+import ./wind { Air, Arrow, along, to_right, units_per_knot_hour }
+
+// In thousandths of a knot. Any faster, and a front would coil round its low.
+const top_speed = 20_000
+
+// A front is carried by points that are this far apart at most, unless that would take more of them
+// than the longest line has at Now.
+const point_gap = 10.0
+const most_points = 4 * fronts.max_points
+
+// Rounding a bend off may change this much of the line on either side of it.
+const easing_reach = 3.0
+
+// How a part of a front goes in a wind, in billionths of a knot.
+pub fn velocity(wind: Arrow) -> Arrow {
+  require wind.east.abs() <= 10_000_000 and wind.south.abs() <= 10_000_000
+
+  spec knot = 1_000_000_000
+  spec is_gentle = along(wind, wind) <= 20_000 * 20_000
+
+  // It goes the wind's way, and as fast, up to 20 knots.
+  claim to_right(wind, result) == 0 and along(wind, result) >= 0
+  claim if is_gentle {
+    result.east == wind.east * 1_000_000 and result.south == wind.south * 1_000_000
+  }
+  claim along(result, result) <= 20 * knot * 20 * knot
+  claim if not is_gentle { along(result, result) >= 19_980_000_000 * 19_980_000_000 }
+
+  share = millionths_kept(wind.east * wind.east + wind.south * wind.south)
+  Arrow { east: wind.east * share, south: wind.south * share }
+}
+
+fn millionths_kept(squared_speed: Int) -> Int {
+  if squared_speed <= top_speed * top_speed { return 1_000_000 }
+  top_speed * 1_000_000 / (squared_speed.isqrt() + 1)
+}
+
+// In the wind that gave a symbol its side, the front moves toward that side. If the symbol is
+// stationary, the front crosses at under half a knot.
+pub proof fn moves_toward_its_symbols(it: Symbol, wind: Arrow) {
+  require wind.east.abs() <= 10_000_000 and wind.south.abs() <= 10_000_000
+  require goes_with(it, wind)
+
+  spec crossing = along(it.facing, velocity(wind))
+  claim if it.look == :stationary { crossing.abs() < 500_000_000 * 1000 } else { crossing > 0 }
+}
+
+// The fronts an hour after `hour`. `air_at` gives the air at some time, if the fronts lay as given.
+// As a balloon does, each point goes by the wind halfway along its step.
+pub fn an_hour_on(all: [Boundary], hour: Hour, air_at: fn(HalfHours, [Boundary]) -> Air) -> List<Boundary> {
+  require hour < hours.last_hour
+  claim result.size == all.size
+  claim every i, front in result {
+    front.kind == all[i].kind and front.cold_side == all[i].cold_side
+  }
+
+  start = all.map(front => Boundary { ..front, line: lines.divided(front.line, gap(front.line)) })
+
+  // The wind is only felt on a front's own line, which is the level floor of its trough. So all of
+  // the troughs have to move with the points.
+  first_air = air_at(2 * hour, start)
+  halfway = start.map(front => Boundary {
+    ..front,
+    line: front.line.map(point => point + hourly_shift(first_air, point) / 2.0),
+  })
+
+  air = air_at(2 * hour + 1, halfway)
+  List.filled_by(all.size, i => Boundary {
+    ..start[i],
+    line: shifted(start[i].line, halfway[i].line.map(point => hourly_shift(air, point))),
+  })
+}
+
+fn gap(line: [Vector]) -> F64 { max(point_gap, lines.length(line) / F64(most_points)) }
+
+fn hourly_shift(air: Air, point: Vector) -> Vector {
+  velocity(air.exact_wind(point)).vector() / 1e9 * units_per_knot_hour
+}
+
+// The line is eased by less in a light wind, so that a front in still air stays just where it is.
+fn shifted(line: [Vector], shifts: [Vector]) -> List<Vector> {
+  furthest = shifts.map(shift => shift.length()).max() else 0.0
+  lines.eased(List.filled_by(line.size, i => line[i] + shifts[i]), min(furthest / 2.0, easing_reach))
+}

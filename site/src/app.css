@@ -1,7 +1,7 @@
 /* The map is as wide as it can be while it still fits the window's height. */
 main {
   display: grid;
-  grid-template-columns: minmax(0, max(46rem, (100dvh - 11.5rem) * 1200 / 780)) 18rem;
+  grid-template-columns: minmax(0, max(46rem, (100dvh - 13.75rem) * 1200 / 780)) 18rem;
   align-items: start;
   justify-content: center;
   gap: 1rem;

@@ -1,7 +1,7 @@
 // Page tests for the balloons.
 import test_tabs { BrowserTab, css, open_blank_tab, open_tab, wait }
-import ./driving { draw, numbers, open_with }
-import ./rules/samples { low }
+import ./driving { draw, numbers, open_with, show_hour }
+import ./rules/samples { low, sent }
 
 with test_tabs
 
@@ -26,6 +26,15 @@ test "a balloon rides the wind, waits while paused, and turns back when the hemi
   expect balloon_y(tab) > paused_at + 30.0
   tab.click("Gather balloons")
   expect tab.count(css(".balloon")) == 0
+}
+
+test "a balloon can be let go at a later hour, and rides that hour's wind" {
+  tab = open_with([sent(low(600, 390), 900, 390)])
+  show_hour(tab, 24)
+  tab.click("Balloon")
+  draw(tab, [(750, 390)])
+  wait(1s)
+  expect balloon_y(tab).is_near(436.0, 4.0) and tab.value("Hour") == "24"
 }
 
 test "a flight that ends is reported once, and then fades away" {

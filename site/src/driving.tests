@@ -67,3 +67,9 @@ pub fn numbers(tab: BrowserTab, selector: Str, attribute: Str) -> List<F64> {
 
   spaced.words().list().filter_map(word => word.to_float())
 }
+
+pub fn show_hour(tab: BrowserTab, hour: Int) { tab.type("Hour", "{hour}") }
+
+pub fn notices(tab: BrowserTab) -> List<Text> {
+  tab.texts(css(".toast")).map(it => it.replace(" ×", ""))
+}

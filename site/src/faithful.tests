@@ -1,11 +1,12 @@
 // No claim says what a view draws. So these page tests read the whole map back, on awkward charts,
 // and compare it with what the proved functions give.
 import test_tabs { BrowserTab, css }
-import ./driving { hold, numbers, open_with }
+import ./driving { hold, numbers, open_with, show_hour }
+import ./rules/day { Snapshot }
 import ./rules/isobars { Isobar }
 import ./rules/lines
 import ./rules/plane { Vector }
-import ./rules/samples { Weather, field_of, front, high, low, random_weather }
+import ./rules/samples { Weather, front, high, low, moving_weather, random_weather, whole_day }
 import ./rules/symbols
 import ./rules/wind { Air, Hemisphere }
 
@@ -38,10 +39,10 @@ fn expect_labels(tab: BrowserTab, all: [Isobar], interval: Int) {
   }
 }
 
-fn expect_symbols(tab: BrowserTab, weather: Weather, air: Air) {
+fn expect_symbols(tab: BrowserTab, weather: Snapshot, air: Air) {
   for f, drawn in weather.fronts {
     group = ".map .front:nth-child({f + 1} of .front)"
-    all = symbols.symbols(drawn.boundary(air.hemisphere), air)
+    all = symbols.symbols(drawn, air)
     expect tab.count(css("{group} .symbol")) == all.size
     for i, it in all {
       (at, way) =
@@ -62,7 +63,11 @@ fn expect_wind_marks(tab: BrowserTab, air: Air) {
 }
 
 fn expect_map(tab: BrowserTab, weather: Weather, hemisphere: Hemisphere, interval: Int) {
-  air = Air { field: field_of(weather.centers, weather.fronts), hemisphere }
+  expect_snapshot(tab, Snapshot(weather.centers, weather.fronts, hemisphere), interval)
+}
+
+fn expect_snapshot(tab: BrowserTab, weather: Snapshot, interval: Int) {
+  air = weather.air()
   all = isobars.isobars(isobars.pressure_grid(air.field), interval)
   expect_lines(tab, all)
   expect_labels(tab, all, interval)
@@ -79,6 +84,16 @@ test "the page draws the lines, labels, symbols and winds that the rules give" {
   tab.click("Southern")
   tab.click("5 hPa")
   expect_map(tab, weather, :south, 5)
+}
+
+test "it draws a later hour just as faithfully, and follows a change that's made there" {
+  set_time_limit(2m)
+  weather = moving_weather(2930)
+  tab = open_with(weather.centers, fronts: weather.fronts)
+  show_hour(tab, 13)
+  expect_snapshot(tab, whole_day(weather.centers, weather.fronts).hours[13], 4)
+  tab.click("Southern")
+  expect_snapshot(tab, whole_day(weather.centers, weather.fronts, :south).hours[13], 4)
 }
 
 test "no label or wind mark is under a letter or a front" {

@@ -1,10 +1,10 @@
 // Page tests for the size of a high or low, and for what's said of its neighbors.
 import test_tabs { BrowserTab, css, open_tab, wait }
-import ./driving { circle, draw, hold, numbers, open_with, surface }
+import ./driving { circle, draw, hold, notices, numbers, open_with, show_hour, surface }
 import ./rules/centers { Center }
 import ./rules/plane { Vector }
 import ./rules/pressure { Field }
-import ./rules/samples { high, low, random_weather }
+import ./rules/samples { high, low, random_weather, sent }
 
 with test_tabs
 
@@ -88,6 +88,19 @@ test "the size keeps up in the middle of a drag" {
   expect size(tab) == "960 km" and half_axes(tab) == [120.0, 120.0]
 }
 
+test "a center's size is for the hour that's shown" {
+  tab = open_with([
+    Center { ..low(300, 390, strength: 41), radius: 230 },
+    Center { ..sent(low(900, 390, strength: 9), 500, 390), radius: 50 },
+  ])
+
+  tab.press("n")
+  expect size(tab) == "1,840 km" and remarks(tab).size == 1
+  show_hour(tab, 24)
+  expect size(tab) == "960 km" and half_axes(tab) == [120.0, 120.0]
+  expect remarks(tab)[1..] == [storm_is_held]
+}
+
 // A slow model of the pressure, which knows of each center's size only what the page has shown.
 fn pressure_from_sizes(all: [Center], kilometers: [F64], point: Vector) -> F64 {
   var weighted = 0.0, weights = 0.0
@@ -125,10 +138,6 @@ test "every center's Size, loop and glow are the size that its weather is drawn 
       expect pressure_from_sizes(all, kilometers, point).is_near(field.at(point), 0.06)
     }
   }
-}
-
-fn notices(tab: BrowserTab) -> List<Text> {
-  tab.texts(css(".toast")).map(it => it.replace(" ×", ""))
 }
 
 const advice = "shrunk to make room for the new one. Moving them apart will undo that."

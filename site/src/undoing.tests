@@ -56,7 +56,7 @@ fn make(change: Change, tab: BrowserTab) {
     :nudge => for key in ["n", "right", "down"] { tab.press_in(surface, key) }
     :slide => {
       tab.press_in(surface, "n")
-      if tab.count(css("[type=range]")) > 0 {
+      if tab.count(css(".current [type=range]")) > 0 {
         for strength in ["7", "44", "31"] { tab.type("Strength", strength) }
       }
     }

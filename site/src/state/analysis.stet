@@ -9,12 +9,15 @@ import ../rules/pressure { Field }
 import ../rules/symbols
 import ../rules/wind { Air }
 import ./document
+import ./outlook
 
 live land = document.chart.country.land
 pub live tier_paths = Terrain(@land).tier_paths()
 
-live fronts = document.chart.fronts.map(front => front.boundary(document.chart.hemisphere))
-live field = Field(document.chart.centers.all, @fronts)
+// The weather is that of the hour that's shown.
+pub live centers = outlook.shown.centers
+live fronts = outlook.shown.fronts
+live field = Field(@centers, @fronts)
 pub live air = Air { field: @field, hemisphere: document.chart.hemisphere }
 
 live grid = isobars.pressure_grid(@field)
@@ -37,7 +40,7 @@ pub fn forecast_at(point: Vector) -> Forecast { forecast.at(point, @air, @all_sy
 fn is_clear(point: Vector) -> Bool {
   is_by_scale_bar = point.x < 230.0 and point.y > F64(plane.height) - 40.0
   not is_by_scale_bar
-    and document.chart.centers.all.all(center => center.at.vector().distance_to(point) > 52.0)
+    and @centers.all(center => center.at.vector().distance_to(point) > 52.0)
     and document.chart.country.towns.all(town => town.distance_to(point) > 26.0)
     and @front_lines.all(line => lines.distance(line, point) > 32.0)
 }

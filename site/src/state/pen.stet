@@ -29,6 +29,7 @@ pub var front_kind = fronts.Kind.natural
 // Only the pointer that began a gesture can go on with it, so a resting palm does no harm.
 var gesture: Gesture? = none
 var pointer_id = 0
+pub live is_down = @gesture is not none
 
 // The keyboard can hold the pen too, as a pointer whose id no browser gives.
 const keyboard_id = -2

@@ -9,7 +9,7 @@ pub view Highlight(mark: Mark) {
   <g class="highlight">
     match mark {
       :center(i) => {
-        center = document.chart.centers.all.get(i) else return
+        center = analysis.centers.get(i) else return
         <circle class="selected-loop" r="1" transform={weather.oval(center)}/>
         <circle class="selected" cx={center.at.x} cy={center.at.y + 3} r="36"/>
       }

@@ -10,6 +10,7 @@ import ../rules/symbols
 import ../state/analysis
 import ../state/document
 import ../state/edits
+import ../state/timeline
 import ./controls { Choice, Choices, Slider }
 
 pub view Inspector(mark: Mark) {
@@ -36,6 +37,8 @@ view Heading(title: Str) {
 }
 
 view CenterControls(index: Int, center: Center) {
+  // The sliders set what the center is at Now, and the rest tells of the hour that's shown.
+  live shown = center.at_hour(timeline.hour)
   live turning = if center.is_clockwise(document.chart.hemisphere) {
     "clockwise"
   } else {
@@ -44,7 +47,7 @@ view CenterControls(index: Int, center: Center) {
 
   <Heading title={center.kind.label}/>
   <p class="about wind">
-    if sizes.rival(center, document.chart.centers.all) is some(rival) {
+    if sizes.rival(@shown, analysis.centers) is some(rival) {
       "The wind goes {@turning} round it close in, and the {rival.title()} may take over further out."
     } else {
       "The wind goes {@turning} round it, and spirals {if center.kind == :low { "in" } else { "out" }}."
@@ -52,7 +55,7 @@ view CenterControls(index: Int, center: Center) {
   </p>
   <Slider
     label="Strength"
-    reading="{center.pressure()} hPa"
+    reading="{center.pressure()} hPa{if @shown.strength == center.strength { "" } else { " at Now" }}"
     amount={center.strength}
     least={6}
     most={50}
@@ -60,13 +63,13 @@ view CenterControls(index: Int, center: Center) {
   />
   <Slider
     label="Size"
-    reading={across(sizes.radius(center, document.chart.centers.all))}
+    reading={across(sizes.radius(@shown, analysis.centers))}
     amount={center.radius}
     least={50}
     most={360}
     on.slide={edits.change_center(index, it => it.radius = value, control: "size")}
   />
-  if sizes.holder(center, document.chart.centers.all) is some(holder) {
+  if sizes.holder(@shown, analysis.centers) is some(holder) {
     <p class="about muted">
       "The {holder.title()} holds it below the {across(F64(center.radius))} that you asked for."
     </p>

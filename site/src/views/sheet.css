@@ -10,13 +10,10 @@
 header { display: flex; align-items: center; justify-content: space-between; min-height: 2.5rem; }
 .flight-buttons { display: flex; }
 
-h2 {
-  overflow: hidden;
-  margin: 0;
-  font: 700 1.45rem var(--font-heading);
-  text-overflow: ellipsis;
-  white-space: nowrap;
-}
+/* A long name is cut short, and the hour never is. */
+h2 { display: flex; min-width: 0; margin: 0; font: 700 1.45rem var(--font-heading); }
+.place { overflow: hidden; text-overflow: ellipsis; white-space: nowrap; }
+.hour { flex: none; white-space: pre; }
 
 .map {
   position: relative;

@@ -1,9 +1,12 @@
 // The sheet of paper: all that's printed.
+import ../rules/hours
 import ../rules/plane { height, width }
 import ../state/document
+import ../state/timeline
 import ./forecasts { Forecasts }
 import ./ground
 import ./highlight { Highlight }
+import ./hour_bar { HourBar }
 import ./legend { Legend, ScaleBar }
 import ./sky
 import ./surface { Surface }
@@ -12,7 +15,10 @@ import ./weather
 pub view Sheet() {
   <article class="sheet light">
     <header>
-      <h2>{document.chart.country.chart_title()}</h2>
+      <h2>
+        <span class="place">{document.chart.country.chart_title()}</span>
+        if timeline.hour > 0 { <span class="hour">" at {hours.label(timeline.hour)}"</span> }
+      </h2>
       <div class="flight-buttons"><sky.FlightButtons/></div>
     </header>
     <div class="map">
@@ -28,6 +34,7 @@ pub view Sheet() {
       </svg>
       <Surface/>
     </div>
+    <HourBar/>
     <Legend/>
     <Forecasts/>
   </article>

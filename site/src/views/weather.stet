@@ -94,20 +94,20 @@ pub view Glows() {
       <stop offset="1" stop-opacity="0"/>
     </radialGradient>
   }
-  for i, center in document.chart.centers.all key i {
+  for i, center in analysis.centers key i {
     <circle r="1.5" transform={oval(center)} class="glow-{center.kind.name}"/>
   }
 }
 
 // The transform that turns a circle of radius 1 into a center's loop, at its real size.
 pub fn oval(center: Center) -> Text {
-  radius = sizes.radius(center, document.chart.centers.all)
+  radius = sizes.radius(center, analysis.centers)
   size = Vector { x: radius * center.aspect(), y: radius / center.aspect() }
   "{placed(center.at.vector(), F64(center.degrees))} scale({size.coordinates()})"
 }
 
 pub view Letters() {
-  for i, center in document.chart.centers.all key i {
+  for i, center in analysis.centers key i {
     <g class="center {center.kind.name}" transform="translate({center.at.x} {center.at.y})">
       <text class="letter" y="-5">{center.kind.letter}</text>
       <text class="reading" y="24">"{center.pressure()}"</text>

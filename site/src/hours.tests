@@ -1,0 +1,112 @@
+// Page tests for choosing the hour, and for Play.
+import test_tabs { BrowserTab, css, open_tab, wait }
+import ./driving { numbers, open_with, readings, show_hour }
+import ./rules/centers { Center }
+import ./rules/samples { low, sent }
+
+with test_tabs
+
+fn storm() -> Center { Center { ..sent(low(300, 400), 540, 280), end_strength: 36 } }
+fn title(tab: BrowserTab) -> Text { tab.texts(css(".sheet h2"))[0] }
+
+fn attributes(tab: BrowserTab, selector: Str, name: Str) -> List<Text?> {
+  List.filled_by(tab.count(css(selector)), i => {
+    tab.attribute(css(selector.replace("*", ":nth-child({i + 1})")), name)
+  })
+}
+
+// All that the map and the forecasts say of the weather.
+fn weather(tab: BrowserTab) -> List<Text?> {
+  fronts = List.filled_by(tab.count(css(".map .front")), i => {
+    attributes(tab, ".map .front:nth-child({i + 1} of .front) > * > .symbol", "transform")
+  })
+
+  attributes(tab, ".isobars > *", "d")
+    + attributes(tab, ".wind-marks > *", "transform")
+    + fronts.flat_map(it => it)
+    + (readings(tab) + tab.texts(css(".forecasts li"))).map(it => some(it))
+}
+
+test "a low follows its track, and has the weather of a low that's drawn there" {
+  tab = open_with([storm()])
+  for (hour, place, reading) in [
+    (1, [310.0, 395.0], "L 989"),
+    (24, [540.0, 280.0], "L 977"),
+    (6, [360.0, 370.0], "L 986"),
+  ] {
+    show_hour(tab, hour)
+    expect numbers(tab, ".center", "transform") == place and readings(tab) == [reading]
+  }
+
+  moved = weather(tab)
+  tab.close()
+  expect moved == weather(open_with([low(360, 370, strength: 27)]))
+}
+
+test "the title names a later hour, which isn't saved and isn't a step" {
+  tab = open_with([storm()])
+  expect title(tab) == "The weather over Nowhere" and tab.is_visible("Now")
+  show_hour(tab, 6)
+  expect title(tab) == "The weather over Nowhere at +6 h" and tab.is_visible("+6 h")
+  expect tab.is_disabled("Undo") and tab.stored(:unsent, "chart") is none
+
+  tab.click("Southern")
+  tab.click("Undo")
+  expect tab.value("Hour") == "6"
+  tab.reload()
+  expect title(tab) == "The weather over Nowhere" and readings(tab) == ["L 989"]
+}
+
+test "Play runs on to +24 h, can be stopped, and begins again from Now" {
+  set_time_limit(2m)
+  tab = open_with([])
+  show_hour(tab, 10)
+  tab.click("Play")
+  wait(1100ms)
+  tab.click("Stop")
+  wait(1s)
+  expect tab.value("Hour") == "14"
+
+  tab.click("Play")
+  wait(5s)
+  expect tab.value("Hour") == "24"
+  tab.click("Play")
+  expect tab.value("Hour") == "0"
+  wait(600ms)
+  expect tab.value("Hour") == "2"
+
+  // Picking an hour stops it too.
+  show_hour(tab, 7)
+  wait(1s)
+  expect tab.value("Hour") == "7" and tab.is_visible("Play")
+}
+
+test "the first chart's +17 h is the same however it's reached" {
+  set_time_limit(3m)
+  tab = open_tab("/")
+  tab.click("Gather balloons")
+  now = weather(tab)
+  show_hour(tab, 17)
+  wait(1s)
+  jumped = weather(tab)
+  expect jumped != now
+
+  tab.reload()
+  tab.click("Gather balloons")
+  tab.click("Play")
+  wait(4350ms)
+  tab.click("Stop")
+  expect tab.value("Hour") == "17" and weather(tab) == jumped
+
+  for hour in reverse 17..=24 { show_hour(tab, hour) }
+  expect weather(tab) == jumped
+
+  tab.click("Save file")
+  other = open_tab("/", browser: "school")
+  for button in ["Gather balloons", "Clear the weather"] { other.click(button) }
+  other.add_file("first.json", "application/json", tab.downloads()[0].body)
+  other.type("Open file", "first.json")
+  show_hour(other, 17)
+  wait(1s)
+  expect weather(other) == jumped
+}

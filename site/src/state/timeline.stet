@@ -1,0 +1,36 @@
+// The hour that's shown, and Play. Neither is saved, and Undo leaves them alone.
+import ../rules/hours { Hour, last_hour }
+import ./pen
+
+// This is the balloons' pace.
+const hour_length = 250ms
+
+pub var hour: Hour = 0
+pub var is_playing = false
+
+pub fn show(hour: Hour) {
+  pen.cancel()
+  @is_playing = false
+  @hour = hour
+}
+
+pub fn play_or_stop() {
+  if @is_playing {
+    @is_playing = false
+  } else {
+    show(if @hour == last_hour { 0 } else { @hour })
+    @is_playing = true
+  }
+}
+
+// The hour is drawn during the wait, so a slow chart takes only as long as the longer of the two.
+task play {
+  run while @is_playing
+
+  while @hour < last_hour {
+    await sleep(hour_length)
+    @hour += 1
+  }
+
+  @is_playing = false
+}

@@ -1,8 +1,8 @@
 // Page tests for choosing the hour, and for Play.
 import test_tabs { BrowserTab, css, open_tab, wait }
-import ./driving { numbers, open_with, readings, show_hour }
+import ./driving { circle, draw, hold, numbers, open_with, readings, show_hour, surface }
 import ./rules/centers { Center }
-import ./rules/samples { low, sent }
+import ./rules/samples { deep_low, front, low, sent }
 
 with test_tabs
 
@@ -109,4 +109,66 @@ test "the first chart's +17 h is the same however it's reached" {
   show_hour(other, 17)
   wait(1s)
   expect weather(other) == jumped
+}
+
+test "a stroke at a later hour only goes back to Now" {
+  set_time_limit(2m)
+  tab = open_with([storm()])
+  for tool in ["High", "Low", "Front", "Land", "Town"] {
+    tab.click(tool)
+    show_hour(tab, 6)
+    circle(tab, 900, 400, 100.0)
+    expect tab.value("Hour") == "0" and readings(tab) == ["L 989"] and tab.is_disabled("Undo")
+  }
+}
+
+test "so does a drag, and so do the keys that draw or drag" {
+  set_time_limit(2m)
+  tab = open_with([storm()])
+  show_hour(tab, 24)
+  draw(tab, [(540, 280), (560, 280), (700, 300)])
+  expect tab.value("Hour") == "0" and tab.is_disabled("Undo")
+
+  for keys in [["right"][..], ["escape", "shift+down", "enter"], ["space", "right", "escape"]] {
+    show_hour(tab, 24)
+    for key in keys { tab.press_in(surface, key) }
+    expect tab.value("Hour") == "0" and tab.is_disabled("Undo")
+  }
+}
+
+test "at a later hour, a click selects what's shown there, and the panel and Undo work" {
+  set_time_limit(2m)
+  tab = open_with([storm()])
+  tab.click(each("Move", "Low", "Front"))
+  show_hour(tab, 24)
+  draw(tab, [(540, 280), (542, 281)])
+  expect tab.texts(css(".caption .number"))[0] == "989 hPa at Now"
+  tab.click("Make it a high")
+  expect readings(tab) == ["H 1049"]
+  tab.click("Undo")
+  expect readings(tab) == ["L 977"] and tab.value("Hour") == "24"
+}
+
+test "a front is picked where it has got to, and the panel says how it's moving then" {
+  tab = open_with([deep_low()], fronts: [front(:cold, [(600, 450), (600, 500)])])
+  tab.click("Move")
+  draw(tab, [(600, 470)])
+  expect tab.is_visible("The wind pushes the cold front east.")
+  show_hour(tab, 24)
+  draw(tab, [(600, 470)])
+  expect tab.count(css(".highlight")) == 0
+  draw(tab, [(695, 280)])
+  expect tab.is_visible("The wind pushes the cold front northeast.") and tab.value("Hour") == "24"
+}
+
+test "Play drops a stroke that's begun, and a stroke stops Play" {
+  tab = open_with([])
+  for key in ["space", "shift+right"] { tab.press_in(surface, key) }
+  tab.click("Play")
+  expect tab.count(css(".ink")) == 0
+
+  hold(tab, [(300, 300), (400, 300)])
+  wait(1s)
+  tab.pointer_up()
+  expect tab.value("Hour") == "0" and readings(tab).size == 1
 }

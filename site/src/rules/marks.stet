@@ -3,6 +3,7 @@ import random
 import ./centers { Center }
 import ./chart { Chart }
 import ./country { Town }
+import ./day { Snapshot }
 import ./fronts { Front }
 import ./land { Outline }
 import ./lines
@@ -69,11 +70,12 @@ pub fn all(chart: Chart) -> List<Mark> {
     + List.filled_by(chart.fronts.size, i => Mark.front(i))
 }
 
-// The mark under the pointer. A letter is on top of a front that runs through it.
-pub fn find(chart: Chart, point: Vector) -> Mark? {
+// The mark under the pointer, with the chart's weather as it's shown. A letter is on top of a front
+// that runs through it.
+pub fn find(chart: Chart, shown: Snapshot, point: Vector) -> Mark? {
   all(chart).first_where(mark => match mark {
-    :center(i) => chart.centers.all[i].at.vector().distance_to(point) < 34.0
-    :front(i) => lines.distance(chart.fronts[i].line(), point) < 16.0
+    :center(i) => shown.centers[i].at.vector().distance_to(point) < 34.0
+    :front(i) => lines.distance(shown.fronts[i].line, point) < 16.0
     :town(i) => chart.country.towns[i].distance_to(point) < 14.0
   })
 }

@@ -2,9 +2,11 @@ import ./land { Land, Terrain }
 import ./scenes
 
 test "a letter is found before the front that starts under it" {
-  expect find(scenes.first_chart(), Vector { x: 486.0, y: 205.0 }) == Mark.center(0)
-  expect find(scenes.first_chart(), Vector { x: 270.0, y: 705.0 }) == Mark.front(2)
-  expect find(scenes.first_chart(), Vector { x: 300.0, y: 400.0 }) is none
+  chart = scenes.first_chart()
+  now = Snapshot(chart.centers.all, chart.fronts, :north)
+  expect find(chart, now, Vector { x: 486.0, y: 205.0 }) == Mark.center(0)
+  expect find(chart, now, Vector { x: 270.0, y: 705.0 }) == Mark.front(2)
+  expect find(chart, now, Vector { x: 300.0, y: 400.0 }) is none
 }
 
 test "however a mark is pushed about, it stays on the sheet" (pushes: [(u8, i16, i16)]) {

@@ -4,6 +4,7 @@ import ../rules/marks
 import ../rules/plane { Vector }
 import ./document
 import ./pen { Tool }
+import ./timeline
 
 pub type Order = choose(Tool) | next_mark | remove | back_out | undo | redo | help
 
@@ -72,6 +73,7 @@ pub fn press_on_map(event: KeyEvent) {
 // The arrows move what's selected, or else the cursor, where Enter and Space draw.
 fn nudge(by: Vector) {
   if not pen.is_held_by_keys and document.selected is some(mark) {
+    if not timeline.stay_at_now() { return }
     var moved = document.settled
     if marks.shift(edit moved, mark, by) { document.commit(moved, control: "arrows") }
   } else {

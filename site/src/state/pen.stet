@@ -8,6 +8,8 @@ import ../rules/sizes
 import ../rules/sketch
 import ./document
 import ./flights
+import ./outlook
+import ./timeline
 
 pub table Tool | label: Str | shortcut: Str | title: Str         | hint: Str {
   move         | "Move"     | "v"           | "Move things"      | "Drag anything on the map to move it, or click it to change it."
@@ -48,9 +50,11 @@ pub fn choose(chosen: Tool) {
 
 pub fn choose_front(kind: fronts.Kind) { @front_kind = kind }
 
+fn mark_at(point: Vector) -> Mark? { marks.find(document.chart, outlook.shown, point) }
+
 // The mark that a press here would pick up. A front has to be able to start on a low's letter.
 pub fn grabbed_at(point: Vector) -> Mark? {
-  mark = try marks.find(document.settled, point)
+  mark = try mark_at(point)
   match (@tool, mark) {
     (:move, _) | (:low | :high, :center(_)) | (:town, :town(_)) => mark
     else => none
@@ -61,14 +65,23 @@ pub fn press(point: Vector, id: Int) {
   if @gesture is not none and id != @pointer_id and not @is_held_by_keys { return }
   cancel()
   @pointer_id = id
-  mark = grabbed_at(point)
-  document.select(mark)
+
+  // No stroke begins at a later hour, so a press on a mark there is taken for the tap that selects it.
+  mark = if timeline.hour > 0 and is_weather_tool() { mark_at(point) } else { grabbed_at(point) }
   if mark is some(held) {
     @gesture = :dragging(held, point)
   } else if @tool != :move {
+    if not may_draw() { return }
     @gesture = :drawing([point])
   }
+
+  document.select(mark)
 }
+
+fn is_weather_tool() -> Bool { @tool is :low | :high | :front }
+
+// Balloons can be let go at any hour. With another tool, a try at a later one only goes back to Now.
+fn may_draw() -> Bool { @tool == :balloon or timeline.stay_at_now() }
 
 pub fn hover(point: Vector?) {
   if @is_held_by_keys { return }
@@ -95,7 +108,7 @@ pub fn lower_or_lift() {
 pub fn stamp() {
   if @is_held_by_keys { return release(keyboard_id) }
   at = move_cursor(Vector {})
-  if @tool == :move { return document.select(marks.find(document.settled, at)) }
+  if @tool == :move { return document.select(mark_at(at)) }
   reach = if at.x < F64(plane.width) - stamped_front_length {
     stamped_front_length
   } else {
@@ -112,6 +125,7 @@ pub fn drag(point: Vector, id: Int) {
     some(:dragging(mark, from)) => {
       // A click that slips a little only selects.
       if document.chart == document.settled and point.distance_to(from) < 5.0 { return }
+      if not timeline.stay_at_now() { return }
 
       // If another center is in the way, this one waits at the last place that had room.
       var moved = document.settled
@@ -140,13 +154,11 @@ pub fn cancel() {
 }
 
 fn finish(stroke: [Vector]) {
-  is_weather_tool = @tool is :low | :high | :front
-  if is_weather_tool
-      and sketch.is_tap(stroke)
-      and marks.find(document.settled, stroke[0]) is some(mark) {
+  if is_weather_tool() and sketch.is_tap(stroke) and mark_at(stroke[0]) is some(mark) {
     return document.select(mark)
   }
 
+  if not may_draw() { return }
   draw(stroke) catch Refusal(refusal) { toasts.show(refusal.advice) }
 }
 

@@ -34,3 +34,10 @@ task play {
 
   @is_playing = false
 }
+
+// Drawing and dragging belong to Now. This goes there, and says whether the page was there already.
+pub fn stay_at_now() -> Bool {
+  was_there = @hour == 0
+  if was_there { @is_playing = false } else { show(0) }
+  was_there
+}

@@ -5,6 +5,7 @@ import ./chart { Chart }
 import ./country { Town }
 import ./day { Snapshot }
 import ./fronts { Front }
+import ./hours { Hour }
 import ./land { Outline }
 import ./lines
 import ./plane { Point, Vector }
@@ -15,7 +16,6 @@ pub type Mark = center(Int) | front(Int) | town(Int)
 
 // Why a stroke made nothing.
 pub table Refusal  | advice: Str {
-  crowded          | "That's too close to another high or low. Give each a little room."
   too_many_centers | "A chart has room for 12 highs and lows. Remove one first."
   too_short        | "Drag a longer line to make a front."
   too_many_fronts  | "A chart has room for 12 fronts. Remove one first."
@@ -23,10 +23,30 @@ pub table Refusal  | advice: Str {
   too_much_land    | "A chart has room for 24 pieces of land. Clear the land to start again."
 }
 
+// A change was refused, since two centers would be too close at this hour, and at none before it.
+pub data Clash { hour: Hour }
+
+pub fn Clash.advice(self) -> Text {
+  if @hour == 0 {
+    return "That's too close to another high or low. Give each a little room."
+  }
+
+  "That would bring two highs or lows under 360 km apart at {hours.label(@hour)}."
+}
+
 pub fn add_center(edit chart: Chart, stroke: [Vector], kind: centers.Kind) -> Mark {
   if chart.centers.all.size == centers.max_centers { fail Refusal.too_many_centers }
-  if not chart.centers.add(sketch.center(stroke, kind)) { fail Refusal.crowded }
+  center = sketch.center(stroke, kind)
+  if chart.centers.first_clash(center) is some(hour) { fail Clash { hour } }
+  chart.centers.add(center)
   :center(chart.centers.all.size - 1)
+}
+
+// Changes nothing if there's a clash.
+pub fn replace_center(edit chart: Chart, index: Int, center: Center) -> Clash? {
+  hour = chart.centers.first_clash(center, replacing: index)
+  chart.centers.replace(index, center)
+  hour.map(it => Clash { hour: it })
 }
 
 pub fn add_front(edit chart: Chart, stroke: [Vector], kind: fronts.Kind) -> Mark {
@@ -88,18 +108,18 @@ fn anchor(chart: Chart, mark: Mark) -> Vector {
   }
 }
 
-// Moves a mark, but never off the sheet. Returns false if another center is in its way.
-pub fn shift(edit chart: Chart, mark: Mark, by: Vector) -> ignorable Bool {
+// Moves a mark, but never off the sheet. A center stays where it is if there's a clash.
+pub fn shift(edit chart: Chart, mark: Mark, by: Vector) -> ignorable Clash? {
   from = anchor(chart, mark)
   to = (from + by).kept_on_sheet()
   match mark {
     :center(i) =>
-      return chart.centers.replace(i, Center { ..chart.centers.all[i], at: Point.near(to) })
+      return replace_center(edit chart, i, Center { ..chart.centers.all[i], at: Point.near(to) })
     :front(i) => chart.fronts[i] = chart.fronts[i].moved_by(to - from)
     :town(i) => chart.country.towns[i].at = Point.near(to)
   }
 
-  true
+  none
 }
 
 pub fn remove(edit chart: Chart, mark: Mark) {

@@ -1,9 +1,11 @@
 // The changes that the side panel makes.
+import widgets/toasts
 import ../rules/centers { Center, Centers }
 import ../rules/chart { Chart, WindStyle }
 import ../rules/country
 import ../rules/fronts { Front }
 import ../rules/isobars { Interval }
+import ../rules/marks
 import ../rules/scenes { Scene }
 import ../rules/wind { Hemisphere }
 import ./document
@@ -22,7 +24,10 @@ pub fn change_center(index: Int, change: fn(edit Center), control: Str? = none) 
   var chart = document.settled
   var center = copy chart.centers.all[index]
   change(edit center)
-  chart.centers.replace(index, center)
+  if marks.replace_center(edit chart, index, center) is some(clash) {
+    return toasts.show(clash.advice())
+  }
+
   document.commit(chart, control: control)
 }
 

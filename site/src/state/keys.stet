@@ -1,5 +1,6 @@
 // What the keyboard does.
 import widgets/shortcuts { Command }
+import widgets/toasts
 import ../rules/marks
 import ../rules/plane { Vector }
 import ./document
@@ -58,10 +59,10 @@ pub fn press_on_map(event: KeyEvent) {
   if event.ctrl or event.meta or event.alt { return }
   step = if event.shift { 50.0 } else { 10.0 }
   match event.key {
-    "ArrowLeft" => nudge(Vector { x: -step })
-    "ArrowRight" => nudge(Vector { x: step })
-    "ArrowUp" => nudge(Vector { y: -step })
-    "ArrowDown" => nudge(Vector { y: step })
+    "ArrowLeft" => nudge(Vector { x: -step }, event.repeat)
+    "ArrowRight" => nudge(Vector { x: step }, event.repeat)
+    "ArrowUp" => nudge(Vector { y: -step }, event.repeat)
+    "ArrowDown" => nudge(Vector { y: step }, event.repeat)
     "Enter" => if not event.repeat { pen.stamp() }
     " " => if not event.repeat { pen.lower_or_lift() }
     else => return
@@ -71,11 +72,16 @@ pub fn press_on_map(event: KeyEvent) {
 }
 
 // The arrows move what's selected, or else the cursor, where Enter and Space draw.
-fn nudge(by: Vector) {
+fn nudge(by: Vector, is_repeat: Bool) {
   if not pen.is_held_by_keys and document.selected is some(mark) {
     if not timeline.stay_at_now() { return }
     var moved = document.settled
-    if marks.shift(edit moved, mark, by) { document.commit(moved, control: "arrows") }
+    match marks.shift(edit moved, mark, by) {
+      none => document.commit(moved, control: "arrows")
+
+      // What's in the way at Now is plain to see.
+      some(clash) => if clash.hour > 0 and not is_repeat { toasts.show(clash.advice()) }
+    }
   } else {
     pen.move_cursor(by)
   }

@@ -2,7 +2,7 @@
 import widgets/toasts
 import ../rules/centers { Center }
 import ../rules/fronts
-import ../rules/marks { Mark, Refusal }
+import ../rules/marks { Clash, Mark, Refusal }
 import ../rules/plane { Vector }
 import ../rules/sizes
 import ../rules/sketch
@@ -129,7 +129,7 @@ pub fn drag(point: Vector, id: Int) {
 
       // If another center is in the way, this one waits at the last place that had room.
       var moved = document.settled
-      if marks.shift(edit moved, mark, point - from) { document.preview(moved) }
+      if marks.shift(edit moved, mark, point - from) is none { document.preview(moved) }
     }
     none => {}
   }
@@ -159,7 +159,12 @@ fn finish(stroke: [Vector]) {
   }
 
   if not may_draw() { return }
-  draw(stroke) catch Refusal(refusal) { toasts.show(refusal.advice) }
+  draw(stroke) catch refused {
+    toasts.show(match refused {
+      Refusal(refusal) => refusal.advice
+      Clash(clash) => clash.advice()
+    })
+  }
 }
 
 fn draw(stroke: [Vector]) {

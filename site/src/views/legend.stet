@@ -15,6 +15,14 @@ pub view Legend() {
         "{look.name}"
       </li>
     }
+    if document.chart.centers.all.any(center => center.end is not none) {
+      <li>
+        <svg viewBox="30 -15 44 30" aria-hidden="true">
+          <weather.Track from={Vector {}} to={Vector { x: 72.0 }}/>
+        </svg>
+        "track to +24 h"
+      </li>
+    }
     if document.chart.wind_style != :hidden {
       for knots in [5, 10, 50] {
         <li>

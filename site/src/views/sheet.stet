@@ -29,6 +29,7 @@ pub view Sheet() {
         <weather.PressureLines/>
         <weather.WindMarks/>
         <weather.Fronts/>
+        <weather.Tracks/>
         <weather.Letters/>
         <ScaleBar/>
       </svg>

@@ -45,6 +45,9 @@ text {
 .glow-low { fill: url(#glow-low); }
 .glow-high { fill: url(#glow-high); }
 
+.shaft { fill: none; stroke: currentColor; stroke-width: 3.2; stroke-dasharray: 9 5; }
+.head { fill: currentColor; stroke: var(--paper); stroke-width: 3; stroke-linejoin: round; paint-order: stroke; }
+
 .center text {
   fill: currentColor;
   stroke: var(--paper);

@@ -106,6 +106,28 @@ pub fn oval(center: Center) -> Text {
   "{placed(center.at.vector(), F64(center.degrees))} scale({size.coordinates()})"
 }
 
+// What's left of each center's track. Like a pressure line, its shaft leaves a gap for a label.
+pub view Tracks() {
+  <g class="tracks">
+    for i, center in analysis.centers key i {
+      end = center.end else continue
+      <g class={center.kind.name}><Track from={center.at.vector()} to={end.vector()} clip-path="url(#label-gaps)"/></g>
+    }
+  </g>
+}
+
+pub view Track(from: Vector, to: Vector, ...path) {
+  if from == to { return }
+
+  // A long one starts clear of its letter, and the shaft stops inside the head.
+  way = to - from
+  start = from + way.with_length((way.length() - 30.0).clamp(0.0, 32.0))
+  <g class="track">
+    <path class="shaft" d={lines.path([start, to - way.with_length(min(way.length(), 12.0))])} .../>
+    <path class="head" d="M0 0L-19-9L-14 0L-19 9Z" transform={placed(to, way.degrees())}/>
+  </g>
+}
+
 pub view Letters() {
   for i, center in analysis.centers key i {
     <g class="center {center.kind.name}" transform="translate({center.at.x} {center.at.y})">

@@ -1,8 +1,8 @@
 // Page tests for what the towns say.
-import test_tabs { BrowserTab, css }
-import ./driving { open_with }
+import test_tabs { BrowserTab, css, wait }
+import ./driving { draw, hold, open_with, show_hour }
 import ./rules/centers { Center }
-import ./rules/samples { high, low }
+import ./rules/samples { deep_low, front, high, low }
 
 with test_tabs
 
@@ -15,4 +15,44 @@ test "a clear sky isn't called settled in a storm" {
     "Clear and windy. Storm from the north, 55 knots.",
     "Clear and settled. Moderate breeze from the north, 11 knots.",
   ]
+}
+
+// What each forecast adds after its wind.
+fn coming(tab: BrowserTab) -> List<Text> {
+  wait(1s)
+  forecasts(tab).map(text => (text.cut_text("knots.").1 else "").trim())
+}
+
+fn open_cold_front() -> BrowserTab {
+  fronts = [front(:cold, [(600, 450), (600, 700)])]
+  open_with([deep_low()], fronts: fronts, towns: [(520, 560), (660, 560), (1000, 560)])
+}
+
+test "a town names the next front after the hour shown" {
+  set_time_limit(2m)
+  tab = open_cold_front()
+  expect coming(tab) == ["", "Cold front by +8 h.", ""]
+  show_hour(tab, 3)
+  expect coming(tab) == ["", "Cold front by +8 h.", ""]
+  show_hour(tab, 12)
+  expect coming(tab) == ["", "", ""] and forecasts(tab)[1].starts_with("Squalls")
+
+  show_hour(tab, 0)
+  tab.click("Southern")
+  expect tab.count(css(".forecasts b")) == 0
+  expect coming(tab) == ["Cold front by +11 h.", "", ""]
+}
+
+test "the coming fronts catch up when a drag ends, and follow Undo" {
+  set_time_limit(2m)
+  tab = open_cold_front()
+  tab.click("Move")
+  draw(tab, [(520, 560), (660, 560)])
+  expect coming(tab) == ["Cold front by +8 h.", "Cold front by +8 h.", ""]
+  hold(tab, [(600, 650), (750, 650)])
+  expect coming(tab) == ["Cold front by +8 h.", "Cold front by +8 h.", ""]
+  tab.pointer_up()
+  expect coming(tab) == ["", "", ""]
+  for _ in 0..2 { tab.click("Undo") }
+  expect coming(tab) == ["", "Cold front by +8 h.", ""]
 }

@@ -42,6 +42,7 @@ type Change =
   | draw
   | nudge
   | slide
+  | send
   | rename
   | switch
   | invent
@@ -59,6 +60,9 @@ fn make(change: Change, tab: BrowserTab) {
       if tab.count(css(".current [type=range]")) > 0 {
         for strength in ["7", "44", "31"] { tab.type("Strength", strength) }
       }
+    }
+    :send => if tab.count(css(".center")) > 0 {
+      for key in ["n", "p", "shift+up", "enter"] { tab.press_in(surface, key) }
     }
     :rename => tab.type("Country's name", "Å\"🌧")
     :switch => tab.click("Southern")

@@ -1,6 +1,6 @@
 // Highs and lows.
 import json { Json }
-import ./hours { HalfHours, Hour, last_hour }
+import ./hours { Hour, Minute, last_hour, last_minute }
 import ./plane { Point }
 import ./wind { Hemisphere }
 
@@ -55,7 +55,7 @@ pub fn Center.at_hour(self, hour: Hour) -> Center {
   claim result == Center { ..self, at: result.at, strength: result.strength }
   claim if hour == 0 or (@end is none and @end_strength is none) { result == self }
 
-  @after(2 * hour)
+  @after(60 * hour)
 }
 
 // Whether this is the nearest whole number to a steady change's, or the greater of two as near.
@@ -63,7 +63,7 @@ spec fn is_partway(value: Int, from: Int, to: Int, hour: Int) -> Bool {
   -12 < 24 * (value - from) - (to - from) * hour <= 12
 }
 
-pub fn Center.after(self, time: HalfHours) -> Center {
+pub fn Center.after(self, time: Minute) -> Center {
   end = @end else @at
 
   // It's the pressure that's rounded up, so a low's strength is rounded down.
@@ -75,8 +75,8 @@ pub fn Center.after(self, time: HalfHours) -> Center {
   }
 }
 
-fn partway(from: Int, to: Int, time: HalfHours) -> Int {
-  from + ((to - from) * time + last_hour).floor_div(2 * last_hour)
+fn partway(from: Int, to: Int, time: Minute) -> Int {
+  from + ((to - from) * time + last_minute / 2).floor_div(last_minute)
 }
 
 pub fn Center.title(self) -> Text { "{@pressure()} hPa {@kind.name}" }

@@ -21,11 +21,19 @@ pub fn Snapshot.air(self) -> Air {
 fn next(now: Snapshot, before: [Boundary], hour: Hour) -> Snapshot {
   require hour > 0
 
-  fronts = drift.an_hour_on(before, hour - 1, (time, moved) => {
+  fronts = drift.an_hour_on(before, hour - 1, step_minutes(now.centers), (time, moved) => {
     Snapshot { ..now, centers: now.centers.map(it => it.after(time)), fronts: moved }.air()
   })
 
   Snapshot { ..now, centers: now.centers.map(it => it.at_hour(hour)), fronts }
+}
+
+// The wind turns sharply at a center. If one ran along a front in long strides, each would leave a
+// tooth in it. So the steps shorten as the tracks lengthen, to keep a stride to about 6 units.
+fn step_minutes(centers: [Center]) -> Int {
+  lengths = centers.map(it => it.at.vector().distance_to((it.end else it.at).vector()))
+  units_per_minute = (lengths.max() else 0.0) / F64(hours.last_minute)
+  [60, 30, 20].first_where(minutes => units_per_minute * F64(minutes) <= 6.0) else 10
 }
 
 // The hours that have been worked out so far, from Now.

@@ -56,7 +56,7 @@ test "in a hurricane a front goes at 20 knots, and it can blow off the map" {
 fn carried(centers: [Center], hemisphere: Hemisphere, start: Vector) -> Vector {
   var at = start
   for step in 0..480 {
-    then = centers.map(center => center.after((step + 5) / 10))
+    then = centers.map(center => center.after(3 * step + 1))
     speck = Boundary { kind: :cold, line: [at, at], cold_side: :left }
     knots = Air { field: Field(then, [speck]), hemisphere }.wind(at)
     at += knots.with_length(min(knots.length(), 20.0)) * (0.05 * 1.852 / 4.0)
@@ -93,18 +93,23 @@ fn advance(it: Symbol, later: [Vector]) -> F64? {
   found.filter(ahead => ahead.abs() < 20.0).min_by(ahead => (ahead.abs() * 1000.0).to_int_clamped())
 }
 
-// A symbol gives the wind at its own place and hour. By the next hour the wind has turned a little,
-// and another part of the front has slid to that place. This allows a kilometer for those.
+// By the next hour, another part of the front has slid to a symbol's place. This allows it a
+// kilometer.
 const slack = 0.25
 
+// A symbol is stationary for the wind at its own hour, and a passing low can raise one before the
+// next.
 pub fn expect_moves_with_symbols(day: Day) {
   var advanced = 0
   for hour, weather in day.hours[..24] {
-    air = weather.air()
+    (air, later_air) = (weather.air(), day.hours[hour + 1].air())
     for i, moving in weather.fronts {
       for it in symbols.symbols(moving, air) {
         ahead = advance(it, day.hours[hour + 1].fronts[i].line) else continue
-        expect if it.look == :stationary { ahead.abs() < 0.23 + slack } else { ahead > -slack }
+        way = it.facing.vector().with_length(1.0)
+        change = (later_air.wind(it.at + way * ahead) - air.wind(it.at)).dot(way)
+        most = (0.5 + change.abs() / 2.0) * 0.463
+        expect if it.look == :stationary { ahead.abs() < most + slack } else { ahead > -slack }
         if ahead > 1.0 { advanced += 1 }
       }
     }
@@ -144,6 +149,20 @@ test "in any weather, fronts stay smooth, and those that join stay joined" {
         expect before.cross(after).atan2(before.dot(after)).to_degrees().abs() < 25.0
       }
     }
+  }
+}
+
+test "a fast low that runs along a front leaves no teeth in it" {
+  storm = Center { ..sent(low(100, 400, strength: 40), each(400, 700, 1100), 400), radius: 80 }
+  for later in whole_day([storm], [front(:cold, [(150, 400), (900, 400)])]).hours {
+    line = later.fronts[0].line
+    turns = List.filled_by(line.size - 2, i => {
+      (line[i + 1] - line[i]).with_length(1.0).cross((line[i + 2] - line[i + 1]).with_length(1.0))
+    })
+
+    bends = turns.filter(turn => turn.abs() > 0.1)
+    expect List.filled_by(bends.size, i => i > 0 and bends[i - 1] * bends[i] < 0.0).count(it => it)
+      <= 4
   }
 }
 

@@ -1,6 +1,6 @@
 // How the wind carries fronts along.
-import ./fronts { Boundary }
-import ./hours { HalfHours, Hour }
+import ./fronts { Boundary, Move }
+import ./hours { Hour, Minute }
 import ./lines
 import ./plane { Vector }
 import ./symbols { Symbol, goes_with }
@@ -29,6 +29,7 @@ pub fn velocity(wind: Arrow) -> Arrow {
   claim if is_gentle {
     result.east == wind.east * 1_000_000 and result.south == wind.south * 1_000_000
   }
+
   claim along(result, result) <= 20 * knot * 20 * knot
   claim if not is_gentle { along(result, result) >= 19_980_000_000 * 19_980_000_000 }
 
@@ -51,40 +52,46 @@ pub proof fn moves_toward_its_symbols(it: Symbol, wind: Arrow) {
   claim if it.look == :stationary { crossing.abs() < 500_000_000 * 1000 } else { crossing > 0 }
 }
 
-// The fronts an hour after `hour`. `air_at` gives the air at some time, if the fronts lay as given.
-// As a balloon does, each point goes by the wind halfway along its step.
-pub fn an_hour_on(all: [Boundary], hour: Hour, air_at: fn(HalfHours, [Boundary]) -> Air) -> List<Boundary> {
-  require hour < hours.last_hour
+// The fronts an hour after `hour`, in steps of so many minutes. `air_at` gives the air at some time,
+// if the fronts lay as given.
+pub fn an_hour_on(all: [Boundary], hour: Hour, minutes: Int, air_at: fn(Minute, [Boundary]) -> Air) -> List<Boundary> {
+  require hour < hours.last_hour and minutes is 10 | 20 | 30 | 60
   claim result.size == all.size
   claim every i, front in result {
     front.kind == all[i].kind and front.cold_side == all[i].cold_side
   }
 
   start = all.map(front => Boundary { ..front, line: lines.divided(front.line, gap(front.line)) })
+  duration = F64(minutes) / 60.0
+  var moved = copy start
+  for time in 60 * hour..60 * (hour + 1) by minutes {
+    // As a balloon does, each point goes by the wind halfway along its step. That has to be felt on
+    // the front's own line, which is the level floor of its trough, so the troughs go halfway too.
+    halfway = carried(moved, moved, air_at(time, moved), duration / 2.0)
+    moved = carried(moved, halfway, air_at(time + minutes / 2, halfway), duration)
+  }
 
-  // The wind is only felt on a front's own line, which is the level floor of its trough. So all of
-  // the troughs have to move with the points.
-  first_air = air_at(2 * hour, start)
-  halfway = start.map(front => Boundary {
-    ..front,
-    line: front.line.map(point => point + hourly_shift(first_air, point) / 2.0),
-  })
-
-  air = air_at(2 * hour + 1, halfway)
-  List.filled_by(all.size, i => Boundary {
-    ..start[i],
-    line: shifted(start[i].line, halfway[i].line.map(point => hourly_shift(air, point))),
+  List.filled_by(all.size, i => {
+    moves = List.filled_by(start[i].line.size, k => Move { from: start[i].line[k], to: moved[i].line[k] })
+    Boundary { ..all[i], line: lines.eased(moved[i].line, reach(moves)), moves }
   })
 }
 
 fn gap(line: [Vector]) -> F64 { max(point_gap, lines.length(line) / F64(most_points)) }
 
-fn hourly_shift(air: Air, point: Vector) -> Vector {
-  velocity(air.exact_wind(point)).vector() / 1e9 * units_per_knot_hour
+// Moves each point of the fronts for so many hours, in the wind at the matching point of `felt`.
+fn carried(all: [Boundary], felt: [Boundary], air: Air, duration: F64) -> List<Boundary> {
+  scale = duration * units_per_knot_hour / 1e9
+  List.filled_by(all.size, i => Boundary {
+    ..all[i],
+    line: List.filled_by(all[i].line.size, k => {
+      all[i].line[k] + velocity(air.exact_wind(felt[i].line[k])).vector() * scale
+    }),
+  })
 }
 
-// The line is eased by less in a light wind, so that a front in still air stays just where it is.
-fn shifted(line: [Vector], shifts: [Vector]) -> List<Vector> {
-  furthest = shifts.map(shift => shift.length()).max() else 0.0
-  lines.eased(List.filled_by(line.size, i => line[i] + shifts[i]), min(furthest / 2.0, easing_reach))
+// A line is eased by less in a light wind, so that a front in still air stays just where it is.
+fn reach(moves: [Move]) -> F64 {
+  furthest = moves.map(it => it.from.distance_to(it.to)).max() else 0.0
+  min(furthest / 2.0, easing_reach)
 }

@@ -51,8 +51,9 @@ pub fn Side.opposite(self) -> Side {
 }
 
 // A front as it lies at some hour. Its line always runs the way that its course did, so the cold
-// air stays on the same side however it turns.
-pub data Boundary { kind: Kind, line: List<Vector>, cold_side: Side }
+// air stays on the same side however it turns. `moves` has how its points went in the last hour.
+pub data Boundary { kind: Kind, line: List<Vector>, cold_side: Side, moves: List<Move> = [] }
+pub data Move { from: Vector, to: Vector }
 
 // The front as it lies at Now.
 pub fn Front.boundary(self, hemisphere: Hemisphere) -> Boundary {

@@ -89,7 +89,10 @@ pub fn divided(line: [Vector], gap: F64) -> List<Vector> {
   for i in 1..line.size {
     segment = line[i] - line[i - 1]
     count = (segment.length() / gap).ceil().to_int_clamped(1, 10_000)
-    for part in 1..count { points.push(line[i - 1] + segment * (F64(part) / F64(count))) }
+    for part in 1..count {
+      points.push(line[i - 1] + segment * (F64(part) / F64(count)))
+    }
+
     points.push(line[i])
   }
 
@@ -152,7 +155,10 @@ pub fn distance(line: [Vector], point: Vector) -> F64 {
 }
 
 // Whether a closed line goes round the point. Going round it twice counts too.
-pub fn encloses(line: [Vector], point: Vector) -> Bool {
+pub fn encloses(line: [Vector], point: Vector) -> Bool { turns_round(line, point) != 0 }
+
+// How many times a closed line goes clockwise round the point, less the times that it goes back.
+pub fn turns_round(line: [Vector], point: Vector) -> Int {
   var turns = 0
   for i in 1..line.size {
     (from, to) = (line[i - 1], line[i])
@@ -163,7 +169,7 @@ pub fn encloses(line: [Vector], point: Vector) -> Bool {
     }
   }
 
-  turns != 0
+  turns
 }
 
 // The middle and the radius of a circle that holds the whole line, though not always the smallest.

@@ -100,6 +100,13 @@ pub fn find(chart: Chart, shown: Snapshot, point: Vector) -> Mark? {
   })
 }
 
+// The center whose track ends under the pointer.
+pub fn find_track_end(chart: Chart, point: Vector) -> Int? {
+  chart.centers.all.find_where(center => {
+    center.end is some(end) and end.vector().distance_to(point) < 20.0
+  })
+}
+
 fn anchor(chart: Chart, mark: Mark) -> Vector {
   match mark {
     :center(i) => chart.centers.all[i].at.vector()

@@ -88,7 +88,7 @@ pub fn symbol(
   Symbol { at, facing: facing(heading, side), shape, look }
 }
 
-table moving_look(kind: fronts.Kind, is_toward_cold: Bool) -> Look {
+pub table moving_look(kind: fronts.Kind, is_toward_cold: Bool) -> Look {
   :cold     | _     => :cold
   :warm     | _     => :warm
   :occluded | _     => :occluded

@@ -7,13 +7,14 @@ import ./document
 import ./pen { Tool }
 import ./timeline
 
-pub type Order = choose(Tool) | next_mark | remove | back_out | undo | redo | help
+pub type Order = choose(Tool) | next_mark | aim | remove | back_out | undo | redo | help
 
 pub const commands: List<Command<Order>> = Tool.all.map(tool => {
   Command { id: Order.choose(tool), label: tool.title, keys: tool.shortcut }
 })
   + [
     Command { id: Order.next_mark, label: "Select the next thing", keys: "n" },
+    Command { id: Order.aim, label: "Pick the selected center's place at +24 h", keys: "p" },
     Command { id: Order.remove, label: "Remove what's selected", keys: "delete" },
     Command { id: Order.back_out, label: "Cancel, or select nothing", keys: "escape" },
     Command { id: Order.undo, label: "Undo", keys: "mod+z" },
@@ -37,6 +38,7 @@ pub fn press(event: KeyEvent) {
   match @listener.press(event, commands + synonyms) else return {
     :choose(tool) => pen.choose(tool)
     :next_mark => select_next()
+    :aim => pen.begin_aiming()
     :remove => document.remove_selected()
     :back_out => document.let_go()
     :undo => document.undo_step()

@@ -1,4 +1,5 @@
 // The weather at the hour that's shown.
+import ../rules/coming { Passing }
 import ../rules/day { Day, Snapshot }
 import ../rules/hours { Hour }
 import ./document
@@ -40,3 +41,12 @@ pub live shown = if timeline.hour == 0 {
 } else {
   copy @day.hours[timeline.hour]
 }
+
+// The front that's next coming to each town. It's known once the whole day is, and so a drag leaves
+// it as it was until the drag ends.
+live places = document.settled.country.towns.map(town => town.at.vector())
+live is_worked_out = @day.hours.size > hours.last_hour
+
+pub live coming_fronts: List<Passing?> = @places.map(place => {
+  if @is_worked_out { coming.next_front(@day, place, timeline.hour) } else { none }
+})

@@ -3,10 +3,11 @@ import widgets/toasts
 import ../rules/centers { Center }
 import ../rules/fronts
 import ../rules/marks { Clash, Mark, Refusal }
-import ../rules/plane { Vector }
+import ../rules/plane { Point, Vector }
 import ../rules/sizes
 import ../rules/sketch
 import ./document
+import ./edits
 import ./flights
 import ./outlook
 import ./timeline
@@ -23,7 +24,13 @@ pub table Tool | label: Str | shortcut: Str | title: Str         | hint: Str {
 
 const stamped_front_length = 308.0
 
-type Gesture = drawing(stroke: List<Vector>) | dragging(mark: Mark, from: Vector)
+// A click that slips by less than this only selects.
+const slip = 5.0
+
+// A place is being picked for the end of a center's track. `from` is where the picking began.
+pub data Aim { index: Int, from: Vector, to: Vector }
+
+type Gesture = drawing(stroke: List<Vector>) | dragging(mark: Mark, from: Vector) | aiming(Aim)
 
 pub var tool = Tool.low
 pub var front_kind = fronts.Kind.natural
@@ -42,6 +49,7 @@ pub var cursor: Vector? = none
 pub var is_cursor_keyed = false
 
 pub live ink: List<Vector> = if @gesture is some(:drawing(stroke)) { stroke } else { [] }
+pub live aim: Aim? = if @gesture is some(:aiming(it)) { it } else { none }
 
 pub fn choose(chosen: Tool) {
   document.let_go()
@@ -61,12 +69,44 @@ pub fn grabbed_at(point: Vector) -> Mark? {
   }
 }
 
+// The center whose arrow a press here would pick up by its tip, which is under any letter.
+pub fn track_end_at(point: Vector) -> Int? {
+  if @tool != :move or mark_at(point) is some(:center(_)) { return none }
+  marks.find_track_end(document.chart, point)
+}
+
+// Begins to pick the selected center's place at +24 h. The keys hold the pen until a pointer
+// presses.
+pub fn begin_aiming() {
+  some(:center(index)) = document.selected else return
+  timeline.show(0)
+  center = document.settled.centers.all[index]
+  from = (center.end else center.at).vector()
+  @pointer_id = keyboard_id
+  @gesture = :aiming(Aim { index, from, to: from })
+  @cursor = from
+  @is_cursor_keyed = true
+  Window.focus("surface")
+}
+
 pub fn press(point: Vector, id: Int) {
   if @gesture is not none and id != @pointer_id and not @is_held_by_keys { return }
+  if @is_held_by_keys and @aim is some(begun) {
+    @gesture = :aiming(Aim { ..begun, to: point })
+    @pointer_id = id
+    return
+  }
+
   cancel()
   @pointer_id = id
+  if track_end_at(point) is some(index) {
+    document.select(Mark.center(index))
+    @gesture = :aiming(Aim { index, from: point, to: point })
+    return
+  }
 
-  // No stroke begins at a later hour, so a press on a mark there is taken for the tap that selects it.
+  // No stroke begins at a later hour, so a press on a mark there is taken for the tap that selects
+  // it.
   mark = if timeline.hour > 0 and is_weather_tool() { mark_at(point) } else { grabbed_at(point) }
   if mark is some(held) {
     @gesture = :dragging(held, point)
@@ -80,11 +120,16 @@ pub fn press(point: Vector, id: Int) {
 
 fn is_weather_tool() -> Bool { @tool is :low | :high | :front }
 
-// Balloons can be let go at any hour. With another tool, a try at a later one only goes back to Now.
+// Balloons can be let go at any hour. With another tool, a try at a later one only goes back to
+// Now.
 fn may_draw() -> Bool { @tool == :balloon or timeline.stay_at_now() }
 
 pub fn hover(point: Vector?) {
-  if @is_held_by_keys { return }
+  if @is_held_by_keys {
+    if @aim is none { return }
+    drag(point else return, keyboard_id)
+  }
+
   @cursor = point
   @is_cursor_keyed = false
 }
@@ -123,13 +168,17 @@ pub fn drag(point: Vector, id: Int) {
   match @gesture {
     some(:drawing(stroke)) => @gesture = :drawing(stroke + [point])
     some(:dragging(mark, from)) => {
-      // A click that slips a little only selects.
-      if document.chart == document.settled and point.distance_to(from) < 5.0 { return }
+      if document.chart == document.settled and point.distance_to(from) < slip { return }
       if not timeline.stay_at_now() { return }
 
       // If another center is in the way, this one waits at the last place that had room.
       var moved = document.settled
       if marks.shift(edit moved, mark, point - from) is none { document.preview(moved) }
+    }
+    some(:aiming(aim)) => {
+      if aim.to == aim.from and point.distance_to(aim.from) < slip { return }
+      moved = Aim { ..aim, to: point }
+      if timeline.stay_at_now() { @gesture = :aiming(moved) }
     }
     none => {}
   }
@@ -140,6 +189,9 @@ pub fn release(id: Int) {
   match @gesture.take() {
     some(:drawing(stroke)) => finish(stroke)
     some(:dragging(_, _)) => document.commit(document.chart)
+    some(:aiming(aim)) => if aim.to != aim.from {
+      edits.change_center(aim.index, it => it.end = Point.near(aim.to))
+    }
     none => {}
   }
 }

@@ -12,6 +12,10 @@ li { display: flex; gap: 0.6rem; margin: 0; break-inside: avoid; }
 h3 { margin: 0; font: italic 700 1rem var(--font-heading); overflow-wrap: anywhere; }
 small { margin-left: 0.2rem; font: 0.75rem var(--font-sans); opacity: 0.8; }
 p { margin: 0; font-size: 0.8rem; line-height: 1.3; }
+b { display: inline-block; }
+
+/* There's always room for a coming front, so that the page doesn't jump as they come and go. */
+@media screen { p { min-height: 3lh; } }
 
 .sky { color: #476a8c; }
 .sky.sunny { color: #c47f00; }

@@ -3,17 +3,21 @@ import icons { Icon }
 import ../rules/forecast { Sky }
 import ../state/analysis
 import ../state/document
+import ../state/outlook
 
 pub view Forecasts() {
   if not document.chart.country.towns.is_empty() {
     <ul class="forecasts" aria-label="Forecasts">
       for i, town in document.chart.country.towns key i {
-        outlook = analysis.forecast_at(town.at.vector())
+        here = analysis.forecast_at(town.at.vector())
         <li>
-          <SkyIcon sky={outlook.sky}/>
+          <SkyIcon sky={here.sky}/>
           <div>
-            <h3>{town.title()}" "<small>"{outlook.hectopascals} hPa"</small></h3>
-            <p>"{outlook.sky.words}. {outlook.wind}."</p>
+            <h3>{town.title()}" "<small>"{here.hectopascals} hPa"</small></h3>
+            <p>
+              "{here.sky.words}. {here.wind}."
+              if outlook.coming_fronts.get(i) is some(some(front)) { " " <b>"{front.words()}."</b> }
+            </p>
           </div>
         </li>
       }

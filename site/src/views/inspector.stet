@@ -10,6 +10,7 @@ import ../rules/symbols
 import ../state/analysis
 import ../state/document
 import ../state/edits
+import ../state/pen
 import ../state/timeline
 import ./controls { Choice, Choices, Slider }
 
@@ -53,22 +54,24 @@ view CenterControls(index: Int, center: Center) {
       "The wind goes {@turning} round it, and spirals {if center.kind == :low { "in" } else { "out" }}."
     }
   </p>
-  <Slider
-    label="Strength"
-    reading="{center.pressure()} hPa{if @shown.strength == center.strength { "" } else { " at Now" }}"
-    amount={center.strength}
-    least={6}
-    most={50}
-    on.slide={edits.change_center(index, it => it.strength = value, control: "strength")}
-  />
-  <Slider
-    label="Size"
-    reading={across(sizes.radius(@shown, analysis.centers))}
-    amount={center.radius}
-    least={50}
-    most={360}
-    on.slide={edits.change_center(index, it => it.radius = value, control: "size")}
-  />
+  <div class="sliders">
+    <Slider
+      label="Strength"
+      reading="{center.pressure()} hPa{if @shown.strength == center.strength { "" } else { " at Now" }}"
+      amount={center.strength}
+      least={6}
+      most={50}
+      on.slide={edits.change_center(index, it => it.strength = value, control: "strength")}
+    />
+    <Slider
+      label="Size"
+      reading={across(sizes.radius(@shown, analysis.centers))}
+      amount={center.radius}
+      least={50}
+      most={360}
+      on.slide={edits.change_center(index, it => it.radius = value, control: "size")}
+    />
+  </div>
   if sizes.holder(@shown, analysis.centers) is some(holder) {
     <p class="about muted">
       "The {holder.title()} holds it below the {across(F64(center.radius))} that you asked for."
@@ -76,6 +79,39 @@ view CenterControls(index: Int, center: Center) {
   }
   <button class="small" on.click={edits.change_center(index, it => it.kind = it.kind.opposite())}>
     "Make it a {center.kind.opposite().name}"
+  </button>
+  <TrackControls index={index} center={center}/>
+}
+
+view TrackControls(index: Int, center: Center) {
+  <div class="track-controls">
+    <button class="small" on.click={pen.begin_aiming()}>
+      <Icon name={icons.move_up_right}/>"Pick its place at +24 h"
+    </button>
+    <TakeAway
+      label="Take away its place at +24 h"
+      disabled={center.end is none}
+      on.click={edits.change_center(index, it => it.end = none)}
+    />
+    <Slider
+      label="Strength at +24 h"
+      reading={if center.end_strength is none { "the same" } else { "{center.end_pressure()} hPa" }}
+      amount={center.end_strength else center.strength}
+      least={6}
+      most={50}
+      on.slide={edits.change_center(index, it => it.end_strength = value, control: "end strength")}
+    />
+    <TakeAway
+      label="Take away its strength at +24 h"
+      disabled={center.end_strength is none}
+      on.click={edits.change_center(index, it => it.end_strength = none)}
+    />
+  </div>
+}
+
+view TakeAway(label: Str, ...button) {
+  <button class="ghost small icon" aria-label={label} data-tip={label} ...>
+    <Icon name={icons.x}/>
   </button>
 }
 

@@ -16,7 +16,7 @@ section {
 }
 
 /* This is as tall as its fullest contents, so that the settings below don't jump about. */
-.current { min-height: 20.25rem; outline: none; }
+.current { min-height: 27rem; outline: none; }
 .panel :global(h2) { margin: 0; font-size: 1.2rem; }
 .panel :global(.about) { margin: 0; }
 .pair { display: flex; gap: 0.4rem; }

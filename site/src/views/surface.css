@@ -12,6 +12,7 @@
 .tool-move { cursor: default; }
 .can-grab { cursor: grab; }
 .can-grab:active { cursor: grabbing; }
+.aiming { cursor: crosshair; }
 
 .ink {
   fill: none;
@@ -42,7 +43,9 @@
   pointer-events: none;
 }
 
+.prompt { inset: 0 auto auto 0; border-radius: 0 0 0.4rem; }
+
 @media print {
-  .readout, .cursor, .ink { display: none; }
+  .readout, .cursor, .ink, .aim { display: none; }
   .surface { outline: none; }
 }

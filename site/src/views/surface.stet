@@ -8,14 +8,17 @@ import ../state/keys
 import ../state/pen
 import ./ground
 import ./sky
+import ./weather
 
 pub view Surface() {
-  live can_grab = pen.cursor is some(point) and pen.grabbed_at(point) is not none
+  live can_grab = pen.cursor is some(point)
+    and (pen.grabbed_at(point) is not none or pen.track_end_at(point) is not none)
 
   <svg
     id="surface"
     class="surface tool-{pen.tool.name}"
     class.can-grab={@can_grab}
+    class.aiming={pen.aim is not none}
     viewBox="0 0 {width} {height}"
     role="application"
     aria-label="Drawing surface"
@@ -40,7 +43,17 @@ pub view Surface() {
       />
     }
     if not pen.ink.is_empty() { <path class="ink" d={lines.path(pen.ink)}/> }
+    if pen.aim is some(aim)
+        and aim.to != aim.from
+        and analysis.centers.get(aim.index) is some(center) {
+      <g class="aim"><weather.Track from={center.at.vector()} to={aim.to}/></g>
+    }
   </svg>
+  if pen.aim is not none and pen.is_held_by_keys {
+    <p class="readout prompt" role="status">
+      "Click its place at +24 h, or use the arrows and Enter."
+    </p>
+  }
   if pen.cursor is some(point) { <Readout point={point}/> }
 }
 

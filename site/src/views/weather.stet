@@ -111,7 +111,9 @@ pub view Tracks() {
   <g class="tracks">
     for i, center in analysis.centers key i {
       end = center.end else continue
-      <g class={center.kind.name}><Track from={center.at.vector()} to={end.vector()} clip-path="url(#label-gaps)"/></g>
+      <g class={center.kind.name}>
+        <Track from={center.at.vector()} to={end.vector()} clip-path="url(#label-gaps)"/>
+      </g>
     }
   </g>
 }

@@ -69,6 +69,7 @@ test "the key follows the chart's settings" {
     "warm",
     "occluded",
     "stationary",
+    "track to +24 h",
     "5 knots",
     "10 knots",
     "50 knots",
@@ -77,7 +78,7 @@ test "the key follows the chart's settings" {
   tab.click("Southern")
   tab.click("5 hPa")
   tab.click("None")
-  expect tab.texts(css(".legend li"))[4..] == ["Lines every 5 hPa · Southern hemisphere"]
+  expect tab.texts(css(".legend li"))[5..] == ["Lines every 5 hPa · Southern hemisphere"]
 }
 
 test "the page fits a phone" {

@@ -99,7 +99,7 @@ const slack = 0.25
 
 // A symbol is stationary for the wind at its own hour, and a passing low can raise one before the
 // next.
-pub fn expect_moves_with_symbols(day: Day) {
+fn expect_moves_with_symbols(day: Day) {
   var advanced = 0
   for hour, weather in day.hours[..24] {
     (air, later_air) = (weather.air(), day.hours[hour + 1].air())

@@ -52,9 +52,14 @@ pub proof fn moves_toward_its_symbols(it: Symbol, wind: Arrow) {
   claim if it.look == :stationary { crossing.abs() < 500_000_000 * 1000 } else { crossing > 0 }
 }
 
-// The fronts an hour after `hour`, in steps of so many minutes. `air_at` gives the air at some time,
-// if the fronts lay as given.
-pub fn an_hour_on(all: [Boundary], hour: Hour, minutes: Int, air_at: fn(Minute, [Boundary]) -> Air) -> List<Boundary> {
+// The fronts an hour after `hour`, in steps of so many minutes. `air_at` gives the air at some
+// time, if the fronts lay as given.
+pub fn an_hour_on(
+  all: [Boundary],
+  hour: Hour,
+  minutes: Int,
+  air_at: fn(Minute, [Boundary]) -> Air,
+) -> List<Boundary> {
   require hour < hours.last_hour and minutes is 10 | 20 | 30 | 60
   claim result.size == all.size
   claim every i, front in result {
@@ -72,7 +77,8 @@ pub fn an_hour_on(all: [Boundary], hour: Hour, minutes: Int, air_at: fn(Minute, 
   }
 
   List.filled_by(all.size, i => {
-    moves = List.filled_by(start[i].line.size, k => Move { from: start[i].line[k], to: moved[i].line[k] })
+    moves =
+      List.filled_by(start[i].line.size, k => Move { from: start[i].line[k], to: moved[i].line[k] })
     Boundary { ..all[i], line: lines.eased(moved[i].line, reach(moves)), moves }
   })
 }

@@ -33,13 +33,40 @@ pub fn velocity(wind: Arrow) -> Arrow {
   claim along(result, result) <= 20 * knot * 20 * knot
   claim if not is_gentle { along(result, result) >= 19_980_000_000 * 19_980_000_000 }
 
-  share = millionths_kept(wind.east * wind.east + wind.south * wind.south)
+  squared = wind.east * wind.east + wind.south * wind.south
+  share = millionths_kept(squared)
+  proof scaled_square(wind.east, wind.south, share)
   Arrow { east: wind.east * share, south: wind.south * share }
 }
 
+proof fn scaled_square(x: Int, y: Int, by: Int) {
+  claim (x * by) * (x * by) + (y * by) * (y * by) == (x * x + y * y) * (by * by)
+}
+
+// The share of a wind's speed that a front has.
 fn millionths_kept(squared_speed: Int) -> Int {
+  require 0 <= squared_speed <= 200_000_000_000_000
+
+  spec is_gentle = squared_speed <= top_speed * top_speed
+  claim 0 < result <= 1_000_000 and (not is_gentle or result == 1_000_000)
+  claim squared_speed * (result * result) <= 20_000_000_000 * 20_000_000_000
+  claim is_gentle or squared_speed * (result * result) >= 19_980_000_000 * 19_980_000_000
+
   if squared_speed <= top_speed * top_speed { return 1_000_000 }
-  top_speed * 1_000_000 / (squared_speed.isqrt() + 1)
+  speed = squared_speed.isqrt()
+  share = top_speed * 1_000_000 / (speed + 1)
+  prove 20_000 <= speed <= 14_200_000
+  prove 0 < share < 1_000_000
+  prove (speed + 1) * share <= 20_000_000_000
+  prove speed * share >= 19_980_000_000
+  proof square_between(squared_speed, speed, share)
+  share
+}
+
+proof fn square_between(squared: Int, root: Int, by: Int) {
+  require root >= 0 and by > 0 and root * root <= squared <= (root + 1) * (root + 1)
+  claim (root * by) * (root * by) <= squared * (by * by)
+  claim squared * (by * by) <= ((root + 1) * by) * ((root + 1) * by)
 }
 
 // In the wind that gave a symbol its side, the front moves toward that side. If the symbol is
@@ -50,6 +77,10 @@ pub proof fn moves_toward_its_symbols(it: Symbol, wind: Arrow) {
 
   spec crossing = along(it.facing, velocity(wind))
   claim if it.look == :stationary { crossing.abs() < 500_000_000 * 1000 } else { crossing > 0 }
+
+  spec share = millionths_kept(along(wind, wind))
+  prove velocity(wind) == Arrow { east: wind.east * share, south: wind.south * share }
+  prove crossing == along(it.facing, wind) * share
 }
 
 // The fronts an hour after `hour`, in steps of so many minutes. `air_at` gives the air at some

@@ -144,14 +144,19 @@ fn blunted(line: [Vector], reach: F64) -> List<Vector> {
 pub fn distance(line: [Vector], point: Vector) -> F64 {
   var least = F64.infinity()
   for i in 1..line.size {
-    (x, y) = (point.x - line[i - 1].x, point.y - line[i - 1].y)
-    (dx, dy) = (line[i].x - line[i - 1].x, line[i].y - line[i - 1].y)
-    along = ((x * dx + y * dy) / max(dx * dx + dy * dy, 1e-9)).clamp(0.0, 1.0)
-    (off_x, off_y) = (x - along * dx, y - along * dy)
-    least = min(least, off_x * off_x + off_y * off_y)
+    least = min(least, squared_distance(line[i - 1], line[i], point))
   }
 
   least.sqrt()
+}
+
+// The square of the distance from a segment to a point.
+pub fn squared_distance(from: Vector, to: Vector, point: Vector) -> F64 {
+  (x, y) = (point.x - from.x, point.y - from.y)
+  (dx, dy) = (to.x - from.x, to.y - from.y)
+  along = ((x * dx + y * dy) / max(dx * dx + dy * dy, 1e-9)).clamp(0.0, 1.0)
+  (off_x, off_y) = (x - along * dx, y - along * dy)
+  off_x * off_x + off_y * off_y
 }
 
 // Whether a closed line goes round the point. Going round it twice counts too.

@@ -23,7 +23,7 @@ const trough_floor = 1.5
 data Dome { at: Vector, rise: F64, along: Vector, across: Vector }
 
 // A few segments of a front, all within `radius` of `middle`, so that far ones can be skipped.
-data Stretch { line: List<Vector>, middle: Vector, radius: F64 }
+data Stretch { line: List<Vector>, middle: Vector, radius: F64, on_line: Vector }
 
 pub type Field { domes: List<Dome>, troughs: List<List<Stretch>> }
 
@@ -49,7 +49,7 @@ fn stretches(line: [Vector]) -> List<Stretch> {
   for start in 0..line.size - 1 by 6 {
     part = line[start..min(start + 7, line.size)]
     (middle, radius) = lines.enclosing_circle(part)
-    found.push(Stretch { line: part, middle, radius })
+    found.push(Stretch { line: part, middle, radius, on_line: part[part.size / 2] })
   }
 
   found
@@ -57,6 +57,16 @@ fn stretches(line: [Vector]) -> List<Stretch> {
 
 // The pressure in hectopascals.
 pub fn Field.at(self, point: Vector) -> F64 {
+  var clear = 1.0
+  for trough in @troughs {
+    clear *= clear_of_trough(distance_within_reach(trough, point))
+  }
+
+  @under_troughs(point, 1.0 - clear)
+}
+
+// `trough_share` runs from 1 on any front, to 0 out of reach of them all.
+fn Field.under_troughs(self, point: Vector, trough_share: F64) -> F64 {
   var weighted = 0.0, weights = 1e-30, trough_scale = 1.0
   for dome in @domes {
     (x, y) = (point.x - dome.at.x, point.y - dome.at.y)
@@ -73,7 +83,7 @@ pub fn Field.at(self, point: Vector) -> F64 {
     trough_scale = min(trough_scale, change / (change + 1.5 * trough_depth))
   }
 
-  F64(normal_pressure) + weighted / weights - trough_depth * trough_scale * @trough_share(point)
+  F64(normal_pressure) + weighted / weights - trough_depth * trough_scale * trough_share
 }
 
 // From 1 at a center, to about a half on its loop, and on toward 0.
@@ -82,29 +92,67 @@ fn falloff(distance_squared: F64) -> F64 {
   1.0 / (spread * spread.sqrt())
 }
 
-// From 1 on any front, to 0 out of reach of them all.
-fn Field.trough_share(self, point: Vector) -> F64 {
-  var clear = 1.0
-  for trough in @troughs {
-    nearness = 1.0 - max(distance_within_reach(trough, point), trough_floor) / trough_reach
-    clear *= 1.0 - nearness * nearness * nearness
-  }
-
-  1.0 - clear
+// From nearly 0 on a front, to 1 out of its reach.
+fn clear_of_trough(distance: F64) -> F64 {
+  nearness = 1.0 - max(distance, trough_floor) / trough_reach
+  1.0 - nearness * nearness * nearness
 }
 
 fn distance_within_reach(trough: [Stretch], point: Vector) -> F64 {
   var least = trough_reach
   for stretch in trough {
-    (x, y, limit) = (point.x - stretch.middle.x, point.y - stretch.middle.y, least + stretch.radius)
-    if x * x + y * y < limit * limit { least = min(least, lines.distance(stretch.line, point)) }
+    if stretch.may_be_within(least, point) {
+      least = min(least, lines.distance(stretch.line, point))
+    }
   }
 
   least
 }
 
-// Points toward higher pressure, in hectopascals for each unit of distance.
+fn Stretch.may_be_within(self, distance: F64, point: Vector) -> Bool {
+  (x, y, limit) = (point.x - @middle.x, point.y - @middle.y, distance + @radius)
+  x * x + y * y < limit * limit
+}
+
+// Points toward higher pressure, in hectopascals for each unit of distance. It's just the
+// difference of `at` across a unit. Moving the fronts takes thousands, so its four points share one
+// search.
 pub fn Field.slope(self, point: Vector) -> Vector {
   (east, south) = (Vector { x: 0.5 }, Vector { y: 0.5 })
-  Vector { x: @at(point + east) - @at(point - east), y: @at(point + south) - @at(point - south) }
+  around = [point + east, point - east, point + south, point - south]
+  var clear = [1.0; 4]
+  for trough in @troughs {
+    // The segment that's nearest to one of the four is within a unit of being the nearest to
+    // `point`.
+    var bound = rough_distance(trough, point) + 1.1, least = [trough_reach; 4]
+    for stretch in trough {
+      if not stretch.may_be_within(bound, point) { continue }
+      for i in 1..stretch.line.size {
+        (from, to) = (stretch.line[i - 1], stretch.line[i])
+        squared = lines.squared_distance(from, to, point)
+        if squared >= bound * bound { continue }
+        bound = min(bound, squared.sqrt() + 1.1)
+        for k in 0..4 {
+          least[k] = min(least[k], lines.squared_distance(from, to, around[k]).sqrt())
+        }
+      }
+    }
+
+    for k in 0..4 { clear[k] *= clear_of_trough(least[k]) }
+  }
+
+  [a, b, c, d] =
+    List.filled_by(4, k => @under_troughs(around[k], 1.0 - clear[k])) else panic("there are four")
+  Vector { x: a - b, y: c - d }
+}
+
+// This is quick to find, and is never less than `distance_within_reach`.
+fn rough_distance(trough: [Stretch], point: Vector) -> F64 {
+  var least = trough_reach * trough_reach
+  for stretch in trough {
+    (x, y) = (point.x - stretch.on_line.x, point.y - stretch.on_line.y)
+    if x * x + y * y < least { least = x * x + y * y }
+  }
+
+  least.sqrt()
 }

@@ -56,3 +56,22 @@ test "skipping the far parts of a front doesn't change its distance" (seed: u32,
     expect distance_within_reach(stretches(drawn.line()), point).is_near(plain, 1e-9)
   }
 }
+
+test "the slope is exactly the change in pressure across a unit" (seed: u32, x: u8, y: u8) {
+  weather = random_weather(seed)
+  field = field_of(weather.centers, weather.fronts)
+  (east, south) = (Vector { x: 0.5 }, Vector { y: 0.5 })
+
+  // Besides anywhere, this tries the floor of each trough, its wall and its rim.
+  beside = weather.fronts.flat_map(drawn => {
+    line = drawn.line()
+    [0.0, 1.5, 130.0].map(off => line[Int(x) % line.size] + Vector.toward(F64(y) * 1.5) * off)
+  })
+
+  for point in beside + [Vector { x: 200.0 + F64(x) * 3.0, y: F64(y) * 3.0 }] {
+    expect field.slope(point) == Vector {
+      x: field.at(point + east) - field.at(point - east),
+      y: field.at(point + south) - field.at(point - south),
+    }
+  }
+}

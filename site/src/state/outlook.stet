@@ -1,7 +1,8 @@
-// The weather at the hour that's shown.
+// The weather at the hour that's shown, and what's coming after it.
+import worker
 import ../rules/coming { Passing }
 import ../rules/day { Day, Snapshot }
-import ../rules/hours { Hour }
+import ../rules/hours { Hour, last_hour }
 import ./document
 import ./pen
 import ./timeline
@@ -12,10 +13,11 @@ live fronts = document.settled.fronts
 live hemisphere = document.settled.hemisphere
 live now = Snapshot(@centers, @fronts, @hemisphere)
 
-// A full chart's day takes seconds to work out, so it's done an hour at a time, between gestures.
-// An hour that's asked for sooner is worked out at once.
+// A crowded chart's day takes seconds, so a worker does it after each change. An hour that's wanted
+// sooner is worked out at once.
 var worked_out: Day? = none
 live day = continued(@worked_out, @now, timeline.hour)
+live is_whole = @day.hours.size > last_hour
 
 fn continued(earlier: Day?, now: Snapshot, until: Hour) -> Day {
   var found = if earlier is some(it) and it.hours[0] == now { copy it } else { Day(now) }
@@ -23,16 +25,28 @@ fn continued(earlier: Day?, now: Snapshot, until: Hour) -> Day {
   found
 }
 
+// Taking in a large day would make a stroke stutter, so none arrives during one.
 task work_ahead {
-  run while not pen.is_down
+  run while not pen.is_down and not @is_whole
   restart on @now
 
-  loop {
-    await sleep(1ms)
-    next = min(@day.hours.size, hours.last_hour)
-    @worked_out = continued(@day, @now, next)
-    if next == hours.last_hour { break }
-  }
+  // A slider's next move, or a held arrow key's, comes sooner than this.
+  await sleep(100ms)
+  start = copy @now
+  @worked_out = await worker.run(() => continued(none, start, last_hour))
+  finish()
+}
+
+// Until then, each hour goes on from the last that was shown.
+task keep_hours {
+  restart on timeline.hour
+
+  if timeline.hour > 0 { @worked_out = copy @day }
+}
+
+// Does what's left of the day here, as when the browser has no worker for it.
+fn finish() {
+  if not @is_whole { @worked_out = continued(@day, @now, last_hour) }
 }
 
 // Only Now can be dragged, so a draft needs no other hour.
@@ -45,8 +59,7 @@ pub live shown = if timeline.hour == 0 {
 // The front that's next coming to each town. It's known once the whole day is, and so a drag leaves
 // it as it was until the drag ends.
 live places = document.settled.country.towns.map(town => town.at.vector())
-live is_worked_out = @day.hours.size > hours.last_hour
 
 pub live coming_fronts: List<Passing?> = @places.map(place => {
-  if @is_worked_out { coming.next_front(@day, place, timeline.hour) } else { none }
+  if @is_whole { coming.next_front(@day, place, timeline.hour) } else { none }
 })

@@ -40,6 +40,26 @@ function chart(count, name) {
   return { country: { name, land: { seed: 1 }, towns }, centers: { all: [low] }, fronts };
 }
 
+function chartWithTracks(name) {
+  const at = (i) => ({ x: 675 + (i % 4) * 4, y: 470 + Math.floor(i / 4) * 10 });
+  const towns = Array.from({ length: 12 }, (_, i) => ({ name, at: at(i) }));
+  const low = { kind: "low", at: { x: 600, y: 300 }, strength: 50, radius: 200, end: { x: 760, y: 280 } };
+  const fronts = [{ kind: "occluded", points: [{ x: 600, y: 400 }, { x: 600, y: 700 }] }];
+  return { country: { name, land: { seed: 1 }, towns }, centers: { all: [low] }, fronts };
+}
+
+const countComing = `document.querySelectorAll(".forecasts b").length`;
+
+async function expectOnePage(call, what) {
+  for (const [paper, [paperWidth, paperHeight]] of Object.entries(inches)) {
+    const { data } = await call("Page.printToPDF", { paperWidth, paperHeight, preferCSSPageSize: true });
+    const pages = [...atob(data).matchAll(/\/MediaBox \[0 0 ([\d.]+) ([\d.]+)\]/g)];
+    const title = `${what}, on ${paper}`;
+    assert.equal(pages.length, 1, `${title}: ${pages.length} pages`);
+    assert.ok(Math.abs(pages[0][1] / 72 - paperHeight) < 0.05, `${title}: not landscape`);
+  }
+}
+
 // The size of each page, and all that's drawn on them. The tags for screen readers are left out,
 // since Chromium gives none to what's behind a dialog.
 async function print(tab) {
@@ -64,16 +84,35 @@ await withSite(async (startBrowser) => {
     await click("Print");
     assert.equal(await evaluate("window.prints"), 1, "Print opens the browser's dialog");
 
-    for (const [paper, [paperWidth, paperHeight]] of Object.entries(inches)) {
-      const { data } = await call("Page.printToPDF", { paperWidth, paperHeight, preferCSSPageSize: true });
-      const pages = [...atob(data).matchAll(/\/MediaBox \[0 0 ([\d.]+) ([\d.]+)\]/g)];
-      const title = `${count} towns named "${name}", on ${paper}`;
-      assert.equal(pages.length, 1, `${title}: ${pages.length} pages`);
-      assert.ok(Math.abs(pages[0][1] / 72 - paperHeight) < 0.05, `${title}: not landscape`);
-    }
-
+    await expectOnePage(call, `${count} towns named "${name}"`);
     await call("Page.close");
   }
+
+  // At +6 h, with a front coming to every town. The worker never answers, so Print can't wait for it.
+  const later = [];
+  for (const [name, isByButton] of [["W".repeat(24), true], ["W".repeat(24), false], ["W".repeat(96), false]]) {
+    const tab = await browser.open(`
+      localStorage.setItem("chart", ${JSON.stringify(JSON.stringify(chartWithTracks(name)))});
+      Worker.prototype.postMessage = () => {};
+      window.print = () => { window.printed = ${countComing} };`);
+    await tab.evaluate(`{
+      const slider = document.querySelector("[aria-label=Hour]");
+      slider.value = 6;
+      slider.dispatchEvent(new Event("input", { bubbles: true }));
+    }`);
+    assert.equal(await tab.evaluate(countComing), 0);
+    if (isByButton) {
+      await tab.click("Print");
+      assert.equal(await tab.evaluate("window.printed"), 12, "Print finishes the forecasts first");
+    }
+
+    later.push(await print(tab));
+    assert.equal(await tab.evaluate(countComing), 12);
+    await expectOnePage(tab.call, `+6 h with towns named "${name}"`);
+    await tab.call("Page.close");
+  }
+
+  assert.ok(later[0] === later[1], "the browser's own Print finishes the forecasts too");
 
   // Whatever is open, the browser's own Print gives the very same page.
   let plain;

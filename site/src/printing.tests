@@ -1,8 +1,9 @@
 // Page tests for paper and for small screens.
-import test_tabs { css, open_tab, role }
-import ./driving { draw, open_chart, surface }
+import test_tabs { css, open_tab, role, wait }
+import ./driving { draw, open_chart, show_hour, surface }
 import ./rules/country { Town }
 import ./rules/plane { Point }
+import ./rules/samples { front }
 import ./rules/scenes
 
 with test_tabs
@@ -59,6 +60,35 @@ test "long names shrink the printed map, which keeps its shape and is clear of t
   headings = tab.bounding_boxes(css(".forecasts h3"))
   for i, reading in tab.bounding_boxes(css(".forecasts small")) {
     expect reading.y + reading.height <= headings[i].y + headings[i].height + 0.5
+  }
+}
+
+test "a later hour prints with its title, its arrows and twelve whole forecasts" {
+  set_time_limit(2m)
+  name = "WWWWWWWWWWWWWWWWWWWWWWWW"
+  var chart = scenes.first_chart()
+  chart.country.name = name
+  chart.fronts = [front(:occluded, [(470, 300), (470, 480)])]
+  chart.country.towns =
+    List.filled_by(12, i => Town { name, at: Point { x: 545 + i % 4 * 4, y: 330 + i / 4 * 10 } })
+  tab = open_chart(chart)
+  show_hour(tab, 6)
+  wait(1s)
+  tab.resize(979, 718)
+  tab.set_printing(true)
+
+  (sheet, hour) = (tab.bounding_box(css(".sheet")), tab.bounding_box(css("h2 .hour")))
+  expect tab.texts(css(".sheet h2"))[0].ends_with("W at +6 h") and not tab.is_visible("Play")
+  expect hour.width > 50.0 and hour.x + hour.width <= sheet.x + sheet.width + 0.5
+  expect tab.bounding_boxes(css(".map .track")).count(box => box.width > 20.0) == 4
+  expect tab.bounding_box(css(".picture")).width >= 550.0
+
+  (cells, coming) =
+    (tab.bounding_boxes(css(".forecasts li")), tab.bounding_boxes(css(".forecasts b")))
+  expect coming.size == 12
+  for i, box in coming {
+    expect box.x + box.width <= cells[i].x + cells[i].width + 0.5 and box.y + box.height <= 718.0
+    expect cells.count(other => other.overlaps(box)) == 1
   }
 }
 

@@ -44,8 +44,16 @@ task keep_hours {
   if timeline.hour > 0 { @worked_out = copy @day }
 }
 
+// Paper can't wait for the worker. This is for the browser's own Print.
+task finish_for_paper {
+  loop {
+    await Window.wait_for(["beforeprint"])
+    finish()
+  }
+}
+
 // Does what's left of the day here, as when the browser has no worker for it.
-fn finish() {
+pub fn finish() {
   if not @is_whole { @worked_out = continued(@day, @now, last_hour) }
 }
 

@@ -1,6 +1,7 @@
 // The bar across the top of the page.
 import icons { Icon }
 import ../state/document
+import ../state/outlook
 import ../state/pen { Tool }
 
 pub view Toolbar() {
@@ -40,9 +41,16 @@ pub view Toolbar() {
       >
         <Icon name={icons.redo_2}/>
       </button>
-      <button class="primary" on.click={Window.print()}><Icon name={icons.printer}/>"Print"</button>
+      <button class="primary" on.click={await print()}><Icon name={icons.printer}/>"Print"</button>
     </div>
   </header>
+}
+
+// The page isn't drawn again during `Window.print`, so the forecasts have to be finished first.
+fn print() {
+  outlook.finish()
+  await next_draw()
+  Window.print()
 }
 
 view ToolIcon(tool: Tool) {

@@ -1,3 +1,5 @@
+import ./coming
+import ./day { Day, Snapshot }
 import ./lines
 import ./marks
 import ./plane { Vector }
@@ -22,6 +24,16 @@ fn expect_usable(take chart: Chart) {
     found = symbols.symbols(front.boundary(air.hemisphere), air)
     expect lines.split(front.line(), found.size).size == max(found.size, 1)
     expect not symbols.describe(found).is_empty()
+  }
+
+  var day =
+    Day(Snapshot(chart.centers.all, chart.fronts[..min(chart.fronts.size, 2)], chart.hemisphere))
+  day.work_out(1)
+  for front in day.hours[1].fronts {
+    found = symbols.symbols(front, day.hours[1].air())
+    expect lines.split(front.line, found.size).size == max(found.size, 1)
+    expect front.line.all(point => point.length() < 4000.0)
+    _ = coming.next_front(day, front.line[0], 0)
   }
 
   for mark in marks.all(chart) { marks.shift(edit chart, mark, Vector { x: 30.0 }) }

@@ -152,6 +152,22 @@ test "in any weather, fronts stay smooth, and those that join stay joined" {
   }
 }
 
+test "at a later hour, every center still has its own pressure, and is a true peak or pit" {
+  set_time_limit(2m)
+  weather = moving_weather(each(0..12))
+  for later in whole_day(weather.centers, weather.fronts).hours {
+    field = later.air().field
+    for center in later.centers {
+      at = center.at.vector()
+      expect field.at(at).is_near(F64(center.pressure()), 1e-6)
+      for degrees in 0..360 by 45 {
+        outward = Vector.toward(F64(degrees))
+        expect field.slope(at + outward * 8.0).dot(outward) * F64(center.kind.sign) < 0.0
+      }
+    }
+  }
+}
+
 test "a fast low that runs along a front leaves no teeth in it" {
   storm = Center { ..sent(low(100, 400, strength: 40), each(400, 700, 1100), 400), radius: 80 }
   for later in whole_day([storm], [front(:cold, [(150, 400), (900, 400)])]).hours {

@@ -2,7 +2,8 @@
 
 Circle highs and lows and draw fronts over an invented country, and the page fills in the rest of a
 weather chart: pressure lines, wind marks, a forecast for each town, and picnic balloons that ride
-the wind. It prints on one landscape page, whatever dialog, menu or notice is open.
+the wind. It plays the weather on for 24 hours, and prints any of them on one landscape page, whatever
+dialog, menu or notice is open.
 
 It's written in Stet, whose web pages are experimental. It has only been tried in Chromium.
 
@@ -18,7 +19,7 @@ It's written in Stet, whose web pages are experimental. It has only been tried i
   where the wind brings that air forward and warm elsewhere. Try one right through a low.
 - **Balloon.** Click to let one go. It flies for four days, at four hours to the second.
 - **Land, Town.** Outline your own coasts and name your own towns, or have a country invented.
-- **Move.** Drag a high, a low, a front or a town, or click one to change or remove it.
+- **Move.** Drag a high, a low, a front, a town or an arrow's tip, or click one to change or remove it.
 
 The chart is kept in the browser, along with the latest 20 steps for Undo, and can be saved to a file.
 Press `?` for the keys. On the map, Space lowers and lifts the pen, and the arrows draw with it.
@@ -26,15 +27,24 @@ Press `?` for the keys. On the map, Space lowers and lifts the pen, and the arro
 ## The next 24 hours
 
 - **The hour.** The slider under the map picks any whole hour from Now to +24 h, and Play runs on to
-  +24 h. Lines, winds, fronts, sizes, forecasts, balloons and Print all go by the hour shown. It isn't
-  saved, and isn't a step for Undo. Drawing and dragging belong to Now, and trying either at a later
-  hour only goes back there.
-- **Tracks.** A high or a low can be given a place and a strength at +24 h. It goes there straight and
-  steadily, and its place and pressure are rounded to whole units and hPa, halves up. A change that
-  would bring two centers under 360 km apart at some hour is refused, and so is such a file.
-- **Fronts** go the way that the changing wind blows, and as fast, up to 20 knots. So they move toward
-  their symbols. Each keeps its kind and its cold side, and those that join stay joined.
+  +24 h, at four hours to the second. Lines, winds, fronts, sizes, forecasts, balloons and Print all go
+  by the hour shown. It isn't saved, and isn't a step for Undo. Drawing and dragging belong to Now, and
+  trying either at a later hour only goes back there.
+- **Tracks.** Select a high or a low, and press "Pick its place at +24 h", or P. Then click the map, or
+  use the arrows and Enter. A slider gives its strength then, and the × beside each takes it away. It
+  goes straight and steadily, and its place and pressure are rounded to whole units and hPa, halves up.
+  A change that would bring two centers under 360 km apart at some hour is refused, and so is such a file.
+- **Fronts** go the way that the changing wind blows, and as fast, up to 20 knots. Each keeps its kind
+  and its cold side, and those that join stay joined.
 - **Towns** name the next front to pass over them, and the first whole hour by which it has.
+
+**What this sketch of a forecast leaves out.** The centers go where you send them: no jet stream steers
+them, their tracks never curve, and none forms, merges or dies away. A center keeps its shape, and the
+size that was asked for. Nothing comes in from beyond the map. There's no temperature or moisture, no
+day and night, and land and sea make no difference. Fronts never form, weaken or break, and a cold front
+that catches a warm one doesn't occlude. Real ones often go faster than 20 knots, so a fast low leaves
+its fronts behind here, and one that's drawn through a small, deep center still winds round it. And
+there's no doubt in it: "by +8 h" is what this chart does, and not what the sky would.
 
 ## The rules that it keeps
 
@@ -54,6 +64,27 @@ line. Where that wind crosses at under half a knot there's no such side, and the
 stationary there and nowhere else. It's proved that cold fronts get triangles and warm ones bumps,
 and that a front with its points in reverse order has the same line and symbols. Smoothing the line,
 the number and spacing of its symbols, and which side the cold air is on are only tested.
+
+**A front moves only toward its symbols.** It's proved that in any wind a part of a front goes exactly
+that wind's way, and as fast, up to 20 knots. So in the wind that gave a symbol its side, it's proved to
+move toward that side, or to cross at under half a knot if the symbol is stationary. It's proved that a
+front keeps its kind and cold side from each hour to the next. Adding that motion up over the hours is
+only tested, against the ticket's figures and a slow model. So is that fronts stay smooth and joined.
+The rule is about a symbol's own place and hour. Where the wind turns before the next hour, or slides a
+bend along the front, a short stretch can end that hour a few units behind its symbol.
+
+**An hour's weather is the same however it's reached.** It's proved that two days that begin alike agree
+at every hour, however much of each was worked out at a time. That the page starts again whenever the
+weather changes is only tested, and so are Play, stepping back and going by way of a file.
+
+**Highs and lows keep to their tracks, and stay 360 km apart at every hour.** It's proved that a center's
+place and pressure at each hour are the steady ones, rounded halves up, and that Now is as it was drawn.
+It's proved that no chart has two centers closer than that at any whole hour, which is checked at run
+time when one is read from a file or from storage. A center is proved to be added or changed just when
+there's room for it, and the hour of a clash to be the first. The notices are only tested.
+
+**A town names the next front.** It's proved that of the passings that are found, it's the first after
+the hour shown, and on a tie that of the first front drawn. Finding them, and their kinds, is only tested.
 
 **Switching hemispheres reverses the circulation round every high and low.** Barbs, fronts and
 balloons all go by one wind. It's proved of that wind, on any chart and at any point, that switching
@@ -80,23 +111,35 @@ far. test/undo.mjs closes and opens Chromium, and fills its storage.
 
 **Every chart keeps its weather.** A test pins the lines, winds and fronts of three crowded charts.
 
-It's also proved that highs and lows stay at least 360 km apart, which is checked at run time when
-a chart is read from a file or from storage. And it's proved that the feathers counted for a barb add
-up to within 2 knots of its wind's whole knots.
+It's also proved that the feathers counted for a barb add up to within 2 knots of its wind's whole
+knots, and that a clear sky is called windy, and not settled, just from 28 of them up.
 
 No claim says what the page draws. Tests read its lines, labels, symbols and wind marks back, even in
-the middle of a drag, and compare them with what the proved functions give. The kinks at fronts, the
+the middle of a drag or at a later hour, and compare them with what the proved functions give. The kinks at fronts, the
 reading of strokes, balloons, coasts, forecasts, saving and printing are only tested.
 test/one_page.mjs presses Print, and counts the pages of Chromium's PDF on Letter and A4. It also
-checks that the page is the same with a dialog, a menu or a notice open.
+checks that the page is the same with a dialog, a menu or a notice open, and prints at +6 h.
 test/crash.mjs kills Chromium just after a change, and finds the change and its step when it starts
 again.
 
 ## What was decided
 
 - The map is 4,800 km wide, and normal pressure is 1013 hPa. This is a sketch, and not a model of the
-  atmosphere: nothing moves but the balloons, hills don't affect the wind, and the forecasts are
-  rules of thumb.
+  atmosphere: hills don't affect the wind, and the forecasts are rules of thumb.
+- A clash at Now has the notice that it always had, which gives no hour. The arrow keys stop a center
+  short as a drag does, and give a notice if the clash is at a later hour. An arrow's tip that's let go
+  where it would clash goes back, with a notice.
+- At a later hour, a click still selects what's shown there. The arrow keys count as dragging, and
+  picking a place at +24 h goes back to Now first. The Strength slider always sets the strength at Now.
+  Picking an hour stops Play. Undo, examples and files leave the hour as it is.
+- A front that creeps over a town at under half a knot is "Stationary front by +8 h". One that's drawn
+  exactly through a town is there already, and isn't coming to it.
+- The coming fronts are worked out in a worker, and show a moment after each change to the weather.
+  Print finishes them first. A whole day takes under 0.1 s on the examples, and about 2 s with 12 centers
+  and 12 long fronts. With every front as long as it can be, it takes 15 s to over a minute, and a file of
+  zigzags far beyond the map can take longer still. Going to a later hour before then, or changing the
+  weather there, holds up the page while the hours up to that one are worked out.
+- Towns are painted over the balloons, and so over an H or an L too.
 - Friction turns the wind 14° toward low pressure, so balloons spiral into lows and out of highs.
 - A weak center may stay beside a strong one of its kind, as close as any two centers, which is 360 km.
   Two highs, or two lows, limit each other's size, so that the weak one isn't swallowed: neither's loop
@@ -139,8 +182,9 @@ again.
 
 site/src/rules has the weather, as plain functions with their claims and tests. Begin with
 pressure.stet, wind.stet and symbols.stet. The lines come from grid.stet and contours.stet, and
-no_crossing.stet is their proof. site/src/state has what the page remembers, site/src/views draws it,
-and the page tests are in site/src.
+no_crossing.stet is their proof. day.stet has the later hours, with drift.stet to move the fronts and
+coming.stet to find them for the towns. site/src/state has what the page remembers,
+site/src/views draws it, and the page tests are in site/src.
 
 It uses Stet's look, icons, menus, dialog, toasts, tooltips, shortcuts, file button and undo. It
 leaves out extra/zoomable and extra/gestures, since they take a drag for panning and here a drag

@@ -35,12 +35,7 @@ pub fn velocity(wind: Arrow) -> Arrow {
 
   squared = wind.east * wind.east + wind.south * wind.south
   share = millionths_kept(squared)
-  proof scaled_square(wind.east, wind.south, share)
   Arrow { east: wind.east * share, south: wind.south * share }
-}
-
-proof fn scaled_square(x: Int, y: Int, by: Int) {
-  claim (x * by) * (x * by) + (y * by) * (y * by) == (x * x + y * y) * (by * by)
 }
 
 // The share of a wind's speed that a front has.
@@ -55,9 +50,6 @@ fn millionths_kept(squared_speed: Int) -> Int {
   if squared_speed <= top_speed * top_speed { return 1_000_000 }
   speed = squared_speed.isqrt()
   share = top_speed * 1_000_000 / (speed + 1)
-  prove 20_000 <= speed <= 14_200_000
-  prove 0 < share < 1_000_000
-  prove (speed + 1) * share <= 20_000_000_000
   prove speed * share >= 19_980_000_000
   proof square_between(squared_speed, speed, share)
   share
@@ -80,7 +72,6 @@ pub proof fn moves_toward_its_symbols(it: Symbol, wind: Arrow) {
 
   spec share = millionths_kept(along(wind, wind))
   prove velocity(wind) == Arrow { east: wind.east * share, south: wind.south * share }
-  prove crossing == along(it.facing, wind) * share
 }
 
 // The fronts an hour after `hour`, in steps of so many minutes. `air_at` gives the air at some

@@ -75,8 +75,7 @@ pub fn track_end_at(point: Vector) -> Int? {
   marks.find_track_end(document.chart, point)
 }
 
-// Begins to pick the selected center's place at +24 h. The keys hold the pen until a pointer
-// presses.
+// Begins picking the selected center's place at +24 h. The keys hold the pen until there's a press.
 pub fn begin_aiming() {
   some(:center(index)) = document.selected else return
   timeline.show(0)
@@ -105,8 +104,7 @@ pub fn press(point: Vector, id: Int) {
     return
   }
 
-  // No stroke begins at a later hour, so a press on a mark there is taken for the tap that selects
-  // it.
+  // No stroke begins at a later hour, so a press on a mark there selects it, as a tap would.
   mark = if timeline.hour > 0 and is_weather_tool() { mark_at(point) } else { grabbed_at(point) }
   if mark is some(held) {
     @gesture = :dragging(held, point)
@@ -120,8 +118,7 @@ pub fn press(point: Vector, id: Int) {
 
 fn is_weather_tool() -> Bool { @tool is :low | :high | :front }
 
-// Balloons can be let go at any hour. With another tool, a try at a later one only goes back to
-// Now.
+// Balloons can be let go at any hour. Other tools only go back to Now from a later one.
 fn may_draw() -> Bool { @tool == :balloon or timeline.stay_at_now() }
 
 pub fn hover(point: Vector?) {

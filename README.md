@@ -135,7 +135,7 @@ again.
 - A front that creeps over a town at under half a knot is "Stationary front by +8 h". One that's drawn
   exactly through a town is there already, and isn't coming to it.
 - The coming fronts are worked out in a worker, and show a moment after each change to the weather.
-  Print finishes them first. A whole day takes under 0.1 s on the examples, and about 2 s with 12 centers
+  Print finishes them first. A whole day takes about 0.1 s on the examples, and about 2 s with 12 centers
   and 12 long fronts. With every front as long as it can be, it takes 15 s to over a minute, and a file of
   zigzags far beyond the map can take longer still. Going to a later hour before then, or changing the
   weather there, holds up the page while the hours up to that one are worked out.

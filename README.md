@@ -46,6 +46,17 @@ that catches a warm one doesn't occlude. Real ones often go faster than 20 knots
 its fronts behind here, and one that's drawn through a small, deep center still winds round it. And
 there's no doubt in it: "by +8 h" is what this chart does, and not what the sky would.
 
+## Inches of mercury
+
+- **The unit.** "Pressure in" picks hPa or inches, and an inch is 33.8639 hPa. Every pressure on the page
+  and on paper is then in that unit, with inches rounded to the nearest hundredth. A town's, and the
+  pointer's, is converted from the exact pressure there. The unit never changes the weather.
+- **Pressure lines** are drawn afresh, at exact multiples of 0.06, 0.12, 0.15, 0.24 or 0.30 inHg, which are
+  the five intervals to the nearest hundredth. Lines that stayed put would read 29.53, 29.65 and 29.77,
+  which aren't multiples of 0.12. As with a new interval, the labels move, and wind marks make way for them.
+- **It's part of the chart,** and changing it is one step for Undo. The first chart is in hPa, and so is any
+  that was saved before there was a choice. Examples, Clear the weather and a new country keep the unit.
+
 ## The rules that it keeps
 
 **Pressure lines never cross.** It's proved, for any grid of pressures, that no line touches another,

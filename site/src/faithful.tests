@@ -34,7 +34,7 @@ fn expect_labels(tab: BrowserTab, all: [Isobar], interval: Int) {
     (at, _) = placing(tab, ".isobar-label:nth-of-type({i + 1})")
     expect hectopascals % interval == 0
     expect all.any(isobar => {
-      isobar.hectopascals == hectopascals and isobar.line().any(it => it.distance_to(at) < 0.1)
+      isobar.reading.count == hectopascals and isobar.line().any(it => it.distance_to(at) < 0.1)
     })
   }
 }
@@ -68,7 +68,7 @@ fn expect_map(tab: BrowserTab, weather: Weather, hemisphere: Hemisphere, interva
 
 fn expect_snapshot(tab: BrowserTab, weather: Snapshot, interval: Int) {
   air = weather.air()
-  all = isobars.isobars(isobars.pressure_grid(air.field), interval)
+  all = isobars.isobars(isobars.pressure_grid(air.field, :hectopascals), interval, :hectopascals)
   expect_lines(tab, all)
   expect_labels(tab, all, interval)
   expect_symbols(tab, weather, air)

@@ -15,7 +15,7 @@ test "each interval labels its own multiples, and every label's line is drawn" {
   ] {
     tab.click(button)
     expect Set.of(tab.texts(css(".isobar-label"))) == Set.of(expected.map(label => "{label}"))
-    expect expected.all(label => tab.count(css(".isobars [data-hpa='{label}']")) == 1)
+    expect expected.all(label => tab.count(css(".isobars [data-pressure='{label}']")) == 1)
   }
 }
 
@@ -24,7 +24,7 @@ test "a pressure line is drawn where the pressure has that value" {
   expect tab.attribute(css(".isobars"), "transform") == "scale(0.01)"
 
   // 24 / (1 + 0.6 × (r / 150)²)^1.5 is 13 where r is 137.6.
-  path = numbers(tab, ".isobars [data-hpa='1000']", "d")
+  path = numbers(tab, ".isobars [data-pressure='1000']", "d")
   expect path.size > 100
   for dot in path.chunks(2) {
     expect (dot[0] - 60_000.0).hypot(dot[1] - 39_000.0).is_near(13_760.0, 15.0)

@@ -4,31 +4,42 @@ import ./grid { Dot, Grid, square_units }
 import ./lines
 import ./plane { Vector }
 import ./pressure { Field }
+import ./units { Reading, Unit }
 
-// The hectopascals from one line to the next.
+// The hectopascals from one line to the next. In inches it's the nearest hundredth to that, and the
+// lines are at the multiples of that hundredth, so that no label has to be rounded.
 pub type Interval = Int where it is 2 | 4 | 5 | 8 | 10
 pub const intervals: List<Interval> = [2, 4, 5, 8, 10]
 
-// A contour's level is its pressure less this, which every interval divides.
-const datum = 1000
+// A contour's level is its reading's count less this, which every interval divides.
+table datum(unit: Unit) -> Int {
+  :hectopascals => 1000
+  :inches       => 3000
+}
 
-pub data Isobar { hectopascals: Int, contour: Contour }
+pub data Isobar { reading: Reading, contour: Contour }
 
 // A label is centered on one of its line's own dots, so that a proof can tell which line it's on.
-pub data Label { hectopascals: Int, dot: Dot, degrees: F64 }
+pub data Label { reading: Reading, dot: Dot, degrees: F64 }
 
 pub fn Label.at(self) -> Vector { @dot.vector() }
 
-pub fn pressure_grid(field: Field) -> Grid {
+pub fn pressure_grid(field: Field, unit: Unit) -> Grid {
   Grid.of(plane.width / square_units, plane.height / square_units, (column, row) => {
-    field.at(Vector { x: F64(column), y: F64(row) } * F64(square_units)) - F64(datum)
+    corner = Vector { x: F64(column), y: F64(row) } * F64(square_units)
+    unit.measure(field.at(corner)) - F64(datum(unit))
   })
 }
 
-pub fn isobars(grid: Grid, interval: Interval) -> List<Isobar> {
-  claim every isobar in result { isobar.hectopascals % interval == 0 }
+// The grid has to have been made for the same unit.
+pub fn isobars(grid: Grid, interval: Interval, unit: Unit) -> List<Isobar> {
   claim every isobar in result {
-    isobar.hectopascals == 1000 + isobar.contour.level and contours.follows(isobar.contour, grid)
+    isobar.reading.unit == unit and isobar.reading.count % unit.read_whole(interval).count == 0
+  }
+
+  claim every isobar in result {
+    isobar.reading.count == (if unit == :inches { 3000 } else { 1000 }) + isobar.contour.level
+      and contours.follows(isobar.contour, grid)
   }
 
   claim every isobar in result { contours.is_simple(isobar.contour.dots) }
@@ -36,8 +47,11 @@ pub fn isobars(grid: Grid, interval: Interval) -> List<Isobar> {
     every l, other in result { k == l or contours.keep_apart(one.contour, other.contour) }
   }
 
-  drawn = contours.trace(grid, interval).filter(contour => not is_speck(contour))
-  drawn.map(contour => Isobar { hectopascals: datum + contour.level, contour })
+  step = unit.read_whole(interval).count
+  drawn = contours.trace(grid, step).filter(contour => not is_speck(contour))
+  drawn.map(contour => {
+    Isobar { reading: Reading { unit, count: datum(unit) + contour.level }, contour }
+  })
 }
 
 // A line that runs along the floor of a trough leaves tiny rings there, which look like knots.
@@ -47,7 +61,7 @@ pub fn Isobar.line(self) -> List<Vector> { @contour.dots.map(dot => dot.vector()
 
 pub spec fn is_on_its_line(label: Label, all: [Isobar]) -> Bool {
   any isobar in all {
-    label.hectopascals == isobar.hectopascals and isobar.contour.dots.has(label.dot)
+    label.reading == isobar.reading and isobar.contour.dots.has(label.dot)
   }
 }
 
@@ -68,7 +82,7 @@ pub fn labels(all: [Isobar], is_clear: fn(Vector) -> Bool) -> List<Label> {
       if placed[first..].any(label => label.at().distance_to(at) < repeat_spacing) { continue }
       if placed.any(label => label.at().distance_to(at) < label_spacing) { continue }
       if not at.is_on_sheet(margin: 28.0) or not is_clear(at) { continue }
-      placed.push(Label { hectopascals: isobar.hectopascals, dot, degrees: upright(spot.heading) })
+      placed.push(Label { reading: isobar.reading, dot, degrees: upright(spot.heading) })
     }
   }
 
@@ -103,9 +117,10 @@ fn upright(heading: Vector) -> F64 {
   (if heading.x < 0.0 { -heading } else { heading }).degrees()
 }
 
-// The outline of the gap that a label needs in the lines.
+// The outline of the gap that a label needs in the lines. Inches need room for a decimal point.
 pub fn Label.gap(self) -> List<Vector> {
-  (along, across) = (Vector.toward(@degrees) * 19.0, Vector.toward(@degrees + 90.0) * 7.0)
+  reach = if @reading.unit == :inches { 21.5 } else { 19.0 }
+  (along, across) = (Vector.toward(@degrees) * reach, Vector.toward(@degrees + 90.0) * 7.0)
   at = @at()
   [at - along - across, at + along - across, at + along + across, at - along + across]
 }

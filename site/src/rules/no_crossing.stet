@@ -11,6 +11,7 @@ import ./grid {
   Corner, Dot, Grid, Height, Level, Piece, Triangle, crossing, dots_along, square_side,
 }
 import ./isobars { Interval }
+import ./units { Unit }
 
 // A point of a piece is a weighted mean of its two ends. Pieces whose ends are whole numbers can
 // only meet at a fraction of the way along, so whole weights reach every point that matters.
@@ -369,6 +370,7 @@ proof fn line_never_meets_itself(
 pub proof fn isobars_never_cross(
   grid: Grid,
   interval: Interval,
+  unit: Unit,
   k: Int,
   i: Int,
   a: Weights,
@@ -376,7 +378,7 @@ pub proof fn isobars_never_cross(
   j: Int,
   b: Weights,
 ) {
-  spec all = isobars.isobars(grid, interval)
+  spec all = isobars.isobars(grid, interval, unit)
 
   require 0 <= k <= l < all.size and (k < l or i < j)
   require 0 < i < all[k].contour.dots.size and 0 < j < all[l].contour.dots.size

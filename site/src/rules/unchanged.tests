@@ -11,8 +11,8 @@ fn checksum(seed: Int) -> u32 {
   weather = random_weather(seed)
   air = Air { field: field_of(weather.centers, weather.fronts), hemisphere: :north }
   var drawn = ""
-  for isobar in isobars.isobars(isobars.pressure_grid(air.field), 4) {
-    drawn.add("{isobar.hectopascals} {isobar.contour.path()}")
+  for isobar in isobars.isobars(isobars.pressure_grid(air.field, :hectopascals), 4, :hectopascals) {
+    drawn.add("{isobar.reading.figure()} {isobar.contour.path()}")
   }
 
   for y in 0..plane.height by 60 {

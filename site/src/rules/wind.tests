@@ -75,7 +75,8 @@ test "the wind goes round every closed pressure line, and the other way in the s
   set_time_limit(2m)
   weather = random_weather(each(0, 1, 2, 1106, 2930, 3657))
   field = field_of(weather.centers, weather.fronts)
-  rings = isobars.isobars(isobars.pressure_grid(field), 4).filter(it => it.contour.is_closed())
+  grid = isobars.pressure_grid(field, :hectopascals)
+  rings = isobars.isobars(grid, 4, :hectopascals).filter(it => it.contour.is_closed())
   expect not rings.is_empty()
   for ring in rings {
     line = ring.line()

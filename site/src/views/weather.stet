@@ -18,13 +18,13 @@ pub view PressureLines() {
   <g clip-path="url(#label-gaps)">
     <g class="isobars" transform="scale({1.0 / F64(dots_per_unit)})">
       for i, isobar in analysis.pressure_lines key i {
-        <path data-hpa={isobar.hectopascals} d={isobar.contour.path()}/>
+        <path data-pressure={isobar.reading.figure()} d={isobar.contour.path()}/>
       }
     </g>
   </g>
   for i, label in analysis.labels key i {
     <text class="isobar-label" transform={placed(label.at(), label.degrees)}>
-      "{label.hectopascals}"
+      {label.reading.figure()}
     </text>
   }
 }

@@ -2,6 +2,7 @@
 import json { Json }
 import ./hours { Hour, Minute, last_hour, last_minute }
 import ./plane { Point }
+import ./units { Unit }
 import ./wind { Hemisphere }
 
 // The pressure far from any high or low, in hectopascals.
@@ -79,7 +80,9 @@ fn partway(from: Int, to: Int, time: Minute) -> Int {
   from + ((to - from) * time + last_minute / 2).floor_div(last_minute)
 }
 
-pub fn Center.title(self) -> Text { "{@pressure()} hPa {@kind.name}" }
+pub fn Center.title(self, unit: Unit) -> Text {
+  "{unit.read_whole(@pressure()).words()} {@kind.name}"
+}
 
 // An oval is this many times as long as a circle of its size, and this many times as narrow.
 pub fn Center.aspect(self) -> F64 { (F64(@stretch) / 100.0).sqrt() }

@@ -55,7 +55,16 @@ test "a file keeps its tracks" {
   tracked =
     sample.replace(`"degrees":-25`, `"degrees":-25,"end":{"x":600,"y":90},"end_strength":40`)
   chart = json.decode<Chart>(tracked)
-  expect json.encode(chart) == tracked and chart.centers.all[0].at_hour(24).title() == "973 hPa low"
+  expect json.encode(chart) == tracked
+    and chart.centers.all[0].at_hour(24).title(:hectopascals) == "973 hPa low"
+}
+
+test "a file keeps its unit, and one from before there was a choice is in hPa" {
+  earlier = json.decode<Chart>(sample)
+  in_inches = sample.replace(`"arrows"`, `"arrows","unit":"inches"`)
+  expect earlier.unit() == :hectopascals and json.decode<Chart>(in_inches).unit() == :inches
+  expect json.encode(earlier.with_unit(:inches)) == in_inches
+  expect json.encode(json.decode<Chart>(in_inches).with_unit(:hectopascals)) == sample
 }
 
 test "any weather that a file can hold can be drawn, moved and removed" (chart: Chart) {

@@ -19,12 +19,13 @@ pub table Sky    | words: Str {
   windy          | "Clear and windy"
 }
 
-pub data Forecast { sky: Sky, hectopascals: Int, wind: Text }
+// The pressure is exact, so that it's rounded only once in whichever unit it's written.
+pub data Forecast { sky: Sky, hectopascals: F64, wind: Text }
 
 pub fn at(point: Vector, air: Air, symbols: [Symbol]) -> Forecast {
-  hectopascals = air.field.at(point).round().to_int_clamped()
+  hectopascals = air.field.at(point)
   wind = air.wind(point)
-  sky = frontal_sky(point, symbols) else open_sky(hectopascals, barbs.whole_knots(wind))
+  sky = frontal_sky(point, symbols) else open_sky(hectopascals.round().to_int_clamped(), barbs.whole_knots(wind))
   Forecast { sky, hectopascals, wind: wind_in_words(wind) }
 }
 

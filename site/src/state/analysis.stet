@@ -20,8 +20,8 @@ live fronts = outlook.shown.fronts
 live field = Field(@centers, @fronts)
 pub live air = Air { field: @field, hemisphere: document.chart.hemisphere }
 
-live grid = isobars.pressure_grid(@field, :hectopascals)
-pub live pressure_lines = isobars.isobars(@grid, document.chart.interval, :hectopascals)
+live grid = isobars.pressure_grid(@field, document.unit)
+pub live pressure_lines = isobars.isobars(@grid, document.chart.interval, document.unit)
 
 pub live front_lines = @fronts.map(front => front.line)
 pub live front_symbols = @fronts.map(front => symbols.symbols(front, @air))

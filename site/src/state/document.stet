@@ -18,6 +18,7 @@ live saved = storage.slot("chart", @stand_in, area: :unsent, on.outside_change: 
 pub var settled = @saved.value
 var draft: Chart? = none
 pub live chart = @draft else @settled
+pub live unit = @chart.unit()
 
 pub var selected: Mark? = none
 pub var history = kept_steps.load(@saved.found)

@@ -7,12 +7,15 @@ import ../rules/fronts { Front }
 import ../rules/isobars { Interval }
 import ../rules/marks
 import ../rules/scenes { Scene }
+import ../rules/units { Unit }
 import ../rules/wind { Hemisphere }
 import ./document
 
 pub fn set_hemisphere(hemisphere: Hemisphere) {
   document.commit(Chart { ..document.settled, hemisphere })
 }
+
+pub fn set_unit(unit: Unit) { document.commit(document.settled.with_unit(unit)) }
 
 pub fn set_interval(interval: Interval) { document.commit(Chart { ..document.settled, interval }) }
 

@@ -240,7 +240,7 @@ fn draw(stroke: [Vector]) {
 fn report_shrunk(shrunk: [Center]) {
   first = shrunk.first() else return
   subject = if shrunk.size == 1 {
-    "The {first.title()} has"
+    "The {first.title(document.unit)} has"
   } else {
     "{shrunk.size} {first.kind.name}s have"
   }

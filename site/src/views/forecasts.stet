@@ -13,7 +13,7 @@ pub view Forecasts() {
         <li>
           <SkyIcon sky={here.sky}/>
           <div>
-            <h3>{town.title()}" "<small>"{here.hectopascals} hPa"</small></h3>
+            <h3>{town.title()}" "<small>{document.unit.read(here.hectopascals).words()}</small></h3>
             <p>
               "{here.sky.words}. {here.wind}."
               if outlook.coming_fronts.get(i) is some(some(front)) { " " <b>"{front.words()}."</b> }

@@ -49,7 +49,7 @@ view CenterControls(index: Int, center: Center) {
   <Heading title={center.kind.label}/>
   <p class="about wind">
     if sizes.rival(@shown, analysis.centers) is some(rival) {
-      "The wind goes {@turning} round it close in, and the {rival.title()} may take over further out."
+      "The wind goes {@turning} round it close in, and the {rival.title(document.unit)} may take over further out."
     } else {
       "The wind goes {@turning} round it, and spirals {if center.kind == :low { "in" } else { "out" }}."
     }
@@ -57,7 +57,7 @@ view CenterControls(index: Int, center: Center) {
   <div class="sliders">
     <Slider
       label="Strength"
-      reading="{center.pressure()} hPa{if @shown.strength == center.strength { "" } else { " at Now" }}"
+      reading="{written(center.pressure())}{if @shown.strength == center.strength { "" } else { " at Now" }}"
       amount={center.strength}
       least={6}
       most={50}
@@ -74,7 +74,7 @@ view CenterControls(index: Int, center: Center) {
   </div>
   if sizes.holder(@shown, analysis.centers) is some(holder) {
     <p class="about muted">
-      "The {holder.title()} holds it below the {across(F64(center.radius))} that you asked for."
+      "The {holder.title(document.unit)} holds it below the {across(F64(center.radius))} that you asked for."
     </p>
   }
   <button class="small" on.click={edits.change_center(index, it => it.kind = it.kind.opposite())}>
@@ -95,7 +95,7 @@ view TrackControls(index: Int, center: Center) {
     />
     <Slider
       label="Strength at +24 h"
-      reading={if center.end_strength is none { "the same" } else { "{center.end_pressure()} hPa" }}
+      reading={if center.end_strength is none { "the same" } else { written(center.end_pressure()) }}
       amount={center.end_strength else center.strength}
       least={6}
       most={50}
@@ -114,6 +114,8 @@ view TakeAway(label: Str, ...button) {
     <Icon name={icons.x}/>
   </button>
 }
+
+fn written(hectopascals: Int) -> Text { document.unit.read_whole(hectopascals).words() }
 
 fn across(radius: F64) -> Text {
   "{(2.0 * radius * kilometers_per_unit).round().to_int_clamped().with_commas()} km"

@@ -6,6 +6,8 @@ import ../state/document
 import ./weather
 
 pub view Legend() {
+  live apart = document.unit.read_whole(document.chart.interval)
+
   <ul class="legend" aria-label="Key">
     for look in Look.all {
       <li>
@@ -32,7 +34,7 @@ pub view Legend() {
       }
     }
     <li class="note">
-      "Lines every {document.chart.interval} hPa · {document.chart.hemisphere.label} hemisphere"
+      "Lines every {@apart.words()} · {document.chart.hemisphere.label} hemisphere"
     </li>
   </ul>
 }

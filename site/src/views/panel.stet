@@ -6,6 +6,7 @@ import ../rules/chart { WindStyle }
 import ../rules/country
 import ../rules/isobars
 import ../rules/scenes { Scene }
+import ../rules/units { Unit }
 import ../rules/wind { Hemisphere }
 import ../state/document
 import ../state/edits
@@ -65,14 +66,20 @@ view Settings() {
         </Choice>
       }
     </Choices>
-    <Choices label="Pressure lines, hPa apart">
+    <Choices label="Pressure in">
+      for unit in Unit.all {
+        <Choice is_chosen={unit == document.unit} on.click={edits.set_unit(unit)}>{unit.label}</Choice>
+      }
+    </Choices>
+    <Choices label="Pressure lines, {document.unit.symbol} apart">
       for interval in isobars.intervals {
+        apart = document.unit.read_whole(interval)
         <Choice
           is_chosen={interval == document.chart.interval}
-          aria-label="{interval} hPa"
+          aria-label={apart.words()}
           on.click={edits.set_interval(interval)}
         >
-          "{interval}"
+          {apart.figure()}
         </Choice>
       }
     </Choices>

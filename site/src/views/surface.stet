@@ -4,6 +4,7 @@
 import ../rules/lines
 import ../rules/plane { Vector, height, width }
 import ../state/analysis
+import ../state/document
 import ../state/keys
 import ../state/pen
 import ./ground
@@ -65,5 +66,5 @@ fn on_map(event: PointerEvent) -> Vector {
 view Readout(point: Vector) {
   live outlook = analysis.forecast_at(point)
 
-  <p class="readout">"{@outlook.hectopascals} hPa · {@outlook.wind}"</p>
+  <p class="readout">"{document.unit.read(@outlook.hectopascals).words()} · {@outlook.wind}"</p>
 }

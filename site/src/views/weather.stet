@@ -134,7 +134,7 @@ pub view Letters() {
   for i, center in analysis.centers key i {
     <g class="center {center.kind.name}" transform="translate({center.at.x} {center.at.y})">
       <text class="letter" y="-5">{center.kind.letter}</text>
-      <text class="reading" y="24">"{center.pressure()}"</text>
+      <text class="reading" y="24">{document.unit.read_whole(center.pressure()).figure()}</text>
     </g>
   }
 }

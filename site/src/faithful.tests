@@ -8,6 +8,7 @@ import ./rules/lines
 import ./rules/plane { Vector }
 import ./rules/samples { Weather, front, high, low, moving_weather, random_weather, whole_day }
 import ./rules/symbols
+import ./rules/units { Unit }
 import ./rules/wind { Air, Hemisphere }
 
 with test_tabs
@@ -26,15 +27,21 @@ fn expect_lines(tab: BrowserTab, all: [Isobar]) {
   }
 }
 
-fn expect_labels(tab: BrowserTab, all: [Isobar], interval: Int) {
+fn expect_labels(tab: BrowserTab, all: [Isobar], interval: Int, unit: Unit) {
   texts = tab.texts(css(".isobar-label"))
   expect not texts.is_empty()
   for i, text in texts {
-    hectopascals = text.to_int() else panic("{text} isn't a whole number")
+    (digits, step) = if unit == :inches {
+      (text.replace(".", ""), 3 * interval)
+    } else {
+      (text, interval)
+    }
+
+    count = digits.to_int() else panic("{text} isn't a reading")
     (at, _) = placing(tab, ".isobar-label:nth-of-type({i + 1})")
-    expect hectopascals % interval == 0
+    expect count % step == 0
     expect all.any(isobar => {
-      isobar.reading.count == hectopascals and isobar.line().any(it => it.distance_to(at) < 0.1)
+      isobar.reading.count == count and isobar.line().any(it => it.distance_to(at) < 0.1)
     })
   }
 }
@@ -66,11 +73,11 @@ fn expect_map(tab: BrowserTab, weather: Weather, hemisphere: Hemisphere, interva
   expect_snapshot(tab, Snapshot(weather.centers, weather.fronts, hemisphere), interval)
 }
 
-fn expect_snapshot(tab: BrowserTab, weather: Snapshot, interval: Int) {
+fn expect_snapshot(tab: BrowserTab, weather: Snapshot, interval: Int, unit: Unit = :hectopascals) {
   air = weather.air()
-  all = isobars.isobars(isobars.pressure_grid(air.field, :hectopascals), interval, :hectopascals)
+  all = isobars.isobars(isobars.pressure_grid(air.field, unit), interval, unit)
   expect_lines(tab, all)
-  expect_labels(tab, all, interval)
+  expect_labels(tab, all, interval, unit)
   expect_symbols(tab, weather, air)
   expect_wind_marks(tab, air)
 }
@@ -94,6 +101,18 @@ test "it draws a later hour just as faithfully, and follows a change that's made
   expect_snapshot(tab, whole_day(weather.centers, weather.fronts).hours[13], 4)
   tab.click("Southern")
   expect_snapshot(tab, whole_day(weather.centers, weather.fronts, :south).hours[13], 4)
+}
+
+test "it draws the lines for inches just as faithfully, with the same symbols and winds" {
+  set_time_limit(2m)
+  weather = moving_weather(2930)
+  day = whole_day(weather.centers, weather.fronts)
+  tab = open_with(weather.centers, fronts: weather.fronts)
+  tab.click("Inches")
+  expect_snapshot(tab, day.hours[0], 4, :inches)
+  show_hour(tab, 13)
+  tab.click("0.15 inHg")
+  expect_snapshot(tab, day.hours[13], 5, :inches)
 }
 
 test "no label or wind mark is under a letter or a front" {

@@ -1,8 +1,10 @@
 // Page tests for pressures in inches of mercury.
+import json
 import test_tabs { BrowserTab, css, open_tab, wait }
-import ./driving { circle, notices, open_with, readings, show_hour, surface }
+import ./driving { circle, notices, numbers, open_with, readings, show_hour, surface }
 import ./rules/centers { Center }
-import ./rules/samples { high, low }
+import ./rules/samples { high, low, moving_weather }
+import ./rules/scenes
 
 with test_tabs
 
@@ -109,4 +111,79 @@ test "the intervals, the key and the labels are in inches, and a label is a mult
   expect tab.screen().split_text("hPa").size == 2
   tab.click("hPa")
   expect tab.is_visible("Lines every 10 hPa · Northern hemisphere")
+}
+
+test "inches outlast a reload, and one Undo takes them back and nothing else" {
+  tab = open_with([low(300, 400)])
+  tab.click("5 hPa")
+  before = tab.stored(:unsent, "chart")
+  for button in ["hPa", "Inches", "Inches"] { tab.click(button) }
+  tab.reload()
+  expect readings(tab) == ["L 29.21"]
+  tab.click("Undo")
+  expect readings(tab) == ["L 989"] and tab.stored(:unsent, "chart") == before
+  tab.click("Undo")
+  expect tab.is_visible("Lines every 4 hPa · Northern hemisphere") and tab.is_disabled("Undo")
+}
+
+test "a file opens in its own unit, and one from before there was a choice opens in hPa" {
+  tab = open_with([low(300, 400)])
+  for button in ["Inches", "Save file"] { tab.click(button) }
+  other = open_tab("/", browser: "school")
+  other.add_file("inches.json", "application/json", tab.downloads()[0].body)
+  other.type("Open file", "inches.json")
+  expect readings(other) == ["L 29.21"]
+
+  earlier = json.encode(scenes.first_chart())
+  expect not earlier.contains("unit")
+  other.add_file("earlier.json", "application/json", earlier.bytes)
+  other.type("Open file", "earlier.json")
+  expect readings(other) == ["L 977", "H 1031", "H 1023", "L 999"]
+}
+
+test "examples, a new country and clearing keep the unit" {
+  tab = open_with([low(300, 400)])
+  for button in ["Inches", "Examples", "Tropical cyclone"] { tab.click(button) }
+  expect readings(tab)[0] == "L 28.44"
+  for button in ["Invent another", "Clear the land", "Clear the weather"] {
+    tab.click(button)
+    expect tab.is_visible("Lines every 0.12 inHg · Northern hemisphere")
+  }
+}
+
+// Where each center, track and front's symbol is drawn, and what the towns are told.
+fn weather_shown(tab: BrowserTab) -> List<Text> {
+  var selectors = List<Text>()
+  for nth in 1..=tab.count(css(".center")) { selectors.push(".center:nth-child({nth} of .center)") }
+
+  for nth in 1..=tab.count(css(".tracks > g")) {
+    selectors.push(".tracks > :nth-child({nth}) .head")
+  }
+
+  for f in 1..=tab.count(css(".map .front")) {
+    group = ".map .front:nth-child({f} of .front)"
+    for nth in 1..=tab.count(css("{group} .symbol")) {
+      selectors.push("{group} > :nth-child({nth}) .symbol")
+    }
+  }
+
+  selectors.map(it => "{it} {numbers(tab, it, "transform").map(n => "{n}").join(" ")}")
+    + forecasts(tab)
+}
+
+test "the weather is the same in either unit, and going back gives the very same chart" {
+  set_time_limit(3m)
+  weather = moving_weather(2930)
+  towns = List.filled_by(12, i => (300 + i % 4 * 200, 200 + i / 4 * 190))
+  tab = open_with(weather.centers, fronts: weather.fronts, towns: towns)
+  show_hour(tab, each(0, 9))
+  wait(1s)
+  (shown, screen) = (weather_shown(tab), tab.texts(css(".sheet")))
+  expect tab.count(css(".forecasts b")) > 0
+
+  tab.click("Inches")
+  expect weather_shown(tab) == shown and tab.texts(css(".sheet")) != screen
+  tab.click("hPa")
+  expect weather_shown(tab) == shown and tab.texts(css(".sheet")) == screen
+  expect tab.stored(:unsent, "chart") == tab.stored(:local, "chart")
 }

@@ -45,6 +45,7 @@ type Change =
   | send
   | rename
   | switch
+  | inches
   | invent
   | open_file
   | example
@@ -66,6 +67,7 @@ fn make(change: Change, tab: BrowserTab) {
     }
     :rename => tab.type("Country's name", "Å\"🌧")
     :switch => tab.click("Southern")
+    :inches => tab.click("Inches")
     :invent => tab.click("Invent another")
     :open_file => {
       tab.add_file("first.json", "application/json", json.encode(scenes.first_chart()).bytes)

@@ -48,6 +48,12 @@ function chartWithTracks(name) {
   return { country: { name, land: { seed: 1 }, towns }, centers: { all: [low] }, fronts };
 }
 
+const showSixthHour = (tab) => tab.evaluate(`{
+  const slider = document.querySelector("[aria-label=Hour]");
+  slider.value = 6;
+  slider.dispatchEvent(new Event("input", { bubbles: true }));
+}`);
+
 const countComing = `document.querySelectorAll(".forecasts b").length`;
 
 async function expectOnePage(call, what) {
@@ -95,11 +101,7 @@ await withSite(async (startBrowser) => {
       localStorage.setItem("chart", ${JSON.stringify(JSON.stringify(chartWithTracks(name)))});
       Worker.prototype.postMessage = () => {};
       window.print = () => { window.printed = ${countComing} };`);
-    await tab.evaluate(`{
-      const slider = document.querySelector("[aria-label=Hour]");
-      slider.value = 6;
-      slider.dispatchEvent(new Event("input", { bubbles: true }));
-    }`);
+    await showSixthHour(tab);
     assert.equal(await tab.evaluate(countComing), 0);
     if (isByButton) {
       await tab.click("Print");
@@ -113,6 +115,17 @@ await withSite(async (startBrowser) => {
   }
 
   assert.ok(later[0] === later[1], "the browser's own Print finishes the forecasts too");
+
+  // The same in inches, whose readings are longer.
+  {
+    const saved = { ...chartWithTracks("W".repeat(24)), unit: "inches" };
+    const tab = await browser.open(`localStorage.setItem("chart", ${JSON.stringify(JSON.stringify(saved))});`);
+    await showSixthHour(tab);
+    await expectOnePage(tab.call, "+6 h in inches");
+    assert.equal(await tab.evaluate(countComing), 12);
+    assert.equal(await tab.evaluate(`document.querySelector(".center .reading").textContent`), "28.44");
+    await tab.call("Page.close");
+  }
 
   // Whatever is open, the browser's own Print gives the very same page.
   let plain;

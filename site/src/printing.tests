@@ -1,10 +1,11 @@
 // Page tests for paper and for small screens.
-import test_tabs { css, open_tab, role, wait }
+import test_tabs { BrowserTab, css, open_tab, role, wait }
 import ./driving { draw, open_chart, show_hour, surface }
 import ./rules/country { Town }
 import ./rules/plane { Point }
 import ./rules/samples { front }
 import ./rules/scenes
+import ./rules/units { Unit }
 
 with test_tabs
 
@@ -39,7 +40,7 @@ test "with the Keys dialog open, the chart is printed and the keys aren't" {
 test "long names shrink the printed map, which keeps its shape and is clear of the forecasts" {
   set_time_limit(2m)
   (count, name) = each((7, "Wwwwwwwwwwww Mmmmmmmmmm0"), (12, "WWWWWWWWWWWWWWWWWWWWWWWW"))
-  var chart = scenes.first_chart()
+  var chart = scenes.first_chart().with_unit(each(Unit.hectopascals, Unit.inches))
   chart.country.name = name
   chart.country.towns =
     List.filled_by(count, i => Town { name, at: Point { x: 200 + i * 70, y: 100 + i * 50 } })
@@ -56,7 +57,11 @@ test "long names shrink the printed map, which keeps its shape and is clear of t
     expect forecasts.count(other => other.overlaps(box)) == 1
   }
 
-  // Nothing is cut off a name, so the pressure that follows it still shows.
+  expect_whole_headings(tab)
+}
+
+// Nothing is cut off a name, so the pressure that follows it still shows.
+fn expect_whole_headings(tab: BrowserTab) {
   headings = tab.bounding_boxes(css(".forecasts h3"))
   for i, reading in tab.bounding_boxes(css(".forecasts small")) {
     expect reading.y + reading.height <= headings[i].y + headings[i].height + 0.5
@@ -66,7 +71,7 @@ test "long names shrink the printed map, which keeps its shape and is clear of t
 test "a later hour prints with its title, its arrows and twelve whole forecasts" {
   set_time_limit(2m)
   name = "WWWWWWWWWWWWWWWWWWWWWWWW"
-  var chart = scenes.first_chart()
+  var chart = scenes.first_chart().with_unit(each(Unit.hectopascals, Unit.inches))
   chart.country.name = name
   chart.fronts = [front(:occluded, [(470, 300), (470, 480)])]
   chart.country.towns =
@@ -90,6 +95,8 @@ test "a later hour prints with its title, its arrows and twelve whole forecasts"
     expect box.x + box.width <= cells[i].x + cells[i].width + 0.5 and box.y + box.height <= 718.0
     expect cells.count(other => other.overlaps(box)) == 1
   }
+
+  expect_whole_headings(tab)
 }
 
 test "the key follows the chart's settings" {

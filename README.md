@@ -65,9 +65,14 @@ proof is about the whole numbers that the page draws, and nothing smooths or rou
 It treats a line as having no width. That the lines are complete, and lie where the pressure has
 their value, is only tested.
 
-**Labels are exact multiples of the interval.** It's proved that every line's pressure is one, and
-that every label is centered on a point of a line and gives that very line's pressure. That lines
+**Labels are exact multiples of the interval.** It's proved in either unit that every line's pressure is
+one, and that every label is centered on a point of a line and gives that very line's pressure. That lines
 get labels at all, written along them and clear of other things, is only tested.
+
+**Inches are the nearest hundredth, and change nothing else.** It's proved that a whole number of hPa, such
+as a center's pressure or an interval, converts to the nearest hundredth of an inch. It's proved that choosing
+a unit changes no other part of the chart. Converting a town's or the pointer's exact pressure is only tested,
+and so are writing the figures, and that the page shows the same weather in both units.
 
 **A front's symbols go on the side toward which the wind moves it.** It's proved that every symbol is
 on its front's line and square to it, and faces the way that the wind at its own place pushes the
@@ -129,7 +134,7 @@ No claim says what the page draws. Tests read its lines, labels, symbols and win
 the middle of a drag or at a later hour, and compare them with what the proved functions give. The kinks at fronts, the
 reading of strokes, balloons, coasts, forecasts, saving and printing are only tested.
 test/one_page.mjs presses Print, and counts the pages of Chromium's PDF on Letter and A4. It also
-checks that the page is the same with a dialog, a menu or a notice open, and prints at +6 h.
+checks that the page is the same with a dialog, a menu or a notice open, and prints at +6 h in each unit.
 test/crash.mjs kills Chromium just after a change, and finds the change and its step when it starts
 again.
 
@@ -150,6 +155,9 @@ again.
   and 12 long fronts. With every front as long as it can be, it takes 15 s to over a minute, and a file of
   zigzags far beyond the map can take longer still. Going to a later hour before then, or changing the
   weather there, holds up the page while the hours up to that one are worked out.
+- A notice that's already showing when the unit changes keeps its words for its few seconds.
+- A chart in hPa is saved just as it was before there were inches. An earlier version would open one that's
+  in inches in hPa.
 - Towns are painted over the balloons, and so over an H or an L too.
 - Friction turns the wind 14° toward low pressure, so balloons spiral into lows and out of highs.
 - A weak center may stay beside a strong one of its kind, as close as any two centers, which is 360 km.
@@ -194,8 +202,8 @@ again.
 site/src/rules has the weather, as plain functions with their claims and tests. Begin with
 pressure.stet, wind.stet and symbols.stet. The lines come from grid.stet and contours.stet, and
 no_crossing.stet is their proof. day.stet has the later hours, with drift.stet to move the fronts and
-coming.stet to find them for the towns. site/src/state has what the page remembers,
-site/src/views draws it, and the page tests are in site/src.
+coming.stet to find them for the towns. units.stet writes a pressure in hPa or inches. site/src/state has
+what the page remembers, site/src/views draws it, and the page tests are in site/src.
 
 It uses Stet's look, icons, menus, dialog, toasts, tooltips, shortcuts, file button and undo. It
 leaves out extra/zoomable and extra/gestures, since they take a drag for panning and here a drag

@@ -25,7 +25,8 @@ pub data Forecast { sky: Sky, hectopascals: F64, wind: Text }
 pub fn at(point: Vector, air: Air, symbols: [Symbol]) -> Forecast {
   hectopascals = air.field.at(point)
   wind = air.wind(point)
-  sky = frontal_sky(point, symbols) else open_sky(hectopascals.round().to_int_clamped(), barbs.whole_knots(wind))
+  sky = frontal_sky(point, symbols)
+    else open_sky(hectopascals.round().to_int_clamped(), barbs.whole_knots(wind))
   Forecast { sky, hectopascals, wind: wind_in_words(wind) }
 }
 

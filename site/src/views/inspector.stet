@@ -95,7 +95,9 @@ view TrackControls(index: Int, center: Center) {
     />
     <Slider
       label="Strength at +24 h"
-      reading={if center.end_strength is none { "the same" } else { written(center.end_pressure()) }}
+      reading={
+        if center.end_strength is none { "the same" } else { written(center.end_pressure()) }
+      }
       amount={center.end_strength else center.strength}
       least={6}
       most={50}

@@ -68,7 +68,9 @@ view Settings() {
     </Choices>
     <Choices label="Pressure in">
       for unit in Unit.all {
-        <Choice is_chosen={unit == document.unit} on.click={edits.set_unit(unit)}>{unit.label}</Choice>
+        <Choice is_chosen={unit == document.unit} on.click={edits.set_unit(unit)}>
+          {unit.label}
+        </Choice>
       }
     </Choices>
     <Choices label="Pressure lines, {document.unit.symbol} apart">

@@ -59,84 +59,84 @@ there's no doubt in it: "by +8 h" is what this chart does, and not what the sky 
 
 ## The rules that it keeps
 
-**Pressure lines never cross.** It's proved, for any grid of pressures, that no line touches another,
-whatever their pressures, and that no line crosses or touches itself, except to close a ring. The
-proof is about the whole numbers that the page draws, and nothing smooths or rounds them afterward.
-It treats a line as having no width. That the lines are complete, and lie where the pressure has
-their value, is only tested.
+The proofs are about the weather that's worked out, and none says what the page draws or writes. That's
+only tested, by reading the map back, even in the middle of a drag or at a later hour.
 
-**Labels are exact multiples of the interval.** It's proved in either unit that every line's pressure is
-one, and that every label is centered on a point of a line and gives that very line's pressure. That lines
-get labels at all, written along them and clear of other things, is only tested.
+**Pressure lines never cross.** It's proved, for any pressures, that no line touches another, and that no
+line crosses or touches itself, except to close a ring. The proof takes a line to have no width, so the ink
+of crowded lines can still run together. That the lines are complete, and lie where the pressure has their
+value, is only tested.
 
-**Inches are the nearest hundredth, and change nothing else.** It's proved that a whole number of hPa, such
-as a center's pressure or an interval, converts to the nearest hundredth of an inch. It's proved that choosing
-a unit changes no other part of the chart. Converting a town's or the pointer's exact pressure is only tested,
-and so are writing the figures, and that the page shows the same weather in both units.
+**Labels are exact multiples of the interval.** It's proved in either unit that every line's value is such a
+multiple, and that every label sits on a line and has that line's value. That lines get labels at all,
+written along them and clear of other things, is only tested.
 
-**A front's symbols go on the side toward which the wind moves it.** It's proved that every symbol is
-on its front's line and square to it, and faces the way that the wind at its own place pushes the
-line. Where that wind crosses at under half a knot there's no such side, and the symbol is
-stationary there and nowhere else. It's proved that cold fronts get triangles and warm ones bumps,
-and that a front with its points in reverse order has the same line and symbols. Smoothing the line,
-the number and spacing of its symbols, and which side the cold air is on are only tested.
+**Inches are the nearest hundredth.** That's proved for a center's pressure and for the interval. For a
+town's pressure and the pointer's, it's only tested.
 
-**A front moves only toward its symbols.** It's proved that in any wind a part of a front goes exactly
-that wind's way, and as fast, up to 20 knots. So in the wind that gave a symbol its side, it's proved to
-move toward that side, or to cross at under half a knot if the symbol is stationary. It's proved that a
-front keeps its kind and cold side from each hour to the next. Adding that motion up over the hours is
-only tested, against the ticket's figures and a slow model. So is that fronts stay smooth and joined.
-The rule is about a symbol's own place and hour. Where the wind turns before the next hour, or slides a
-bend along the front, a short stretch can end that hour a few units behind its symbol.
+**The unit never changes the weather.** It's proved that choosing one changes nothing else that's saved.
+That the page then shows the same centers, winds, fronts and forecasts is only tested. The pressure lines
+do move, as "Inches of mercury" explains.
 
-**An hour's weather is the same however it's reached.** It's proved that two days that begin alike agree
-at every hour, however much of each was worked out at a time. That the page starts again whenever the
-weather changes is only tested, and so are Play, stepping back and going by way of a file.
+**A front's symbols go on the side toward which the wind moves it.** It's proved that every symbol stands
+square on its front, on the side that the wind there blows toward. A symbol is proved to be stationary just
+where that wind crosses at under half a knot. Elsewhere, cold fronts are proved to get triangles, and warm
+ones bumps. It's also proved that a front is the same with its points in reverse order. Smoothing the line,
+the number and spacing of its symbols, and which side has the cold air are only tested.
+
+**A front moves only toward its symbols.** What's proved is the speed and direction that a wind gives a
+front: the wind's own, up to 20 knots. So at a symbol's own place and hour, the direction is toward its
+side, and a stationary one is crossed at under half a knot. That the front really moves by this, even for
+one hour, is only tested, and so is that fronts stay smooth and joined. It's proved that a front keeps its
+kind and its cold side as it moves. Where the wind turns before the next hour, or slides a bend along the
+front, a short stretch can end that hour a little behind its symbol.
+
+**An hour's weather is the same however it's reached.** It's proved that the same weather at Now gives the
+same at every hour, however much of the day is worked out at a time. That the page starts again whenever
+the weather changes is only tested, and so are Play, stepping back and going by way of a file.
 
 **Highs and lows keep to their tracks, and stay 360 km apart at every hour.** It's proved that a center's
-place and pressure at each hour are the steady ones, rounded halves up, and that Now is as it was drawn.
-It's proved that no chart has two centers closer than that at any whole hour, which is checked at run
-time when one is read from a file or from storage. A center is proved to be added or changed just when
-there's room for it, and the hour of a clash to be the first. The notices are only tested.
+place and pressure change steadily from those at Now, rounded halves up, and that no two centers are under
+360 km apart at any whole hour. A chart from a file or from storage is checked for this as it's opened.
+It's proved that a center can be added or changed just when there's room for it, and that the hour found
+for a clash is the first.
 
-**A town names the next front.** It's proved that of the passings that are found, it's the first after
-the hour shown, and on a tie that of the first front drawn. Finding them, and their kinds, is only tested.
+**A town names the next front.** Finding when a front passes over a town, and what kind it is then, is only
+tested. Only the choice among those found is proved: it's the first after the hour shown, and on a tie the
+first drawn.
 
-**Switching hemispheres reverses the circulation round every high and low.** Barbs, fronts and
-balloons all go by one wind. It's proved of that wind, on any chart and at any point, that switching
-exactly reverses the part that's along the pressure line, that uphill is on its right in the north
-and its left in the south, and that it leans downhill in both. So wherever uphill is within 75° of
-straight away from a low, or of straight toward a high, the wind is proved to go round it one way in
-the north and the other in the south. At a wider angle it needn't, since friction doesn't reverse.
-The proofs start from the computed uphill direction. That it really is uphill is only tested, by two
-`tested claim`s and by examples. So is that every H is a true peak and every L a true pit. On
-generated charts that are crowded and extreme, the circulation is tested on rings out to the edge of
-each center's own wind (see below), and on six of them along every closed line.
+**Switching hemispheres reverses the circulation round every high and low.** It's proved that the wind has
+the higher pressure on its right in the north and on its left in the south, and leans toward the lower in
+both. For the same pressures, switching is proved to exactly reverse the wind along each pressure line. So
+it's exact only at Now: later, the fronts have gone different ways, and the pressures near them differ.
 
-**A center's Size is the size that its weather is drawn with.** The panel, the dashed loop, the glow
-and the pressure all take it from one function. That they agree is tested, by rebuilding the pressure
-from the sizes that the page shows. It's proved that a neighbor is found to hold a center just when
-one of its kind is close enough to, and that it's the nearest such. That this neighbor accounts for the
-size, and the choice on a tie, are only tested. It's proved that a center that's said to take over
-another's wind is of its kind, and stronger. When that's said, and the notice of shrinking, are only
-tested.
+The wind is proved to go round a center, one way in the north and the other in the south, wherever the
+pressure rises within 75° of straight away from a low, or of straight toward a high. That this holds as far
+as each center's own wind reaches (see below) is only tested, on crowded and extreme charts. So are finding
+which way the pressure rises, that every H is a true peak and every L a true pit, and that wind marks and
+balloons go by this wind.
 
-**Undo gives back exactly the chart that was there, with or without a reload.** This is only tested:
-every kind of change is mixed with Undo, Redo and reloads, and compared with a list of the charts so
-far. test/undo.mjs closes and opens Chromium, and fills its storage.
+**A center's Size is the size that its weather is drawn with.** This is only tested, by rebuilding the
+pressure from the sizes that the page shows. It's proved that a center is said to be held below its size
+just when a neighbor of its kind is close enough, and that the nearest is named. It's proved that a neighbor
+that's said to take over its wind is of its kind, and stronger. When that warning is given, and the notice
+of shrinking, are only tested.
 
-**Every chart keeps its weather.** A test pins the lines, winds and fronts of three crowded charts.
+**Undo gives back exactly the chart that was there, with or without a reload.** Changes in a row with one
+slider, one name or the arrow keys count as one step. This is only tested: every kind of change is mixed
+with Undo, Redo and reloads, and compared with a list of the charts so far. test/undo.mjs closes and opens
+Chromium, and fills its storage.
 
-It's also proved that the feathers counted for a barb add up to within 2 knots of its wind's whole
-knots, and that a clear sky is called windy, and not settled, just from 28 of them up.
+**A saved chart keeps its weather in a new version of the page.** This is only tested, on the lines, winds
+and fronts of three crowded charts.
 
-No claim says what the page draws. Tests read its lines, labels, symbols and wind marks back, even in
-the middle of a drag or at a later hour, and compare them with what the proved functions give. The kinks at fronts, the
-reading of strokes, balloons, coasts, forecasts, saving and printing are only tested.
-test/one_page.mjs presses Print, and counts the pages of Chromium's PDF on Letter and A4. It also
-checks that the page is the same with a dialog, a menu or a notice open, and prints at +6 h in each unit.
-test/crash.mjs kills Chromium just after a change, and finds the change and its step when it starts
-again.
+It's also proved that a barb's feathers add up to within 2 knots of the speed that it's given, and that a
+clear sky is called windy from 28 knots up, and settled below that.
+
+The kinks at fronts, the reading of strokes, balloons, coasts, the rest of the forecasts, saving and printing
+are only tested. test/one_page.mjs presses Print, and counts the pages of Chromium's PDF on Letter and A4. It
+also checks that the page is the same with a dialog, a menu or a notice open, and prints at +6 h in each unit.
+test/crash.mjs kills Chromium just after a change, and finds the change and its step when it starts again.
 
 ## What was decided
 

@@ -16,10 +16,14 @@ fn open_sea() -> Country {
 
 // Opens the page on a saved chart that has just this weather.
 pub fn open_with(weather: [Center], fronts: [Front] = [], towns: [(Int, Int)] = []) -> BrowserTab {
+  open_chart(chart_with(weather, fronts: fronts, towns: towns))
+}
+
+pub fn chart_with(weather: [Center], fronts: [Front] = [], towns: [(Int, Int)] = []) -> Chart {
   var centers = Centers(), country = open_sea()
   for center in weather { centers.add(center) }
   country.towns = towns.map(((x, y)) => Town { name: "Port {x}", at: Point { x, y } })
-  open_chart(Chart { country, centers, fronts })
+  Chart { country, centers, fronts }
 }
 
 // A test can't write to `:unsent` before the page opens, so this uses the chart's earlier place.

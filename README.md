@@ -127,6 +127,10 @@ slider, one name or the arrow keys count as one step. This is only tested: every
 with Undo, Redo and reloads, and compared with a list of the charts so far. test/undo.mjs closes and opens
 Chromium, and fills its storage.
 
+**Selecting something never changes the chart, and a tap does just what a click does.** This is only tested,
+with each kind of mark, by mouse, finger and keys, on four sizes of screen. A finger may slip by up to 12 pixels,
+and a mouse by 3, before a press counts as a drag or a stroke.
+
 **A saved chart keeps its weather in a new version of the page.** This is only tested, on the lines, winds
 and fronts of three crowded charts.
 

@@ -94,6 +94,7 @@ fn outcome(
   for edit town in chart.country.towns { town.name = "whatever was picked at random" }
   found = (chart, tab.texts(css(".current")), tab.is_focused(surface))
 
+  if tab.count(css(".toast")) > 0 { tab.click(css(".toast button")) }
   tab.press_in(surface, "escape")
   if tab.is_enabled("Undo") { tab.press("ctrl+z") }
   tab.focus("Move")

@@ -24,8 +24,9 @@ pub table Tool | label: Str | shortcut: Str | title: Str         | hint: Str {
 
 const stamped_front_length = 308.0
 
-// A click that slips by less than this only selects.
-const slip = 5.0
+// A press is a click for as long as the pointer stays within `slip` of it.
+data Click { at: Vector, slip: F64 }
+const least_slip = 5.0
 
 // A place is being picked for the end of a center's track. `from` is where the picking began.
 pub data Aim { index: Int, from: Vector, to: Vector }
@@ -38,6 +39,7 @@ pub var front_kind = fronts.Kind.natural
 // Only the pointer that began a gesture can go on with it, so a resting palm does no harm.
 var gesture: Gesture? = none
 var pointer_id = 0
+var click: Click? = none
 pub live is_down = @gesture is not none
 
 // The keyboard can hold the pen too, as a pointer whose id no browser gives.
@@ -83,13 +85,15 @@ pub fn begin_aiming() {
   from = (center.end else center.at).vector()
   @pointer_id = keyboard_id
   @gesture = :aiming(Aim { index, from, to: from })
+  @click = Click { at: from, slip: least_slip }
   @cursor = from
   @is_cursor_keyed = true
   Window.focus("surface")
 }
 
-pub fn press(point: Vector, id: Int) {
+pub fn press(point: Vector, id: Int, slip: F64 = 0.0) {
   if @gesture is not none and id != @pointer_id and not @is_held_by_keys { return }
+  @click = Click { at: point, slip: max(slip, least_slip) }
   if @is_held_by_keys and @aim is some(begun) {
     @gesture = :aiming(Aim { ..begun, to: point })
     @pointer_id = id
@@ -162,18 +166,18 @@ pub fn stamp() {
 
 pub fn drag(point: Vector, id: Int) {
   if id != @pointer_id { return }
+  if @click is some(it) and point.distance_to(it.at) >= it.slip { @click = none }
   match @gesture {
     some(:drawing(stroke)) => @gesture = :drawing(stroke + [point])
     some(:dragging(mark, from)) => {
-      if document.chart == document.settled and point.distance_to(from) < slip { return }
-      if not timeline.stay_at_now() { return }
+      if @click is not none or not timeline.stay_at_now() { return }
 
       // If another center is in the way, this one waits at the last place that had room.
       var moved = document.settled
       if marks.shift(edit moved, mark, point - from) is none { document.preview(moved) }
     }
     some(:aiming(aim)) => {
-      if aim.to == aim.from and point.distance_to(aim.from) < slip { return }
+      if @click is not none { return }
       moved = Aim { ..aim, to: point }
       if timeline.stay_at_now() { @gesture = :aiming(moved) }
     }
@@ -184,7 +188,7 @@ pub fn drag(point: Vector, id: Int) {
 pub fn release(id: Int) {
   if id != @pointer_id { return }
   match @gesture.take() {
-    some(:drawing(stroke)) => finish(stroke)
+    some(:drawing(stroke)) => finish(if @click is none { stroke } else { stroke[..1] })
     some(:dragging(_, _)) => document.commit(document.chart)
     some(:aiming(aim)) => if aim.to != aim.from {
       edits.change_center(aim.index, it => it.end = Point.near(aim.to))

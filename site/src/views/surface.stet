@@ -1,6 +1,7 @@
 // The clear layer over the map, which takes the pointer and shows the ink and the balloons.
 // It's an SVG of its own, so that the map beneath isn't painted again for each move. The towns
 // are here too, so that no balloon can cover a name.
+import browser
 import ../rules/lines
 import ../rules/plane { Vector, height, width }
 import ../state/analysis
@@ -24,7 +25,7 @@ pub view Surface() {
     role="application"
     aria-label="Drawing surface"
     tabindex="0"
-    on.pointerdown={if event.button == 0 { pen.press(on_map(event), event.id) }}
+    on.pointerdown={if event.button == 0 { pen.press(on_map(event), event.id, slip: slip(event)) }}
     on.pointermove={
       pen.hover(on_map(event))
       pen.drag(on_map(event), event.id)
@@ -32,6 +33,7 @@ pub view Surface() {
     on.pointerup={pen.release(event.id)}
     on.pointercancel={pen.interrupt(event.id)}
     on.pointerleave={pen.hover(none)}
+    on.touchend.prevent={take_focus(event.handle)}
     on.keydown={keys.press_on_map(event)}
   >
     <sky.Balloons/>
@@ -59,8 +61,22 @@ pub view Surface() {
 }
 
 // The event gives pixels on the screen, and the map may be drawn at any size.
+fn units_per_pixel(event: PointerEvent) -> F64 { F64(width) / max(event.width, 1.0) }
+
 fn on_map(event: PointerEvent) -> Vector {
-  (Vector { x: event.x, y: event.y } * (F64(width) / max(event.width, 1.0))).kept_on_sheet()
+  (Vector { x: event.x, y: event.y } * units_per_pixel(event)).kept_on_sheet()
+}
+
+// A hand that means to stay still slips by a few pixels, however small the map is.
+fn slip(event: PointerEvent) -> F64 {
+  (if event.touch or event.pen { 12.0 } else { 3.0 }) * units_per_pixel(event)
+}
+
+// A browser follows a tap with a click on whatever is under the finger by then, which may be a
+// control that the tap has brought up. That click is prevented, so the map takes the focus itself.
+fn take_focus(touch: EventHandle) {
+  surface = browser.event_of(touch)?.current_target?.as<Element>() else return
+  surface.focus(focus_visible: false, prevent_scroll: true)
 }
 
 view Readout(point: Vector) {

@@ -2,7 +2,7 @@
 import json
 import random
 import test_tabs { BrowserTab, css, open_tab, wait }
-import ./driving { circle, draw, open_with, readings, surface }
+import ./driving { circle, draw, open_chart, open_with, readings, surface }
 import ./rules/samples { low }
 import ./rules/scenes
 
@@ -161,6 +161,31 @@ test "the steps that are kept are those of the tab that saved last" {
   first.reload()
   first.click("Undo")
   expect readings(first) == ["L 988"] and first.is_disabled("Undo") == is_open_early
+}
+
+test "what one tab clears comes back, after another tab's change" {
+  set_time_limit(3m)
+  tabs = [open_chart(scenes.first_chart()), open_tab("/")]
+  original = chart(tabs[0])
+  tabs[0].click("Clear the weather")
+  cleared = chart(tabs[0])
+  tabs[1].click("Arrows")
+
+  (one, other) = each((0, 0), (1, 1), (0, 1), (1, 0))
+  if each(false, true) { tabs[one].reload() }
+  tabs[one].click("Undo")
+  expect chart(tabs[one]) == cleared and tabs.all(tab => readings(tab).is_empty())
+  tabs[other].click("Undo")
+  expect chart(tabs[other]) == original and tabs.all(tab => readings(tab).size == 4)
+}
+
+test "after two tabs take turns at 24 changes, twenty presses of Undo in either give the fourth" {
+  set_time_limit(3m)
+  tabs = [open_with([]), open_tab("/")]
+  for number in 1..=24 { rename(tabs[number % 2], number) }
+  tab = tabs[each(0, 1)]
+  for _ in 0..20 { tab.click("Undo") }
+  expect tabs.all(it => it.value("Country's name") == "4")
 }
 
 test "a tab that's behind leaves the other's steps alone" {

@@ -27,8 +27,8 @@ pub fn chart_with(weather: [Center], fronts: [Front] = [], towns: [(Int, Int)] =
 }
 
 // A test can't write to `:unsent` before the page opens, so this uses the chart's earlier place.
-pub fn open_chart(chart: Chart) -> BrowserTab {
-  tab = open_blank_tab()
+pub fn open_chart(chart: Chart, browser: Str = "tab") -> BrowserTab {
+  tab = open_blank_tab(browser: browser)
   tab.store(:local, "chart", json.encode(chart))
   tab.visit("/")
   tab

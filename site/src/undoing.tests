@@ -2,7 +2,7 @@
 import json
 import random
 import test_tabs { BrowserTab, css, open_tab, wait }
-import ./driving { circle, draw, open_chart, open_with, readings, surface }
+import ./driving { chart_with, circle, draw, open_chart, open_with, readings, surface }
 import ./rules/samples { low }
 import ./rules/scenes
 
@@ -146,21 +146,77 @@ test "a slider's drag is one step after a reload, and a drag after that is anoth
   expect readings(tab) == ["L 989"] and tab.is_disabled("Undo")
 }
 
-test "the steps that are kept are those of the tab that saved last" {
-  first = open_with([])
-  is_open_early = each(false, true)
-  early = if is_open_early { some(open_tab("/")) } else { none }
-  wait(1s)
-  first.press_in(surface, "enter")
-  wait(1s)
-  second = early else open_tab("/")
-  for key in ["h"] + List.filled(4, "shift+up") + ["enter"] { second.press_in(surface, key) }
-  wait(1s)
-  expect readings(first) == ["L 988", "H 1028"] and first.is_disabled("Undo")
+// The model is one list of the charts so far, which knows nothing of tabs.
+test "whichever of three tabs changes, undoes or reloads, Undo gives the chart that came before" {
+  set_time_limit(3m)
+  var rng = random.new(each(1, 2, 3)), changes = Change.all[..].sorted_by(it => it.name)
+  rng.shuffle(edit changes)
+  tabs = [open_with([low(300, 400)]), open_tab("/"), open_tab("/")]
+  var charts: List<Text> = [chart(tabs[0])]
+  for change in changes {
+    tab = tabs[rng.below(3)]
+    make(change, tab)
+    if chart(tab) != charts[charts.size - 1] { charts.push(chart(tab)) }
+    if rng.chance(0.2) { tabs[rng.below(3)].reload() }
+    if charts.size > 1 and rng.chance(0.4) {
+      undoing = tabs[rng.below(3)]
+      undoing.click("Undo")
+      if rng.chance(0.5) { undoing.click("Redo") } else { _ = charts.pop() }
+    }
 
-  first.reload()
-  first.click("Undo")
-  expect readings(first) == ["L 988"] and first.is_disabled("Undo") == is_open_early
+    expect chart(tab) == charts[charts.size - 1]
+  }
+
+  for earlier in charts[..charts.size - 1].reversed() {
+    tab = tabs[rng.below(3)]
+    tab.click("Undo")
+    expect chart(tab) == earlier
+  }
+
+  expect tabs.all(tab => tab.is_disabled("Undo"))
+}
+
+// A tab hears of the chart and of its steps one at a time, or not at all if it's asleep. The other
+// tab's changes may also leave the chart as this one has it, or as it first had it.
+test "however a tab learns of another's changes, none of their steps is lost" {
+  set_time_limit(3m)
+  (tab, other) = (open_with([]), open_chart(chart_with([]), browser: "other"))
+  for it in [tab, other] { rename(it, 1) }
+  last = each("3", "1", "Nowhere")
+  for name in ["2", last] {
+    other.type("Country's name", name)
+    other.press_in(surface, "escape")
+  }
+
+  is_heard = each(true, false)
+  for key in each(["chart", "steps"], ["steps", "chart"]) {
+    tab.store(:unsent, key, other.stored(:unsent, key), is_heard: is_heard)
+  }
+
+  // A tab that's behind drops a change, and then shows the newer chart.
+  if each(false, true) {
+    tab.click("Southern")
+    if chart(tab).contains("south") { tab.click("Undo") }
+    expect chart(tab) == chart(other)
+  }
+
+  for name in ["2", "1", "Nowhere"] {
+    tab.click("Undo")
+    expect tab.value("Country's name") == name
+  }
+
+  expect tab.is_disabled("Undo")
+}
+
+test "typing in one tab isn't part of the same step as typing before another tab's change" {
+  (first, second) = (open_with([]), open_tab("/"))
+  first.type("Country's name", "A")
+  second.type("Country's name", "B")
+  first.type("Country's name", "C")
+  for name in ["B", "A", "Nowhere"] {
+    second.click("Undo")
+    expect first.value("Country's name") == name
+  }
 }
 
 test "what one tab clears comes back, after another tab's change" {

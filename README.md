@@ -21,7 +21,8 @@ It's written in Stet, whose web pages are experimental. It has only been tried i
 - **Land, Town.** Outline your own coasts and name your own towns, or have a country invented.
 - **Move.** Drag a high, a low, a front, a town or an arrow's tip, or click one to change or remove it.
 
-The chart is kept in the browser, along with the latest 20 steps for Undo, and can be saved to a file.
+The chart is kept in the browser, along with the latest 20 steps for Undo. All its tabs share both, and the
+chart can be saved to a file.
 Press `?` for the keys. On the map, Space lowers and lifts the pen, and the arrows draw with it.
 
 ## The next 24 hours
@@ -122,10 +123,10 @@ just when a neighbor of its kind is close enough, and that the nearest is named.
 that's said to take over its wind is of its kind, and stronger. When that warning is given, and the notice
 of shrinking, are only tested.
 
-**Undo gives back exactly the chart that was there, with or without a reload.** Changes in a row with one
-slider, one name or the arrow keys count as one step. This is only tested: every kind of change is mixed
-with Undo, Redo and reloads, and compared with a list of the charts so far. test/undo.mjs closes and opens
-Chromium, and fills its storage.
+**Undo gives back exactly the chart that was there, in any tab, with or without a reload.** Changes in a row
+with one slider, one name or the arrow keys count as one step. This is only tested: every kind of change is
+mixed with Undo, Redo and reloads, in one tab and in three, and compared with a list of the charts so far.
+test/undo.mjs closes and opens Chromium, has two tabs take turns, and fills its storage.
 
 **Selecting something never changes the chart, and a tap does just what a click does.** This is only tested,
 with each kind of mark, by mouse, finger and keys, on four sizes of screen. A finger may slip by up to 12 pixels,
@@ -189,12 +190,11 @@ test/crash.mjs kills Chromium just after a change, and finds the change and its 
   a label has none.
 - An outline that's too small or thin to survive the coast's roughness becomes a round islet.
 - All of a browser's tabs share one chart. A tab that has missed another's save drops its own next
-  change, shows the newer chart, and says so. The page also says if the saved chart can't be read.
+  change, shows the newer chart, and says so. Its Undo takes back the other tab's latest step. The page also
+  says if the saved chart can't be read.
 - Nothing asks before it replaces work, since Undo brings it back. An open page has up to 200 steps, and
-  the latest 20 outlast a reload, a closed browser or a crash. Redo doesn't, and a file holds no steps.
-  Clear the land takes the towns too.
-- The steps that are kept are those of the tab that saved last. A tab that's already open loses its own
-  steps when another saves, so its next change leaves just that one step.
+  the latest 20 outlast a reload, a closed browser, a crash or another tab's change. Redo doesn't, and a
+  file holds no steps. Clear the land takes the towns too.
 - The chart comes before its steps. If storage is short, fewer are kept, or none. If they're damaged, or
   led to some other chart, the chart opens with Undo off. The page doesn't mention either.
 - Earlier versions kept the chart in another storage area. It's read from there until it's first

@@ -5,6 +5,7 @@ import { withSite } from "./support/browser.mjs";
 
 const kept = (tab) => tab.evaluate(`localStorage.getItem(Object.keys(localStorage).find(
   (key) => key.endsWith("chart")))`);
+const allKept = `Object.keys(localStorage).sort().map((key) => localStorage.getItem(key)).join()`;
 const title = (tab) => tab.evaluate(`document.querySelector(".sheet h2").textContent`);
 const canUndo = (tab) => tab.evaluate(`!document.querySelector("[aria-label=Undo]").disabled`);
 const isWarned = (tab) => tab.evaluate(`document.body.innerText.includes("couldn't be saved")`);
@@ -45,6 +46,17 @@ await withSite(async (startBrowser) => {
   browser = startBrowser();
   let tab = await browser.open();
   assert.deepEqual(await undoAll(tab), charts.slice(4, 24).reverse(), "twenty steps outlast closing");
+
+  // Two tabs take turns, and each hears of the other's chart before its steps.
+  const pair = [tab, await browser.open()];
+  const shared = [];
+  for (let turn = 0; turn < 24; turn++) {
+    const [one, other] = [pair[turn % 2], pair[1 - (turn % 2)]];
+    shared.push(...(await invent(one, 1)));
+    await other.until(`${allKept} === ${JSON.stringify(await one.evaluate(allKept))}`);
+  }
+  assert.deepEqual(await undoAll(pair[0]), shared.slice(3, 23).reverse(), "tabs share twenty steps");
+  await pair[1].call("Page.close");
 
   // There's room for the chart, and not for a step.
   await leaveRoom(tab, 500);

@@ -79,7 +79,9 @@ test "the chart outlasts a reload, and follows another tab even in the middle of
   hold(tab, [(600, 100), (650, 150)])
   other.click("Undo")
   tab.pointer_up()
-  expect readings(tab) == ["L 989", "L 988"] and tab.is_disabled("Undo")
+  expect readings(tab) == ["L 989", "L 988"]
+  tab.click("Undo")
+  expect readings(tab) == ["L 989"] and tab.is_disabled("Undo")
 }
 
 test "a click that slips a little selects a center, and doesn't move it" {

@@ -12,7 +12,8 @@ pub fn of(chart: Chart) -> Frozen<Step> { Frozen.of(Step { chart, text: json.enc
 
 pub fn no_history() -> History { undo.History<Frozen<Step>>.new(max_steps: 200) }
 
-// Its lines are a checksum, the time, and the latest steps that led to the chart, newest first.
+// Its lines are a checksum, the time, and the latest steps that led to the chart, newest first. The
+// time tells one save from another.
 pub fn pack(history: History, chart: Chart, count: Size, now: Moment) -> Text {
   current = of(chart)
   var rest = copy history, step = copy current, body = "{now.ms()}\n"
@@ -24,11 +25,10 @@ pub fn pack(history: History, chart: Chart, count: Size, now: Moment) -> Text {
   "{checksum(current.text, body)}\n{body}"
 }
 
-// Gives none if the text is damaged, was packed too late, or has some other chart's steps.
-pub fn unpack(text: Str, chart: Chart, packed_before: Moment? = none) -> History? {
+// Gives none if the text is damaged, or has some other chart's steps.
+pub fn unpack(text: Str, chart: Chart) -> History? {
   (sum, some(body)) = text.cut('\n') else return none
-  (time, some(lines)) = body.cut('\n') else return none
-  if packed_before is some(limit) and (try time.to_int()) >= limit.ms() { return none }
+  (_, some(lines)) = body.cut('\n') else return none
   if sum != checksum(json.encode(chart), body) { return none }
 
   var history = no_history()

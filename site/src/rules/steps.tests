@@ -54,10 +54,3 @@ test "steps aren't read if they're cut short, or a byte is changed" {
     expect unpack(bytes.utf8_lossy(), all[3]) is none
   }
 }
-
-test "steps can be left unread unless they were packed before some time" {
-  all = charts()
-  text = pack(history_of(all), all[3], 20, noon)
-  expect unpack(text, all[3], packed_before: noon) is none
-  expect unpack(text, all[3], packed_before: noon + 1ms) is not none
-}

@@ -21,8 +21,11 @@ pub live chart = @draft else @settled
 pub live unit = @chart.unit()
 
 pub var selected: Mark? = none
-pub var history = kept_steps.load(@saved.found)
-var opened_at = Clock.now()
+
+// All tabs share the steps. They're saved just after their chart, and so are heard of after it.
+pub var history = steps.no_history()
+live saved_steps = storage.watch(kept_steps.storage_key, on.outside_change: take_steps())
+task load_steps { take_steps() }
 
 // The control that made the latest change, if it's one whose changes come in bursts.
 var last_control: Text? = none
@@ -44,6 +47,11 @@ task report_unreadable {
 pub fn commit(take changed: Chart, control: Str? = none) -> ignorable Bool {
   pen.cancel()
   if changed == @settled { return true }
+  if catch_up() {
+    report_behind()
+    return false
+  }
+
   if control is none or control != @last_control { @history.record(steps.of(@settled)) }
   @last_control = control
   settle(changed)
@@ -71,17 +79,21 @@ pub fn remove_selected() {
 
 pub fn undo_step() {
   let_go()
+
+  // The latest step may be in a save that this tab has missed.
+  was_behind = catch_up()
   var earlier = steps.of(@settled)
-  if @history.undo(edit earlier) { settle(earlier.chart) }
+  if @history.undo(edit earlier) { settle(earlier.chart) } else if was_behind { report_behind() }
 }
 
 pub fn redo_step() {
   let_go()
+  if catch_up() { return report_behind() }
   var later = steps.of(@settled)
   if @history.redo(edit later) { settle(later.chart) }
 }
 
-// Every change is saved here. This tab may have missed another's save, so a change only replaces
+// Every change is saved here. Another tab may have saved just now, so a change only replaces
 // the chart that it was made from, or the stand-in for empty storage.
 fn settle(take changed: Chart) -> ignorable Bool {
   replaceable = [@settled, @stand_in]
@@ -97,10 +109,22 @@ fn settle(take changed: Chart) -> ignorable Bool {
     if not @saved.has_failed { kept_steps.save(@history, @settled) }
   } else {
     take_saved()
-    toasts.show("Another tab has changed the chart. Here it is, without your last change.")
+    report_behind()
   }
 
   is_kept
+}
+
+fn report_behind() {
+  toasts.show("Another tab has changed the chart. Here it is, without your last change.")
+}
+
+// Takes in whatever this tab has missed, and says whether that changed the chart.
+fn catch_up() -> Bool {
+  shown = copy @settled
+  @saved.read_again()
+  take_steps()
+  @settled != shown
 }
 
 // Unlike `set`, this can't save over a chart that another tab has saved meanwhile.
@@ -109,16 +133,24 @@ fn save_again() -> Bool {
   not @saved.has_failed
 }
 
-// Another tab has saved. The history goes too, or Undo would erase that tab's work. If storage has
-// only been emptied, the open chart is the one copy that's left, so it stays.
+// Another tab has saved, or what a crash took has come back. This tab's steps led to some other
+// chart, so they go. If storage has only been emptied, the open chart is the one copy that's left,
+// so it stays.
 fn take_saved() {
   newer = @saved.found else return
-  let_go()
+  if newer != @settled {
+    let_go()
+    @settled = newer
+    @history = steps.no_history()
+  }
 
-  // A chart that a crash took comes back this way too, and keeps its steps. Unlike another tab's,
-  // they were saved before this page opened.
-  @history = kept_steps.load(newer, saved_before: @opened_at)
-  @settled = newer
+  take_steps()
+}
+
+// The same chart can have new steps, as when another tab has changed it and changed it back.
+fn take_steps() {
+  @history = kept_steps.load_new(@settled) else return
+  @last_control = none
 }
 
 // Drops the gesture and the selection. A mark is a position in a list, so nothing may hold one

@@ -3,21 +3,27 @@
 import ../rules/chart { Chart }
 import ../rules/steps { History }
 
-const storage_key = "steps"
+pub const storage_key = "steps"
 const max_steps = 20
 
-// The steps that led to the kept chart, if there are any.
-pub fn load(kept: Chart?, saved_before: Moment? = none) -> History {
-  chart = kept else return steps.no_history()
-  text = Storage.get(:unsent, storage_key) else return steps.no_history()
-  steps.unpack(text, chart, packed_before: saved_before) else steps.no_history()
+// The text that this tab last saved or loaded.
+var known: Text? = none
+
+// The steps that led to a chart, if any are kept that this tab doesn't know of.
+pub fn load_new(chart: Chart) -> History? {
+  text = try Storage.get(:unsent, storage_key)
+  if text == @known { return none }
+  history = try steps.unpack(text, chart)
+  @known = text
+  history
 }
 
 // Keeps fewer if there's no room for them all.
 pub fn save(history: History, chart: Chart) {
   var count: Size = max_steps
   while count > 0 {
-    if Storage.set(:unsent, storage_key, steps.pack(history, chart, count, Clock.now())) { return }
+    @known = steps.pack(history, chart, count, Clock.now())
+    if Storage.set(:unsent, storage_key, @known) { return }
     count /= 2
   }
 

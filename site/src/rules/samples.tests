@@ -5,6 +5,7 @@ import ./day { Day, Snapshot }
 import ./fronts { Front }
 import ./plane { Point, Vector }
 import ./pressure { Field }
+import ./sketch
 import ./wind { Hemisphere }
 
 pub fn low(x: Int, y: Int, strength: Int = 24) -> Center {
@@ -80,3 +81,12 @@ pub fn whole_day(centers: [Center], fronts: [Front], hemisphere: Hemisphere = :n
 
 // This is at 977 hPa.
 pub fn deep_low() -> Center { Center { ..low(600, 300, strength: 36), radius: 200 } }
+
+// A front that's scribbled to and fro across the map, from top to bottom.
+pub fn scribble(crossings: Int) -> Front {
+  stroke = List.filled_by(crossings + 1, i => {
+    Vector { x: if i % 2 == 0 { 30.0 } else { 1170.0 }, y: F64(40 + 700 * i / crossings) }
+  })
+
+  sketch.front(stroke, :natural, []) else panic("it's long enough")
+}

@@ -1,6 +1,7 @@
 import ./lines
 import ./plane { Point, Vector }
-import ./samples { deep_low, front, high, low, moving_weather, sent, whole_day }
+import ./samples { deep_low, front, high, low, moving_weather, scribble, sent, whole_day }
+import ./scenes
 import ./symbols { Look, Symbol }
 
 fn ends(weather: Snapshot, index: Int = 0) -> List<Vector> {
@@ -187,4 +188,30 @@ test "the day is the same whether it's worked out at once or an hour at a time" 
   var day = Day(Snapshot(weather.centers, weather.fronts, :north))
   for hour in [0, 1, 2, 17, 3, 24] { day.work_out(hour) }
   expect day == whole_day(weather.centers, weather.fronts)
+}
+
+test "a day that's made of jobs is the same day, and takes no job twice, or of other weather" {
+  weather = moving_weather(each(1106, 2930))
+  var day = Day(Snapshot(weather.centers, weather.fronts, :north))
+  var other = Day(Snapshot(weather.centers, weather.fronts, :south))
+  for hour in 1..=24 {
+    done = (day.next_job() else panic("it isn't whole yet")).run()
+    for _ in 0..2 { day.add(done) }
+    other.add(done)
+    expect day.hours.size == hour + 1 and other.hours.size == hour
+    other.work_out(hour)
+  }
+
+  expect day.next_job() is none and day.hours == whole_day(weather.centers, weather.fronts).hours
+}
+
+test "an example's whole day is quick, and a scribble's isn't even begun" {
+  chart = scenes.stage(scenes.Scene.all[each(0..4)], scenes.first_chart())
+  var day = Day(Snapshot(chart.centers.all, chart.fronts, each(Hemisphere.north, Hemisphere.south)))
+  day.work_out_if_quick(24)
+  expect day.is_whole()
+
+  day = Day(Snapshot(chart.centers.all, chart.fronts + [scribble(20)], :north))
+  day.work_out_if_quick(24)
+  expect day.hours.size == 1
 }

@@ -105,6 +105,15 @@ pub fn an_hour_on(
   })
 }
 
+// Roughly how much work an hour is, in nanoseconds on a laptop. Each point feels the wind twice in
+// a step, and the wind goes by every center and by all the other points.
+pub fn effort(all: [Boundary], centers: Int, minutes: Int) -> Int {
+  require minutes > 0
+
+  points = all.sum(front => lines.divided(front.line, gap(front.line)).size)
+  2 * (60 / minutes) * points * (2000 + 250 * centers + 5 * points)
+}
+
 fn gap(line: [Vector]) -> F64 { max(point_gap, lines.length(line) / F64(most_points)) }
 
 // Moves each point of the fronts for so many hours, in the wind at the matching point of `felt`.

@@ -45,6 +45,8 @@ pub fn Vector.compass_point(self) -> Text {
   compass[(@degrees() / 45.0).round().to_int_clamped(-4, 4).floor_mod(8)]
 }
 
+pub fn Vector.bits(self) -> (u64, u64) { (@x.bits(), @y.bits()) }
+
 // The two numbers, as SVG takes them.
 pub fn Vector.coordinates(self) -> Text { "{@x.to_fixed(1)} {@y.to_fixed(1)}" }
 

@@ -8,7 +8,7 @@ dialog, menu or notice is open.
 It's written in Stet, whose web pages are experimental. It has only been tried in Chromium.
 
     stet run --watch    # serves it at http://127.0.0.1:8080, and needs Node 22.15 or later
-    stet test           # runs the tests, and with --scripts prints to PDF, fills storage and crashes a browser
+    stet test           # runs the tests, and with --scripts drives the built site in Chromium
     stet prove          # proves the claims
     stet release        # writes the site to site/dist
 
@@ -31,6 +31,11 @@ Press `?` for the keys. On the map, Space lowers and lifts the pen, and the arro
   +24 h, at four hours to the second. Lines, winds, fronts, sizes, forecasts, balloons and Print all go
   by the hour shown. It isn't saved, and isn't a step for Undo. Drawing and dragging belong to Now, and
   trying either at a later hour only goes back there.
+- **Waiting.** A crowded chart's later hours take a while. The page then says that it's working, and goes on
+  answering. Meanwhile the map, its title and its forecasts stay at the hour that they had, or go to Now if
+  the weather is changed. Play waits for each hour. Print waits for the whole day, and then prints whichever
+  chart and hour were asked for last. **Printing from the browser's own menu, or with its keys, can't wait
+  like that,** and holds up the page until the day is worked out.
 - **Tracks.** Select a high or a low, and press "Pick its place at +24 h", or P. Then click the map, or
   use the arrows and Enter. A slider gives its strength then, and the × beside each takes it away. It
   goes straight and steadily, and its place and pressure are rounded to whole units and hPa, halves up.
@@ -93,8 +98,13 @@ kind and its cold side as it moves. Where the wind turns before the next hour, o
 front, a short stretch can end that hour a little behind its symbol.
 
 **An hour's weather is the same however it's reached.** It's proved that the same weather at Now gives the
-same at every hour, however much of the day is worked out at a time. That the page starts again whenever
-the weather changes is only tested, and so are Play, stepping back and going by way of a file.
+same at every hour, however much of the day is worked out at a time, and whether or not a worker did it. That
+the page starts again whenever the weather changes is only tested, and so are Play, stepping back and going
+by way of a file.
+
+**The map, its title and its forecasts belong to one chart at one hour, even during a wait.** This is only
+tested, by picking hours, switching hemispheres and undoing at random. test/scribbles.mjs checks that no
+control holds up the page on nine scribbles, and slow/scribbles.mjs waits out their whole day.
 
 **Highs and lows keep to their tracks, and stay 360 km apart at every hour.** It's proved that a center's
 place and pressure change steadily from those at Now, rounded halves up, and that no two centers are under
@@ -156,10 +166,12 @@ test/crash.mjs kills Chromium just after a change, and finds the change and its 
 - A front that creeps over a town at under half a knot is "Stationary front by +8 h". One that's drawn
   exactly through a town is there already, and isn't coming to it.
 - The coming fronts are worked out in a worker, and show a moment after each change to the weather.
-  Print finishes them first. A whole day takes about 0.1 s on the examples, and about 2 s with 12 centers
-  and 12 long fronts. With every front as long as it can be, it takes 15 s to over a minute, and a file of
-  zigzags far beyond the map can take longer still. Going to a later hour before then, or changing the
-  weather there, holds up the page while the hours up to that one are worked out.
+  The page only says that it's working if an hour or Print is waiting. A whole day takes about 0.1 s on the
+  examples, and about 2 s with 12 centers and 12 long fronts. With every front as long as it can be, it takes
+  15 s to over a minute, and a file of zigzags far beyond the map can take longer still.
+- An hour that's reckoned to take under 0.4 s on a laptop is worked out at once, and isn't waited for. Drawing
+  is always done by the page itself, and takes one or two seconds for an hour of 12 scribbled fronts. In a
+  browser that has no worker, the page answers between one hour's work and the next.
 - A notice that's already showing when the unit changes keeps its words for its few seconds.
 - A chart in hPa is saved just as it was before there were inches. An earlier version would open one that's
   in inches in hPa.

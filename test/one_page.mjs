@@ -2,7 +2,7 @@
 // Presses Print on the built site, has Chromium make the PDF, and counts its pages. A page test can
 // measure the print styles, but it doesn't split anything into sheets of paper.
 import assert from "node:assert/strict";
-import { withSite } from "./support/browser.mjs";
+import { showHour, withSite } from "./support/browser.mjs";
 
 const inches = { Letter: [8.5, 11], A4: [8.27, 11.69] };
 const cases = [
@@ -48,12 +48,6 @@ function chartWithTracks(name) {
   return { country: { name, land: { seed: 1 }, towns }, centers: { all: [low] }, fronts };
 }
 
-const showSixthHour = (tab) => tab.evaluate(`{
-  const slider = document.querySelector("[aria-label=Hour]");
-  slider.value = 6;
-  slider.dispatchEvent(new Event("input", { bubbles: true }));
-}`);
-
 const countComing = `document.querySelectorAll(".forecasts b").length`;
 
 async function expectOnePage(call, what) {
@@ -94,14 +88,14 @@ await withSite(async (startBrowser) => {
     await call("Page.close");
   }
 
-  // At +6 h, with a front coming to every town. The worker never answers, so Print can't wait for it.
+  // At +6 h, with a front coming to every town. The worker never answers, and a day this quick needs none.
   const later = [];
   for (const [name, isByButton] of [["W".repeat(24), true], ["W".repeat(24), false], ["W".repeat(96), false]]) {
     const tab = await browser.open(`
       localStorage.setItem("chart", ${JSON.stringify(JSON.stringify(chartWithTracks(name)))});
       Worker.prototype.postMessage = () => {};
       window.print = () => { window.printed = ${countComing} };`);
-    await showSixthHour(tab);
+    await showHour(tab, 6);
     assert.equal(await tab.evaluate(countComing), 0);
     if (isByButton) {
       await tab.click("Print");
@@ -120,7 +114,7 @@ await withSite(async (startBrowser) => {
   {
     const saved = { ...chartWithTracks("W".repeat(24)), unit: "inches" };
     const tab = await browser.open(`localStorage.setItem("chart", ${JSON.stringify(JSON.stringify(saved))});`);
-    await showSixthHour(tab);
+    await showHour(tab, 6);
     await expectOnePage(tab.call, "+6 h in inches");
     assert.equal(await tab.evaluate(countComing), 12);
     assert.equal(await tab.evaluate(`document.querySelector(".center .reading").textContent`), "28.44");

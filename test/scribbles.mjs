@@ -3,8 +3,8 @@
 // control that could ask for a later hour, and checks that none of them holds up the page.
 import assert from "node:assert/strict";
 import { setTimeout as sleep } from "node:timers/promises";
-import { withSite } from "./support/browser.mjs";
-import { isWorking, scribble, showHour, title, watchStalls } from "./support/scribbles.mjs";
+import { showHour, withSite } from "./support/browser.mjs";
+import { isWorking, scribble, title, watchStalls } from "./support/scribbles.mjs";
 
 // They take under a second. This leaves room for a slow machine that's running the other scripts.
 const longestStall = 4000;

@@ -1,12 +1,17 @@
 // No claim says what a view draws. So these page tests read the whole map back, on awkward charts,
 // and compare it with what the proved functions give.
-import test_tabs { BrowserTab, css }
+import random
+import test_tabs { BrowserTab, css, wait }
 import ./driving { hold, numbers, open_with, show_hour }
-import ./rules/day { Snapshot }
+import ./rules/coming
+import ./rules/day { Day, Snapshot }
+import ./rules/forecast
 import ./rules/isobars { Isobar }
 import ./rules/lines
 import ./rules/plane { Vector }
-import ./rules/samples { Weather, front, high, low, moving_weather, random_weather, whole_day }
+import ./rules/samples {
+  Weather, deep_low, front, high, low, moving_weather, random_weather, scribble, sent, whole_day,
+}
 import ./rules/symbols
 import ./rules/units { Unit }
 import ./rules/wind { Air, Hemisphere }
@@ -146,4 +151,49 @@ test "the whole map keeps up in the middle of a drag, and goes back if that's ca
   hold(tab, [(400, 150), (150, 150)])
   moved = front(:natural, [(150, 150), (310, 380), (250, 650)])
   expect_map(tab, Weather { ..before, fronts: [moved] }, :north, 4)
+}
+
+// The hour that the title gives.
+fn titled_hour(tab: BrowserTab) -> Int {
+  label = tab.texts(css("h2 .hour")).first() else return 0
+  label.replace("at +", "").replace(" h", "").to_int() else panic("{label} isn't an hour")
+}
+
+// The lines and the one town's forecast are those of this day, at the hour in the title.
+fn expect_titled_hour(tab: BrowserTab, day: Day, town: Vector) {
+  hour = titled_hour(tab)
+  (weather, air) = (day.hours[hour], day.hours[hour].air())
+  grid = isobars.pressure_grid(air.field, :hectopascals)
+  expect_lines(tab, isobars.isobars(grid, 4, :hectopascals))
+
+  here = forecast.at(town, air, symbols.symbols(weather.fronts[0], air))
+  words = "{here.sky.words}. {here.wind}."
+  next = coming.next_front(day, town, hour).map(it => " {it.words()}.") else ""
+  expect [words, words + next].has(tab.texts(css(".forecasts p"))[0])
+}
+
+test "whatever is asked for during a wait, the sheet has one chart at one hour, and ends on the last" {
+  set_time_limit(4m)
+  (centers, fronts) = ([sent(deep_low(), 800, 300)], [scribble(12)])
+  (north, south) = (whole_day(centers, fronts), whole_day(centers, fronts, :south))
+  tab = open_with(centers, fronts: fronts, towns: [(660, 560)])
+  var rng = random.new(each(1, 2)), waits = 0
+  show_hour(tab, 24)
+  for step in 0..=10 {
+    match rng.below(4) {
+      0 => show_hour(tab, rng.between(12, 24))
+      1 if tab.is_enabled("Undo") => tab.click("Undo")
+      else => tab.click(if tab.has_text(css(".legend"), "South") { "Northern" } else { "Southern" })
+    }
+
+    wait(if step == 10 { 2s } else { 40ms * rng.below(5) })
+    day = if tab.has_text(css(".legend"), "South") { south } else { north }
+    expect_titled_hour(tab, day, Vector { x: 660.0, y: 560.0 })
+    is_working = tab.has_text(css(".sheet"), "Working out")
+    expect is_working == (tab.value("Hour") != "{titled_hour(tab)}")
+    if is_working { waits += 1 }
+    expect step < 10 or not is_working
+  }
+
+  expect waits > 0
 }

@@ -10,7 +10,7 @@ import { setTimeout as sleep } from "node:timers/promises";
 const types = { ".html": "text/html", ".js": "text/javascript", ".css": "text/css" };
 
 // Runs `steps` with a function that starts Chromium, always on one profile, and then tidies up.
-export async function withSite(steps) {
+export async function withSite(steps, timeout = 120_000) {
   const server = http.createServer((request, response) => {
     const { pathname } = new URL(request.url, "http://127.0.0.1");
     const file = path.join(process.env.SITE, pathname === "/" ? "index.html" : pathname);
@@ -24,7 +24,7 @@ export async function withSite(steps) {
   const profile = fs.mkdtempSync(path.join(os.tmpdir(), "weather-map-"));
   let latest;
   try {
-    await steps(() => (latest = start(profile, `http://127.0.0.1:${server.address().port}/`)));
+    await steps(() => (latest = start(profile, `http://127.0.0.1:${server.address().port}/`, timeout)));
   } finally {
     await latest?.close();
     server.close();
@@ -33,13 +33,13 @@ export async function withSite(steps) {
   }
 }
 
-function start(profile, url) {
+function start(profile, url, timeout) {
   // It only opens this site. Chromium's own sandbox won't start for root.
   const flags = ["--headless", "--remote-debugging-pipe", `--user-data-dir=${profile}`];
   const browser = spawn(
     process.env.CHROME_PATH || process.env.CHROME || "chromium",
     process.getuid?.() === 0 ? [...flags, "--no-sandbox"] : flags,
-    { stdio: ["ignore", "ignore", "ignore", "pipe", "pipe"], timeout: 120_000, detached: true },
+    { stdio: ["ignore", "ignore", "ignore", "pipe", "pipe"], timeout, detached: true },
   );
   const closed = once(browser, "close");
   for (const pipe of browser.stdio.slice(3)) pipe.on("error", () => {}); // `call` reports it.
@@ -74,9 +74,9 @@ function start(profile, url) {
           (await tab.call("Runtime.evaluate", { expression, returnByValue: true })).result.value,
         click: (label) => tab.evaluate(`[...document.querySelectorAll("button")]
           .find((button) => (button.textContent.trim() || button.ariaLabel) === ${JSON.stringify(label)}).click()`),
-        async until(expression) {
+        async until(expression, seconds = 30) {
           for (let tries = 0; !(await tab.evaluate(expression)); tries++) {
-            if (tries === 600) throw new Error(`never true: ${expression}`);
+            if (tries === 20 * seconds) throw new Error(`never true: ${expression}`);
             await sleep(50);
           }
         },
@@ -102,3 +102,9 @@ function start(profile, url) {
     },
   };
 }
+
+export const showHour = (tab, hour) => tab.evaluate(`{
+  const slider = document.querySelector("[aria-label=Hour]");
+  slider.value = ${hour};
+  slider.dispatchEvent(new Event("input", { bubbles: true }));
+}`);

@@ -19,12 +19,6 @@ export async function scribble(tab, count) {
   }
 }
 
-export const showHour = (tab, hour) => tab.evaluate(`{
-  const slider = document.querySelector("[aria-label=Hour]");
-  slider.value = ${hour};
-  slider.dispatchEvent(new Event("input", { bubbles: true }));
-}`);
-
 export const title = `document.querySelector(".sheet h2").textContent`;
 export const isWorking = `document.querySelector(".sheet").innerText.includes("Working out")`;
 

@@ -37,7 +37,7 @@ fn step_minutes(centers: [Center]) -> Int {
 }
 
 // In the units of `drift.effort`, this is short enough for someone to wait for without being told.
-const quick_effort = 300_000_000
+const quick_effort = 400_000_000
 
 // The hours that have been worked out so far, from Now.
 pub type Day { pub readonly hours: List<Snapshot> }

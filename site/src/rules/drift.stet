@@ -111,7 +111,7 @@ pub fn effort(all: [Boundary], centers: Int, minutes: Int) -> Int {
   require minutes > 0
 
   points = all.sum(front => lines.divided(front.line, gap(front.line)).size)
-  2 * (60 / minutes) * points * (2000 + 250 * centers + 5 * points)
+  2 * (60 / minutes) * points * (1000 + 150 * centers + 5 * points)
 }
 
 fn gap(line: [Vector]) -> F64 { max(point_gap, lines.length(line) / F64(most_points)) }

@@ -1,5 +1,7 @@
-// The hour that's shown, and Play. Neither is saved, and Undo leaves them alone.
+// The hour that's picked, and Play. Neither is saved, and Undo leaves them alone. The hour that's
+// shown is `outlook.hour`, which can lag behind.
 import ../rules/hours { Hour, last_hour }
+import ./outlook
 import ./pen
 
 // This is the balloons' pace.
@@ -25,7 +27,7 @@ pub fn play_or_stop() {
 
 // The hour is drawn during the wait, so a slow chart takes only as long as the longer of the two.
 task play {
-  run while @is_playing
+  run while @is_playing and outlook.awaited_hour is none
 
   while @hour < last_hour {
     await sleep(hour_length)

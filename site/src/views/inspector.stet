@@ -10,8 +10,8 @@ import ../rules/symbols
 import ../state/analysis
 import ../state/document
 import ../state/edits
+import ../state/outlook
 import ../state/pen
-import ../state/timeline
 import ./controls { Choice, Choices, Slider }
 
 pub view Inspector(mark: Mark) {
@@ -39,7 +39,7 @@ view Heading(title: Str) {
 
 view CenterControls(index: Int, center: Center) {
   // The sliders set what the center is at Now, and the rest tells of the hour that's shown.
-  live shown = center.at_hour(timeline.hour)
+  live shown = center.at_hour(outlook.hour)
   live turning = if center.is_clockwise(document.chart.hemisphere) {
     "clockwise"
   } else {

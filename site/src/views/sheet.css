@@ -24,6 +24,23 @@ h2 { display: flex; min-width: 0; margin: 0; font: 700 1.45rem var(--font-headin
 
 .picture { display: block; width: 100%; }
 
+.working { position: absolute; inset: 2rem 0.5rem auto; pointer-events: none; }
+
+.working p {
+  display: grid;
+  gap: 0.35rem;
+  width: fit-content;
+  margin: auto;
+  padding: 0.5rem 0.9rem 0.65rem;
+  border: 1.5px solid var(--ink);
+  border-radius: 0.5rem;
+  background: var(--paper);
+  font-size: 0.875rem;
+  font-weight: 600;
+}
+
+.working progress { width: 100%; }
+
 @media screen and (max-width: 640px) {
   .sheet { padding: 0.2rem 0.4rem 0.8rem; }
   h2 { font-size: 1.1rem; }
@@ -54,5 +71,5 @@ h2 { display: flex; min-width: 0; margin: 0; font: 700 1.45rem var(--font-headin
 
   .picture { position: absolute; height: 100%; }
   header { flex: none; min-height: 9mm; }
-  .flight-buttons { display: none; }
+  .flight-buttons, .working { display: none; }
 }

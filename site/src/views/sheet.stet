@@ -2,7 +2,7 @@
 import ../rules/hours
 import ../rules/plane { height, width }
 import ../state/document
-import ../state/timeline
+import ../state/outlook
 import ./forecasts { Forecasts }
 import ./ground
 import ./highlight { Highlight }
@@ -17,7 +17,7 @@ pub view Sheet() {
     <header>
       <h2>
         <span class="place">{document.chart.country.chart_title()}</span>
-        if timeline.hour > 0 { <span class="hour">" at {hours.label(timeline.hour)}"</span> }
+        if outlook.hour > 0 { <span class="hour">" at {hours.label(outlook.hour)}"</span> }
       </h2>
       <div class="flight-buttons"><sky.FlightButtons/></div>
     </header>
@@ -34,9 +34,32 @@ pub view Sheet() {
         <ScaleBar/>
       </svg>
       <Surface/>
+      <Working/>
     </div>
     <HourBar/>
     <Legend/>
     <Forecasts/>
   </article>
+}
+
+// A screen reader only notices a status that was there before it had any words.
+view Working() {
+  live awaited: Text? = if outlook.is_print_waiting {
+    "the forecasts to print"
+  } else {
+    outlook.awaited_hour.map(hour => "the weather at {hours.label(hour)}")
+  }
+
+  <div class="working" role="status">
+    if @awaited is some(words) {
+      <p>
+        "Working out {words}…"
+        <progress
+          aria-hidden="true"
+          max={if outlook.is_print_waiting { hours.last_hour } else { outlook.awaited_hour }}
+          value={outlook.hours_done}
+        />
+      </p>
+    }
+  </div>
 }

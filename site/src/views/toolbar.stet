@@ -41,16 +41,11 @@ pub view Toolbar() {
       >
         <Icon name={icons.redo_2}/>
       </button>
-      <button class="primary" on.click={await print()}><Icon name={icons.printer}/>"Print"</button>
+      <button class="primary" on.click={outlook.print()}>
+        <Icon name={icons.printer}/>"Print"
+      </button>
     </div>
   </header>
-}
-
-// The page isn't drawn again during `Window.print`, so the forecasts have to be finished first.
-fn print() {
-  outlook.finish()
-  await next_draw()
-  Window.print()
 }
 
 view ToolIcon(tool: Tool) {

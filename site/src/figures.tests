@@ -1,7 +1,11 @@
 // Page tests that a high or a low keeps its whole figure, wherever it is.
+import json
+import random
 import test_tabs { BoundingBox, BrowserTab, css }
-import ./driving { numbers, open_with, readings, show_hour }
+import ./driving { chart_with, numbers, open_with, readings, show_hour }
+import ./rules/centers { Center }
 import ./rules/samples { high, low, sent }
+import ./rules/units { Unit }
 
 with test_tabs
 
@@ -32,6 +36,73 @@ test "figures by the south and east edges are whole, in either unit and on paper
       tab.set_printing(is_printing)
       expect readings(tab).join(", ") == expected
       expect_whole_figures(tab)
+    }
+  }
+}
+
+// One in each corner and eight along the edges, each up to `margin` from its edges.
+fn round_the_edges(seed: Int, margin: Int) -> List<Center> {
+  var rng = random.new(seed), found = List<Center>()
+  for x in [0, 300, 600, 900, 1200] {
+    for y in [0, 390, 780] {
+      if y == 390 and 0 < x < 1200 { continue }
+      at = (
+        if x < 600 { x + rng.between(0, margin) } else { x - rng.between(0, margin) },
+        if y < 390 { y + rng.between(0, margin) } else { y - rng.between(0, margin) },
+      )
+
+      found.push(if rng.chance(0.5) { low(at.0, at.1) } else { high(at.0, at.1) })
+    }
+  }
+
+  found
+}
+
+// Each figure is compared with where it would be if it lay as `usual` does, which is a figure in
+// the middle of the map with its center at (0, 0). All of this is in the map's units.
+fn expect_placed(tab: BrowserTab, centers: [Center], usual: BoundingBox) {
+  expect_whole_figures(tab)
+  for i, figure in figures(tab) {
+    at = centers[i].at.vector()
+    expect numbers(tab, ".center:nth-child({i + 1} of .center)", "transform") == [at.x, at.y]
+
+    unmoved = BoundingBox { ..figure, x: at.x - figure.width / 2.0, y: at.y + usual.y }
+    if is_inside(unmoved, BoundingBox { x: 3.0, y: 3.0, width: 1194.0, height: 774.0 }) {
+      expect figure.x.is_near(unmoved.x, 1.0) and figure.y.is_near(unmoved.y, 1.0)
+    }
+
+    // It's beside its letter, and not on it.
+    expect figure.x - 4.0 < at.x < figure.x + figure.width + 4.0
+    expect 20.0 < (figure.y + figure.height / 2.0 - at.y).abs() < 45.0
+  }
+}
+
+fn figures(tab: BrowserTab) -> List<BoundingBox> {
+  map = tab.bounding_box(css(".picture"))
+  scale = 1200.0 / map.width
+  tab.bounding_boxes(css(".center .reading")).map(box => BoundingBox {
+    x: (box.x - map.x) * scale,
+    y: (box.y - map.y) * scale,
+    width: box.width * scale,
+    height: box.height * scale,
+  })
+}
+
+test "any figure is whole and beside its letter, and only moves if it has to" {
+  set_time_limit(2m)
+  (width, is_printing) = each((1280, false), (360, false), (979, true), (360, true))
+  tab = open_with([low(600, 390)])
+  tab.resize(width, 800)
+  tab.set_printing(is_printing)
+  middle = figures(tab)[0]
+  usual = BoundingBox { ..middle, y: middle.y - 390.0 }
+
+  for margin in [0, 25, 45, 60] {
+    centers = round_the_edges(width + margin, margin)
+    for unit in Unit.all {
+      tab.store(:unsent, "chart", json.encode(chart_with(centers).with_unit(unit)))
+      expect readings(tab).size == 12
+      expect_placed(tab, centers, usual)
     }
   }
 }

@@ -148,9 +148,10 @@ and fronts of three crowded charts.
 It's also proved that a barb's feathers add up to within 2 knots of the speed that it's given, and that a
 clear sky is called windy from 28 knots up, and settled below that.
 
-The kinks at fronts, the reading of strokes, balloons, coasts, the rest of the forecasts, saving and printing
-are only tested. test/one_page.mjs presses Print, and counts the pages of Chromium's PDF on Letter and A4. It
-also checks that the page is the same with a dialog, a menu or a notice open, and prints at +6 h in each unit.
+The kinks at fronts, the reading of strokes, balloons, coasts, the rest of the forecasts, that a figure is whole
+by the edge, saving and printing are only tested. test/one_page.mjs presses Print, and counts the pages of
+Chromium's PDF on Letter and A4. It also checks that the page is the same with a dialog, a menu or a notice open,
+and prints at +6 h in each unit.
 test/crash.mjs kills Chromium just after a change, and finds the change and its step when it starts again.
 
 ## What was decided
@@ -175,6 +176,8 @@ test/crash.mjs kills Chromium just after a change, and finds the change and its 
 - A notice that's already showing when the unit changes keeps its words for its few seconds.
 - A chart in hPa is saved just as it was before there were inches. An earlier version would open one that's
   in inches in hPa.
+- A center's letter is always at its true place, even if the map's edge cuts it. Its figure slides in from the
+  sides, and goes above the letter by the south edge. There it can cover part of a pressure line's label.
 - Towns are painted over the balloons, and so over an H or an L too.
 - Friction turns the wind 14° toward low pressure, so balloons spiral into lows and out of highs.
 - A weak center may stay beside a strong one of its kind, as close as any two centers, which is 360 km.

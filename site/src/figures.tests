@@ -4,6 +4,7 @@ import random
 import test_tabs { BoundingBox, BrowserTab, css }
 import ./driving { chart_with, numbers, open_with, readings, show_hour }
 import ./rules/centers { Center }
+import ./rules/plane { Vector }
 import ./rules/samples { high, low, sent }
 import ./rules/units { Unit }
 
@@ -58,23 +59,28 @@ fn round_the_edges(seed: Int, margin: Int) -> List<Center> {
   found
 }
 
-// Each figure is compared with where it would be if it lay as `usual` does, which is a figure in
-// the middle of the map with its center at (0, 0). All of this is in the map's units.
-fn expect_placed(tab: BrowserTab, centers: [Center], usual: BoundingBox) {
+// Each figure is compared with where it would be if it lay as it does in the middle of the map.
+// `usual` has a low's and a high's there, less their centers' places. All is in the map's units.
+fn expect_placed(tab: BrowserTab, centers: [Center], usual: [BoundingBox]) {
   expect_whole_figures(tab)
   for i, figure in figures(tab) {
     at = centers[i].at.vector()
     expect numbers(tab, ".center:nth-child({i + 1} of .center)", "transform") == [at.x, at.y]
 
-    unmoved = BoundingBox { ..figure, x: at.x - figure.width / 2.0, y: at.y + usual.y }
-    if is_inside(unmoved, BoundingBox { x: 3.0, y: 3.0, width: 1194.0, height: 774.0 }) {
-      expect figure.x.is_near(unmoved.x, 1.0) and figure.y.is_near(unmoved.y, 1.0)
+    // The margin is a pixel on a phone.
+    unmoved = shifted(usual[Int(centers[i].kind)], at)
+    if is_inside(unmoved, BoundingBox { x: 4.0, y: 4.0, width: 1192.0, height: 772.0 }) {
+      expect figure.x.is_near(unmoved.x, 0.1) and figure.y.is_near(unmoved.y, 0.1)
     }
 
     // It's beside its letter, and not on it.
-    expect figure.x - 4.0 < at.x < figure.x + figure.width + 4.0
+    expect figure.x - 5.0 < at.x < figure.x + figure.width + 5.0
     expect 20.0 < (figure.y + figure.height / 2.0 - at.y).abs() < 45.0
   }
+}
+
+fn shifted(box: BoundingBox, by: Vector) -> BoundingBox {
+  BoundingBox { ..box, x: box.x + by.x, y: box.y + by.y }
 }
 
 fn figures(tab: BrowserTab) -> List<BoundingBox> {
@@ -91,15 +97,15 @@ fn figures(tab: BrowserTab) -> List<BoundingBox> {
 test "any figure is whole and beside its letter, and only moves if it has to" {
   set_time_limit(2m)
   (width, is_printing) = each((1280, false), (360, false), (979, true), (360, true))
-  tab = open_with([low(600, 390)])
+  tab = open_with([])
   tab.resize(width, 800)
   tab.set_printing(is_printing)
-  middle = figures(tab)[0]
-  usual = BoundingBox { ..middle, y: middle.y - 390.0 }
-
-  for margin in [0, 25, 45, 60] {
-    centers = round_the_edges(width + margin, margin)
-    for unit in Unit.all {
+  for unit in Unit.all {
+    middle = [low(400, 390), high(800, 390)]
+    tab.store(:unsent, "chart", json.encode(chart_with(middle).with_unit(unit)))
+    usual = List.filled_by(2, i => shifted(figures(tab)[i], -middle[i].at.vector()))
+    for margin in [0, 25, 45, 60] {
+      centers = round_the_edges(width + margin, margin)
       tab.store(:unsent, "chart", json.encode(chart_with(centers).with_unit(unit)))
       expect readings(tab).size == 12
       expect_placed(tab, centers, usual)

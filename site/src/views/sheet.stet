@@ -30,8 +30,8 @@ pub view Sheet() {
         <weather.WindMarks/>
         <weather.Fronts/>
         <weather.Tracks/>
-        <weather.Letters/>
         <ScaleBar/>
+        <weather.Letters/>
       </svg>
       <Surface/>
       <Working/>

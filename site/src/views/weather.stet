@@ -3,7 +3,7 @@ import ../rules/barbs
 import ../rules/centers { Center }
 import ../rules/grid { dots_per_unit }
 import ../rules/lines
-import ../rules/plane { Vector, height, width }
+import ../rules/plane { Point, Vector, height, width }
 import ../rules/sizes
 import ../rules/symbols { Symbol }
 import ../state/analysis
@@ -134,7 +134,23 @@ pub view Letters() {
   for i, center in analysis.centers key i {
     <g class="center {center.kind.name}" transform="translate({center.at.x} {center.at.y})">
       <text class="letter" y="-5">{center.kind.letter}</text>
-      <text class="reading" y="24">{document.unit.read_whole(center.pressure()).figure()}</text>
+      <Figure at={center.at} figure={document.unit.read_whole(center.pressure()).figure()}/>
     </g>
   }
+}
+
+// Whether it fits depends on the font and the screen, so it's the styles that keep it on the map.
+view Figure(at: Point, figure: Str) {
+  // A decimal point is half as wide as a digit.
+  live digits = figure.bytes.sum(byte => if byte == '.' { 0.5 } else { 1.0 })
+
+  <text
+    class="reading"
+    style.--width="{@digits}ch"
+    style.--room-west="{at.x}px"
+    style.--room-east="{width - at.x}px"
+    style.--room-south="{height - at.y}px"
+  >
+    {figure}
+  </text>
 }

@@ -1,6 +1,6 @@
 import ./centers { Center }
 import ./fronts { Front }
-import ./samples { deep_low, front, moving_weather, whole_day }
+import ./samples { deep_low, front, high, low, moving_weather, whole_day }
 import ./wind { Hemisphere }
 
 fn news(day: Day, x: Int, y: Int, after: Hour = 0) -> Text {
@@ -64,4 +64,18 @@ test "a front that creeps over a town at under half a knot is stationary" {
   far_off = Center { ..samples.low(600, 0, strength: 10), radius: 150 }
   day = whole_day([far_off], [front(:cold, [(600, 600), (600, 760)])])
   expect news(day, 601, 720).starts_with("Stationary front by")
+}
+
+// The wind blows hard along a front that lies between these.
+fn low_and_high() -> List<Center> {
+  [low(200, 390, strength: 30), high(1000, 390, strength: 30)].map(it => Center {
+    ..it,
+    radius: 300,
+  })
+}
+
+test "a front that slides along itself as it creeps over a town is stationary, whatever its kind" {
+  day = whole_day(low_and_high(), [front(fronts.Kind.all[each(0..4)], [(560, 390), (583, 490)])])
+  expect [0, 7].all(hour => news(day, 546, 340, after: hour) == "Stationary front by +8 h")
+  expect news(day, 546, 340, after: 8) == "Stationary front by +11 h"
 }

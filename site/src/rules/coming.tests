@@ -1,5 +1,8 @@
+import random
 import ./centers { Center }
+import ./day { Snapshot }
 import ./fronts { Front }
+import ./plane { Point }
 import ./samples { deep_low, front, high, low, moving_weather, whole_day }
 import ./wind { Hemisphere }
 
@@ -78,4 +81,57 @@ test "a front that slides along itself as it creeps over a town is stationary, w
   day = whole_day(low_and_high(), [front(fronts.Kind.all[each(0..4)], [(560, 390), (583, 490)])])
   expect [0, 7].all(hour => news(day, 546, 340, after: hour) == "Stationary front by +8 h")
   expect news(day, 546, 340, after: 8) == "Stationary front by +11 h"
+}
+
+// The look that the map gives a front all round a place, if it's of one look there. That goes by
+// the symbols that the line would have at each of its segments.
+fn drawn_look(weather: Snapshot, place: Vector) -> Look? {
+  (drawn, air) = (weather.fronts[0], weather.air())
+  near = lines.stations(drawn.line, (lines.length(drawn.line) / 4.0).to_int_clamped(2, 1000))
+    .filter(it => it.at.distance_to(place) < 14.0)
+  looks = near.map(it => {
+    heading = wind.Arrow.near(it.heading * 1000.0)
+    symbols.symbol(it.at, heading, air.exact_wind(it.at), drawn.kind, drawn.cold_side, false).look
+  })
+
+  first = try looks.first()
+  if looks.all(it => it == first) { first } else { none }
+}
+
+// The front follows the wind, or nearly, so that much of it is stationary or only just moving.
+fn front_along_wind(weather: [Center], seed: Int) -> Front {
+  var rng = random.new(seed)
+  air = Snapshot(weather, [], :north).air()
+  var at = Vector { x: F64(rng.between(400, 800)), y: F64(rng.between(250, 550)) }
+  var points = List<Point>()
+  lean = F64(rng.between(-3, 3))
+  for _ in 0..rng.between(2, 6) {
+    points.push(Point.near(at))
+    at += Vector.toward(air.wind(at).degrees() + lean) * 50.0
+  }
+
+  Front { kind: fronts.Kind.all[rng.below(4)], points }
+}
+
+test "a front is announced as it's drawn at the town, if that's the same just before and after" {
+  set_time_limit(3m)
+  var checked = Map<Look, Int>()
+  for seed in 0..40 {
+    weather = if seed % 2 == 0 { low_and_high() } else { samples.random_weather(seed).centers }
+    day = whole_day(weather, [front_along_wind(weather, seed)])
+    for hour in 1..=24 {
+      // A town is halfway along the way that each point went in this hour.
+      for move in day.hours[hour].fronts[0].moves {
+        place = (move.from + move.to) / 2.0
+        found = next_front(day, place, hour - 1) else continue
+        if found.hour != hour { continue }
+        look = drawn_look(day.hours[hour - 1], place) else continue
+        if drawn_look(day.hours[hour], place) != look { continue }
+        expect found.look == look
+        checked.get_or_insert(look, 0) += 1
+      }
+    }
+  }
+
+  expect Look.all.all(look => (checked.get(look) else 0) > 200)
 }

@@ -113,8 +113,8 @@ It's proved that a center can be added or changed just when there's room for it,
 for a clash is the first.
 
 **A town names the next front.** Finding when a front passes over a town, and what kind it is then, is only
-tested. Only the choice among those found is proved: it's the first after the hour shown, and on a tie the
-first drawn.
+tested, against the symbols that it has there. Only the choice among those found is proved: it's the first
+after the hour shown, and on a tie the first drawn.
 
 **Switching hemispheres reverses the circulation round every high and low.** It's proved that the wind has
 the higher pressure on its right in the north and on its left in the south, and leans toward the lower in
@@ -164,8 +164,9 @@ test/crash.mjs kills Chromium just after a change, and finds the change and its 
 - At a later hour, a click still selects what's shown there. The arrow keys count as dragging, and
   picking a place at +24 h goes back to Now first. The Strength slider always sets the strength at Now.
   Picking an hour stops Play. Undo, examples and files leave the hour as it is.
-- A front that creeps over a town at under half a knot is "Stationary front by +8 h". One that's drawn
-  exactly through a town is there already, and isn't coming to it.
+- A front that creeps over a town, with under half a knot of wind across it there, is "Stationary front by
+  +8 h", however fast it slides along itself. One that's drawn exactly through a town is there already, and
+  isn't coming to it.
 - The coming fronts are worked out in a worker, and show a moment after each change to the weather.
   The page only says that it's working if an hour or Print is waiting. A whole day takes about 0.1 s on the
   examples, and about 2 s with 12 centers and 12 long fronts. With every front as long as it can be, it takes

@@ -56,3 +56,19 @@ test "the coming fronts catch up when a drag ends, and follow Undo" {
   for _ in 0..2 { tab.click("Undo") }
   expect coming(tab) == ["", "Cold front by +8 h.", ""]
 }
+
+test "a town in the way of a front that's drawn as stationary is told so" {
+  set_time_limit(2m)
+  weather = [low(200, 390, strength: 30), high(1000, 390, strength: 30)]
+  tab = open_with(
+    weather.map(it => Center { ..it, radius: 300 }),
+    fronts: [front(:cold, [(560, 390), (583, 490)])],
+    towns: [(546, 340)],
+  )
+
+  for (hour, passing) in [(0, 8), (7, 8), (8, 11)] {
+    show_hour(tab, hour)
+    expect coming(tab) == ["Stationary front by +{passing} h."]
+    expect tab.count(css(".map .stationary")) == tab.count(css(".map .symbol"))
+  }
+}

@@ -1,11 +1,10 @@
 // Which front will next pass over a place.
-import ./day { Day }
+import ./day { Day, Snapshot }
 import ./fronts { Side }
 import ./hours { Hour }
 import ./lines
 import ./plane { Vector }
 import ./symbols { Look }
-import ./wind
 
 // 20 knots is 9.3 units an hour, and this leaves room for smoothing.
 const furthest_in_an_hour = 20.0
@@ -65,19 +64,29 @@ fn passing_look(day: Day, place: Vector, hour: Int, index: Int) -> Look? {
 
   found = parts.filter_map(it => it).min_by(it => (it.behind * 1000.0).to_int_clamped())
     else try crossing(before.line, after.line, place)
-  if found.knots < 0.5 { return :stationary }
+
+  // It's stationary if it's drawn so as it passes, which is between these two hours.
+  ahead = lines.distance(after.line, place)
+  knots_before = knots_across(day.hours[hour - 1], index, place)
+  knots_after = knots_across(day.hours[hour], index, place)
+  if knots_before * ahead + knots_after * behind <= 0.5 * (ahead + behind) { return :stationary }
   symbols.moving_look(before.kind, is_toward_cold: found.toward == before.cold_side)
 }
 
+// How much wind crosses a front where it's nearest to a place. The wind along it doesn't count,
+// however far that slides it.
+fn knots_across(weather: Snapshot, index: Int, place: Vector) -> F64 {
+  station = lines.nearest(weather.fronts[index].line, place)
+  station.heading.cross(weather.air().wind(station.at)).abs()
+}
+
 // A line that began `behind` a place has gone over it, toward one of its own sides.
-data Crossing { behind: F64, knots: F64, toward: Side }
+data Crossing { behind: F64, toward: Side }
 
 fn crossing(before: [Vector], after: [Vector], place: Vector) -> Crossing? {
   // The outline of the ground that's swept goes anticlockwise where the line has gone to its left.
   turns = lines.turns_round(before + after.reversed() + [before[0]], place)
   if turns == 0 { return none }
 
-  behind = lines.distance(before, place)
-  knots = (behind + lines.distance(after, place)) / wind.units_per_knot_hour
-  Crossing { behind, knots, toward: if turns < 0 { :left } else { :right } }
+  Crossing { behind: lines.distance(before, place), toward: if turns < 0 { :left } else { :right } }
 }

@@ -4,7 +4,7 @@ import ./day { Snapshot }
 import ./fronts { Front }
 import ./plane { Point }
 import ./samples { deep_low, front, high, low, moving_weather, whole_day }
-import ./wind { Hemisphere }
+import ./wind { Arrow, Hemisphere }
 
 fn news(day: Day, x: Int, y: Int, after: Hour = 0) -> Text {
   next_front(day, Vector { x: F64(x), y: F64(y) }, after).map(it => it.words()) else ""
@@ -84,13 +84,15 @@ test "a front that slides along itself as it creeps over a town is stationary, w
 }
 
 // The look that the map gives a front all round a place, if it's of one look there. That goes by
-// the symbols that the line would have at each of its segments.
+// the symbols that the line would have all along it, since a few units of it may be stationary.
 fn drawn_look(weather: Snapshot, place: Vector) -> Look? {
   (drawn, air) = (weather.fronts[0], weather.air())
-  near = lines.stations(drawn.line, (lines.length(drawn.line) / 4.0).to_int_clamped(2, 1000))
-    .filter(it => it.at.distance_to(place) < 14.0)
+  near = List
+    .filled_by(drawn.line.size - 1, i => [drawn.line[i], drawn.line[i + 1]])
+    .filter(segment => lines.distance(segment, place) < 12.0)
+    .flat_map(segment => lines.stations(segment, 12))
   looks = near.map(it => {
-    heading = wind.Arrow.near(it.heading * 1000.0)
+    heading = Arrow.near(it.heading * 1000.0)
     symbols.symbol(it.at, heading, air.exact_wind(it.at), drawn.kind, drawn.cold_side, false).look
   })
 

@@ -150,6 +150,22 @@ pub fn distance(line: [Vector], point: Vector) -> F64 {
   least.sqrt()
 }
 
+// The place on a line that's nearest to a point.
+pub fn nearest(line: [Vector], point: Vector) -> Station {
+  var found = Station { at: line[0], heading: Vector {}, segment: 1 }, least = F64.infinity()
+  for i in 1..line.size {
+    (from, to) = (line[i - 1], line[i])
+    squared = squared_distance(from, to, point)
+    if from == to or squared >= least { continue }
+    heading = (to - from).with_length(1.0)
+    ahead = heading.dot(point - from).clamp(0.0, from.distance_to(to))
+    found = Station { at: from + heading * ahead, heading, segment: i }
+    least = squared
+  }
+
+  found
+}
+
 // The square of the distance from a segment to a point.
 pub fn squared_distance(from: Vector, to: Vector, point: Vector) -> F64 {
   (x, y) = (point.x - from.x, point.y - from.y)

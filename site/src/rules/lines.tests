@@ -24,3 +24,11 @@ expect path(evened(elbow, 20.0)) == "M0.0 0.0L10.0 0.0L30.0 0.0L30.0 10.0"
 
 expect split(elbow, 2).map(part => path(part))
   == ["M0.0 0.0L20.0 0.0", "M20.0 0.0L30.0 0.0L30.0 10.0"]
+
+test "the nearest place on a line is along a segment or at an end, and a repeated point is skipped" {
+  line = [Vector {}, Vector {}, Vector { x: 10.0 }, Vector { x: 10.0, y: 10.0 }]
+  expect nearest(line, Vector { x: 13.0, y: 4.0 })
+    == Station { at: Vector { x: 10.0, y: 4.0 }, heading: Vector { y: 1.0 }, segment: 3 }
+  expect nearest(line, Vector { x: -3.0, y: 1.0 })
+    == Station { at: Vector {}, heading: Vector { x: 1.0 }, segment: 2 }
+}

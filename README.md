@@ -104,7 +104,7 @@ by way of a file.
 
 **The map, its title and its forecasts belong to one chart at one hour, even during a wait.** This is only
 tested, by picking hours, switching hemispheres and undoing at random. test/scribbles.mjs checks that no
-control holds up the page on nine scribbles, and slow/scribbles.mjs waits out their whole day.
+control holds up the page on nine scribbles, and slow/scribbles.mjs, which is run by hand, waits out their day.
 
 **Highs and lows keep to their tracks, and stay 360 km apart at every hour.** It's proved that a center's
 place and pressure change steadily from those at Now, rounded halves up, and that no two centers are under
@@ -217,6 +217,18 @@ test/crash.mjs kills Chromium just after a change, and finds the change and its 
   changed, so going back to such a version would show the chart as it was then.
 - A chart holds 12 highs and lows, 12 fronts, 12 towns and 24 outlines of land. Balloons aren't saved.
 
+## Known limits
+
+REVIEWS.md has an input for each of these.
+
+- On screen, a town's name in Arabic or Hebrew comes between its pressure and the unit.
+- A town's name in capitals can lose a letter at the map's edge. Its forecast has the whole name.
+- A dark high-contrast theme makes the pressure lines, their labels and the scale hard to see at sea.
+- On a phone that's held sideways the map fills the screen, so a swipe that's meant to scroll draws instead.
+- Rarely, a town has the sky from behind a front that's still coming to it.
+- Two drags in a row of one slider are one step for Undo, and steps that there's no room to keep are dropped
+  without a notice.
+
 ## The code
 
 site/src/rules has the weather, as plain functions with their claims and tests. Begin with
@@ -228,4 +240,5 @@ what the page remembers, site/src/views draws it, and the page tests are in site
 It uses Stet's look, icons, menus, dialog, toasts, tooltips, shortcuts, file button and undo. It
 leaves out extra/zoomable and extra/gestures, since they take a drag for panning and here a drag
 draws. The browser's own pinch zoom still works. It leaves out extra/data_table too, since the
-forecasts are a few sentences on the printed sheet, with nothing to sort or filter.
+forecasts are a few sentences on the printed sheet, with nothing to sort or filter. That the page is working
+isn't a toast, since it has to stay for just as long as the wait does.

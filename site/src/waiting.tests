@@ -50,3 +50,12 @@ test "the browser's own Print has the hour that was picked, and doesn't say that
   tab.set_printing(true)
   expect title(tab).ends_with("at +23 h") and not is_working(tab)
 }
+
+test "an hour that's slow to draw is announced first, except to the browser's own Print" {
+  set_time_limit(4m)
+  tab = open_with([], fronts: List.filled(7, scribble(4)))
+  show_hour(tab, 1)
+  expect is_working(tab) and title(tab) == "The weather over Nowhere"
+  if each(false, true) { tab.set_printing(true) } else { wait(110ms) }
+  expect not is_working(tab) and title(tab).ends_with("at +1 h")
+}

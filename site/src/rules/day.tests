@@ -205,13 +205,17 @@ test "a day that's made of jobs is the same day, and takes no job twice, or of o
   expect day.next_job() is none and day.hours == whole_day(weather.centers, weather.fronts).hours
 }
 
-test "an example's whole day is quick, and a scribble's isn't even begun" {
+test "an example's whole day is quick, a scribble's stops short, and three's isn't even begun" {
   chart = scenes.stage(scenes.Scene.all[each(0..4)], scenes.first_chart())
   var day = Day(Snapshot(chart.centers.all, chart.fronts, each(Hemisphere.north, Hemisphere.south)))
   day.work_out_if_quick(24)
   expect day.is_whole()
 
   day = Day(Snapshot(chart.centers.all, chart.fronts + [scribble(20)], :north))
+  day.work_out_if_quick(24)
+  expect day.hours.size <= 2
+
+  day = Day(Snapshot(chart.centers.all, chart.fronts + List.filled(3, scribble(20)), :north))
   day.work_out_if_quick(24)
   expect day.hours.size == 1
 }

@@ -34,6 +34,7 @@ await withSite(async (startBrowser) => {
 
   // Play goes through hours that are slow to draw.
   await showHour(tab, 21);
+  await tab.until(`${title}.endsWith("+21 h")`);
   await tab.click("Play");
   await tab.until(`${title}.endsWith("+24 h")`);
   assert.ok((await tab.evaluate(sheet)) === switchedLate, "Play gives the same +24 h");

@@ -56,25 +56,11 @@ text {
   paint-order: stroke;
 }
 .center .letter { font: 700 44px var(--font-heading); }
-
-/* A figure goes below its letter. It slides in from the map's sides, and goes above the letter if it
-   would hang over the south edge. `--flip` is a step, from nothing to all of that way. */
-.center .reading {
-  --below: 24px;
-  --above: 32px;
-  --margin: 2px;
-  --reach: calc(var(--width) / 2 + var(--margin));
-  --overhang: calc(var(--below) + 0.6em - var(--room-south));
-  --flip: clamp(0px, var(--overhang) * 1000, var(--below) + var(--above));
-  font: 700 15px var(--font-sans);
-  translate:
-    clamp(var(--reach) - var(--room-west), 0px, var(--room-east) - var(--reach))
-    calc(var(--below) - var(--flip));
-}
+.center .reading { --below: 24px; --above: -32px; --margin: 2px; font: 700 15px var(--font-sans); }
 
 @media screen and (max-width: 640px) {
   .isobars { stroke-width: 190; }
   .wind-mark { stroke-width: 2; }
   .center .letter { font-size: 56px; }
-  .center .reading { --below: 32px; --above: 40px; --margin: 4px; font-size: 22px; }
+  .center .reading { --below: 32px; --above: -40px; --margin: 4px; font-size: 22px; }
 }

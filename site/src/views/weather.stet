@@ -139,8 +139,8 @@ pub view Letters() {
   }
 }
 
-// A figure goes below its letter. It slides in from the map's sides, and goes above the letter if it
-// would hang over the south edge. That depends on the font and the screen, so CSS does the sums.
+// A figure goes below its letter. It slides in from the map's sides, and goes above the letter if
+// it would hang over the south edge. That depends on the font and the screen, so CSS does the sums.
 view Figure(at: Point, figure: Str) {
   // A decimal point is half as wide as a digit.
   live half = figure.bytes.sum(byte => if byte == '.' { 0.25 } else { 0.5 })

@@ -10,7 +10,8 @@ import { isWorking, scribble, title, watchStalls } from "./support/scribbles.mjs
 const longestStall = 4000;
 
 await withSite(async (startBrowser) => {
-  const tab = await startBrowser().open(`window.print = () => { window.hasPrinted = true };`);
+  const browser = startBrowser();
+  const tab = await browser.open(`window.print = () => { window.hasPrinted = true };`);
   await scribble(tab, 9);
   assert.equal(await tab.evaluate(`document.querySelectorAll(".map .front").length`), 12);
 
@@ -45,4 +46,16 @@ await withSite(async (startBrowser) => {
   assert.equal(await tab.evaluate("window.hasPrinted"), undefined);
   await tab.click("Clear the weather");
   await tab.until("window.hasPrinted");
+  await tab.call("Page.close");
+
+  // One scribble's day is short enough to wait out. The dialog comes once its forecasts are ready.
+  const waiting = await browser.open(`window.print = () => { window.printed = document.body.innerText };`);
+  for (const label of ["Examples", "Winter storm"]) await waiting.click(label);
+  await scribble(waiting, 1);
+  await waiting.click("Print");
+  await waiting.until(`document.body.innerText.includes("Working out the forecasts to print…")`);
+  assert.equal(await waiting.evaluate("window.printed"), undefined);
+  await waiting.until("window.printed", 60);
+  assert.match(await waiting.evaluate("window.printed"), /front by \+\d+ h/);
+  assert.doesNotMatch(await waiting.evaluate("window.printed"), /Working out/);
 });

@@ -1,5 +1,5 @@
 import test_tabs { css, open_tab }
-import ./driving { circle, draw, hold, numbers, open_with, readings, surface }
+import ./driving { circle, draw, hold, notices, numbers, open_with, readings, surface }
 import ./rules/samples { front, high, low }
 
 with test_tabs
@@ -40,6 +40,14 @@ test "a stroke that makes nothing says why, and leaves nothing to undo" {
   draw(tab, [(100, 100), (140, 100)])
   expect tab.is_visible("Drag a longer line to make a front.")
   expect readings(tab) == ["L 989"] and tab.is_disabled("Undo")
+}
+
+test "a thirteenth high or low is refused" {
+  tab = open_with(List.filled_by(12, i => low(100 + i % 6 * 200, 100 + i / 6 * 200)))
+  draw(tab, [(600, 650)])
+  expect notices(tab) == ["A chart has room for 12 highs and lows. Remove one first."]
+  expect readings(tab).size == 12 and tab.stored(:unsent, "chart") is none
+  expect tab.is_disabled("Undo")
 }
 
 test "a drag is one step to undo, and stops short of another center" {
@@ -88,6 +96,22 @@ test "a click that slips a little selects a center, and doesn't move it" {
   tab = open_with([low(300, 400)])
   draw(tab, [(300, 400), (302, 402)])
   expect tab.is_visible("Make it a high") and tab.is_disabled("Undo")
+}
+
+test "a move that's enough to drag a center is too small for a stroke, and only selects it" {
+  tab = open_with([low(600, 400)])
+  tab.resize(1440, 900)
+  tab.click("Front")
+  draw(tab, [(600, 400), (610, 400)])
+  expect tab.is_visible("Make it a high") and notices(tab).is_empty() and tab.is_disabled("Undo")
+
+  draw(tab, [(600, 400), (620, 400)])
+  expect tab.count(css(".highlight")) == 0 and tab.is_disabled("Undo")
+  expect notices(tab) == ["Drag a longer line to make a front."]
+
+  tab.click("Move")
+  draw(tab, [(600, 400), (610, 400)])
+  expect readings(tab) == ["L 989"] and numbers(tab, ".center", "transform") == [610.0, 400.0]
 }
 
 test "the Move tool drags a whole front, and draws nothing on open sea" {

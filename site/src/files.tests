@@ -1,7 +1,8 @@
 // Page tests for starting afresh, and for files and storage.
+import json
 import test_tabs { css, open_blank_tab, open_tab }
-import ./driving { numbers, open_with, readings }
-import ./rules/samples { front, low }
+import ./driving { chart_with, notices, numbers, open_with, readings }
+import ./rules/samples { front, high, low }
 
 with test_tabs
 
@@ -68,6 +69,19 @@ test "a file that breaks a rule is refused, and the chart is left alone" {
   tab.type("Open file", "odd.json")
   expect tab.is_visible("odd.json isn't a chart that this page saved.")
   expect readings(tab) == ["L 989"] and tab.is_disabled("Undo")
+}
+
+test "a file of a million bytes opens, and one that's a byte longer doesn't" {
+  tab = open_with([low(300, 300)])
+  text = json.encode(chart_with([high(900, 500)]))
+  tab.add_file("big.json", "application/json", text.pad_end(1_000_001).bytes)
+  tab.type("Open file", "big.json")
+  expect notices(tab) == ["big.json isn't a chart that this page saved."]
+  expect readings(tab) == ["L 989"] and tab.is_disabled("Undo")
+
+  tab.add_file("full.json", "application/json", text.pad_end(1_000_000).bytes)
+  tab.type("Open file", "full.json")
+  expect readings(tab) == ["H 1037"]
 }
 
 test "damaged storage gives the first chart, and full storage doesn't stop the drawing" {

@@ -81,6 +81,21 @@ test "Play runs on to +24 h, can be stopped, and begins again from Now" {
   expect tab.value("Hour") == "7" and tab.is_visible("Play")
 }
 
+test "Play goes on through an Undo, with the chart that it brings back" {
+  set_time_limit(3m)
+  tab = open_tab("/")
+  for button in ["Gather balloons", "Southern", "Play"] { tab.click(button) }
+  wait(2100ms)
+  expect title(tab).ends_with("at +8 h")
+  tab.click("Undo")
+  expect tab.is_visible("Stop")
+
+  wait(5s)
+  expect title(tab).ends_with("at +24 h") and tab.has_text(css(".legend"), "Northern")
+  expect readings(tab)[0] == "L 971" and tab.is_disabled("Undo")
+  expect numbers(tab, ".center:nth-child(1 of .center)", "transform") == [700.0, 215.0]
+}
+
 test "the first chart's +17 h is the same however it's reached" {
   set_time_limit(3m)
   tab = open_tab("/")

@@ -1,5 +1,5 @@
 // Page tests for the keyboard.
-import test_tabs { css, role }
+import test_tabs { css, open_tab, role }
 import ./driving { draw, hold, numbers, open_with, readings, surface }
 import ./rules/samples { high, low }
 
@@ -15,6 +15,21 @@ test "a chart can be made with the keyboard alone" {
 
   for key in ["h", "shift+up", "shift+up", "left", "enter"] { tab.press(key) }
   expect numbers(tab, ".center.high", "transform") == [590.0, 290.0]
+}
+
+test "Enter makes a straight front to the east, or to the west if there's no room for that" {
+  (presses, start, end) = each((4, 890.0, 1198.0), (5, 900.0, 592.0))
+  tab = open_with([])
+  tab.press_in(surface, "f")
+  for key in List.filled(5, "shift+right") { tab.press(key) }
+  for key in List.filled(presses, "right") { tab.press(key) }
+  expect numbers(tab, ".cursor", "transform") == [start, 390.0]
+
+  // A front's line runs from its western end, wherever it began.
+  tab.press("enter")
+  points = numbers(tab, ".selected-line", "d").chunks(2).list()
+  expect points[0] == [min(start, end), 390.0] and points.last() == [max(start, end), 390.0]
+  expect points.all(point => point[1] == 390.0)
 }
 
 test "the keyboard can draw a front that runs south" {
@@ -100,6 +115,16 @@ test "the arrows move the selection in one step for Undo, and Delete removes it"
   expect readings(tab) == ["L 989"]
   for key in ["ctrl+z", "ctrl+z"] { tab.press(key) }
   expect numbers(tab, ".center.high", "transform") == [700.0, 400.0] and tab.is_disabled("Undo")
+}
+
+test "Backspace removes what's selected too, and Ctrl+Y is Redo too" {
+  tab = open_tab("/")
+  for key in ["n", "backspace"] { tab.press_in(surface, key) }
+  expect readings(tab) == ["H 1031", "H 1023", "L 999"]
+  tab.press("ctrl+z")
+  expect readings(tab) == ["L 977", "H 1031", "H 1023", "L 999"]
+  tab.press("ctrl+y")
+  expect readings(tab) == ["H 1031", "H 1023", "L 999"]
 }
 
 test "a key in the middle of a gesture ends it cleanly" {

@@ -2,7 +2,7 @@
 import json
 import random
 import test_tabs { BrowserTab, css, open_blank_tab, wait }
-import ./driving { chart_with, readings, surface }
+import ./driving { chart_with, numbers, readings, surface }
 import ./rules/centers { Center }
 import ./rules/chart { Chart }
 import ./rules/samples { front, high, low, sent }
@@ -51,6 +51,24 @@ test "a tap doesn't press the controls that it brings up under the finger" {
   expect tab.is_disabled("Undo")
 }
 
+// The place on the map that's so many pixels to the east of `x`.
+fn east_of(tab: BrowserTab, x: F64, pixels: F64) -> F64 {
+  x + pixels * 1200.0 / tab.bounding_box(surface).width
+}
+
+test "a finger that slips 11 pixels only selects a low, and one that goes 20 moves it" {
+  set_time_limit(2m)
+  (pixels, is_moved) = each((11.0, false), (20.0, true))
+  tab = open_phone(chart_with([low(600, 200)]), 360, 600)
+  end = east_of(tab, 600.0, pixels)
+  tab.finger_down(surface, 600.0, 200.0)
+  tab.finger_move(surface, end, 200.0)
+  tab.finger_up()
+
+  expect tab.is_visible("Make it a high") and tab.is_enabled("Undo") == is_moved
+  expect numbers(tab, ".center", "transform") == [if is_moved { end.round() } else { 600.0 }, 200.0]
+}
+
 // The marks are low on the map, where a phone's controls come up.
 fn busy_chart() -> Chart {
   chart_with(
@@ -75,7 +93,7 @@ fn outcome(
   slip: F64,
 ) -> (Chart, List<Text>, Bool) {
   (x, y) = (F64(place.0), F64(place.1))
-  end = x + slip * 1200.0 / tab.bounding_box(surface).width
+  end = east_of(tab, x, slip)
   match pointer {
     :mouse => {
       tab.point_at(surface, x, y)

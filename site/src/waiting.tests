@@ -43,6 +43,17 @@ test "Play doesn't go on to an hour that isn't ready, and can be stopped meanwhi
   expect not is_working(tab) and tab.value("Hour") == "0"
 }
 
+// A page test can't see the print dialog, so test/scribbles.mjs checks when that comes.
+test "Print says that it's working until the forecasts are ready" {
+  set_time_limit(3m)
+  tab = open_scribble()
+  tab.click("Print")
+  expect tab.is_visible("Working out the forecasts to print…")
+  expect tab.attribute(css("progress"), "max") == "24" and tab.count(css(".forecasts b")) == 0
+  wait(2s)
+  expect not is_working(tab) and tab.count(css(".forecasts b")) == 2
+}
+
 test "the browser's own Print has the hour that was picked, and doesn't say that it's working" {
   set_time_limit(3m)
   tab = open_scribble()

@@ -1,5 +1,6 @@
 // What follows from the chart. Each value is worked out again only when what it reads changes.
 import ../rules/barbs
+import ../rules/coming { Passing }
 import ../rules/forecast { Forecast }
 import ../rules/isobars
 import ../rules/land { Terrain }
@@ -9,14 +10,15 @@ import ../rules/pressure { Field }
 import ../rules/symbols
 import ../rules/wind { Air }
 import ./document
-import ./outlook
+import ./shown
+import ./today
 
 live land = document.chart.country.land
 pub live tier_paths = Terrain(@land).tier_paths()
 
 // The weather is that of the hour that's shown.
-pub live centers = outlook.shown.centers
-live fronts = outlook.shown.fronts
+pub live centers = shown.weather.centers
+live fronts = shown.weather.fronts
 live field = Field(@centers, @fronts)
 pub live air = Air { field: @field, hemisphere: document.chart.hemisphere }
 
@@ -35,6 +37,14 @@ pub live wind_marks = barbs.wind_marks(@air, point => {
 live all_symbols = @front_symbols.flat_map(found => found)
 
 pub fn forecast_at(point: Vector) -> Forecast { forecast.at(point, @air, @all_symbols) }
+
+// The front that's next coming to each town. It's known once the whole day is, and so a drag leaves
+// it as it was until the drag ends.
+live town_places = document.settled.country.towns.map(town => town.at.vector())
+
+pub live coming_fronts: List<Passing?> = @town_places.map(place => {
+  if today.is_whole { coming.next_front(today.day, place, shown.hour) } else { none }
+})
 
 // Whether there's room to write at a point, without covering anything.
 fn is_clear(point: Vector) -> Bool {

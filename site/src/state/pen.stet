@@ -9,7 +9,7 @@ import ../rules/sketch
 import ./document
 import ./edits
 import ./flights
-import ./outlook
+import ./shown
 import ./timeline
 
 pub table Tool | label: Str | shortcut: Str | title: Str         | hint: Str {
@@ -60,7 +60,7 @@ pub fn choose(chosen: Tool) {
 
 pub fn choose_front(kind: fronts.Kind) { @front_kind = kind }
 
-fn mark_at(point: Vector) -> Mark? { marks.find(document.chart, outlook.shown, point) }
+fn mark_at(point: Vector) -> Mark? { marks.find(document.chart, shown.weather, point) }
 
 // The mark that a press here would pick up. A front has to be able to start on a low's letter.
 pub fn grabbed_at(point: Vector) -> Mark? {
@@ -80,7 +80,7 @@ pub fn track_end_at(point: Vector) -> Int? {
 // Begins picking the selected center's place at +24 h. The keys hold the pen until there's a press.
 pub fn begin_aiming() {
   some(:center(index)) = document.selected else return
-  timeline.show(0)
+  timeline.pick(0)
   center = document.settled.centers.all[index]
   from = (center.end else center.at).vector()
   @pointer_id = keyboard_id
@@ -109,7 +109,12 @@ pub fn press(point: Vector, id: Int, slip: F64 = 0.0) {
   }
 
   // No stroke begins at a later hour, so a press on a mark there selects it, as a tap would.
-  mark = if timeline.hour > 0 and is_weather_tool() { mark_at(point) } else { grabbed_at(point) }
+  mark = if timeline.picked_hour > 0 and is_weather_tool() {
+    mark_at(point)
+  } else {
+    grabbed_at(point)
+  }
+
   if mark is some(held) {
     @gesture = :dragging(held, point)
   } else if @tool != :move {

@@ -3,7 +3,6 @@ import icons { Icon }
 import ../rules/forecast { Sky }
 import ../state/analysis
 import ../state/document
-import ../state/outlook
 
 pub view Forecasts() {
   if not document.chart.country.towns.is_empty() {
@@ -16,7 +15,9 @@ pub view Forecasts() {
             <h3>{town.title()}" "<small>{document.unit.read(here.hectopascals).words()}</small></h3>
             <p>
               "{here.sky.words}. {here.wind}."
-              if outlook.coming_fronts.get(i) is some(some(front)) { " " <b>"{front.words()}."</b> }
+              if analysis.coming_fronts.get(i) is some(some(front)) {
+                " " <b>"{front.words()}."</b>
+              }
             </p>
           </div>
         </li>

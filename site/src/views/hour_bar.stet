@@ -12,12 +12,12 @@ pub view HourBar() {
     <input
       type="range"
       aria-label="Hour"
-      aria-valuetext={hours.label(timeline.hour)}
+      aria-valuetext={hours.label(timeline.picked_hour)}
       min="0"
       max={last_hour}
-      value={timeline.hour}
-      on.input={timeline.show(value)}
+      value={timeline.picked_hour}
+      on.input={timeline.pick(value)}
     />
-    <b class="number" aria-hidden="true">{hours.label(timeline.hour)}</b>
+    <b class="number" aria-hidden="true">{hours.label(timeline.picked_hour)}</b>
   </div>
 }

@@ -10,8 +10,8 @@ import ../rules/symbols
 import ../state/analysis
 import ../state/document
 import ../state/edits
-import ../state/outlook
 import ../state/pen
+import ../state/shown
 import ./controls { Choice, Choices, Slider }
 
 pub view Inspector(mark: Mark) {
@@ -39,7 +39,7 @@ view Heading(title: Str) {
 
 view CenterControls(index: Int, center: Center) {
   // The sliders set what the center is at Now, and the rest tells of the hour that's shown.
-  live shown = center.at_hour(outlook.hour)
+  live as_shown = center.at_hour(shown.hour)
   live turning = if center.is_clockwise(document.chart.hemisphere) {
     "clockwise"
   } else {
@@ -48,7 +48,7 @@ view CenterControls(index: Int, center: Center) {
 
   <Heading title={center.kind.label}/>
   <p class="about wind">
-    if sizes.rival(@shown, analysis.centers) is some(rival) {
+    if sizes.rival(@as_shown, analysis.centers) is some(rival) {
       "The wind goes {@turning} round it close in, and the {rival.title(document.unit)} may take over further out."
     } else {
       "The wind goes {@turning} round it, and spirals {if center.kind == :low { "in" } else { "out" }}."
@@ -57,7 +57,7 @@ view CenterControls(index: Int, center: Center) {
   <div class="sliders">
     <Slider
       label="Strength"
-      reading="{written(center.pressure())}{if @shown.strength == center.strength { "" } else { " at Now" }}"
+      reading="{written(center.pressure())}{if @as_shown.strength == center.strength { "" } else { " at Now" }}"
       amount={center.strength}
       least={6}
       most={50}
@@ -65,14 +65,14 @@ view CenterControls(index: Int, center: Center) {
     />
     <Slider
       label="Size"
-      reading={across(sizes.radius(@shown, analysis.centers))}
+      reading={across(sizes.radius(@as_shown, analysis.centers))}
       amount={center.radius}
       least={50}
       most={360}
       on.slide={edits.change_center(index, it => it.radius = value, control: "size")}
     />
   </div>
-  if sizes.holder(@shown, analysis.centers) is some(holder) {
+  if sizes.holder(@as_shown, analysis.centers) is some(holder) {
     <p class="about muted">
       "The {holder.title(document.unit)} holds it below the {across(F64(center.radius))} that you asked for."
     </p>

@@ -1,8 +1,10 @@
 // The sheet of paper: all that's printed.
-import ../rules/hours
+import ../rules/hours { Hour, last_hour }
 import ../rules/plane { height, width }
 import ../state/document
-import ../state/outlook
+import ../state/printing
+import ../state/shown
+import ../state/today
 import ./forecasts { Forecasts }
 import ./ground
 import ./highlight { Highlight }
@@ -17,7 +19,7 @@ pub view Sheet() {
     <header>
       <h2>
         <span class="place">{document.chart.country.chart_title()}</span>
-        if outlook.hour > 0 { <span class="hour">" at {hours.label(outlook.hour)}"</span> }
+        if shown.hour > 0 { <span class="hour">" at {hours.label(shown.hour)}"</span> }
       </h2>
       <div class="flight-buttons"><sky.FlightButtons/></div>
     </header>
@@ -42,23 +44,25 @@ pub view Sheet() {
   </article>
 }
 
+// What the page is working out, and the hour that the day has to reach for it.
+data Wait { subject: Text, until: Hour }
+
 // A screen reader only notices a status that was there before it had any words.
 view Working() {
-  live awaited: Text? = if outlook.is_print_waiting {
-    "the forecasts to print"
+  live wait: Wait? = if printing.is_waiting {
+    Wait { subject: "the forecasts to print", until: last_hour }
   } else {
-    outlook.awaited_hour.map(hour => "the weather at {hours.label(hour)}")
+    shown.awaited_hour.map(hour => Wait {
+      subject: "the weather at {hours.label(hour)}",
+      until: hour,
+    })
   }
 
   <div class="working" role="status">
-    if @awaited is some(words) {
+    if @wait is some(wait) {
       <p>
-        "Working out {words}…"
-        <progress
-          aria-hidden="true"
-          max={if outlook.is_print_waiting { hours.last_hour } else { outlook.awaited_hour }}
-          value={outlook.hours_done}
-        />
+        "Working out {wait.subject}…"
+        <progress aria-hidden="true" max={wait.until} value={today.hours_done}/>
       </p>
     }
   </div>

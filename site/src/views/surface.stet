@@ -80,7 +80,7 @@ fn take_focus(touch: EventHandle) {
 }
 
 view Readout(point: Vector) {
-  live outlook = analysis.forecast_at(point)
+  live here = analysis.forecast_at(point)
 
-  <p class="readout">"{document.unit.read(@outlook.hectopascals).words()} · {@outlook.wind}"</p>
+  <p class="readout">"{document.unit.read(@here.hectopascals).words()} · {@here.wind}"</p>
 }

@@ -1,8 +1,8 @@
 // The bar across the top of the page.
 import icons { Icon }
 import ../state/document
-import ../state/outlook
 import ../state/pen { Tool }
+import ../state/printing
 
 pub view Toolbar() {
   <header class="toolbar">
@@ -41,7 +41,7 @@ pub view Toolbar() {
       >
         <Icon name={icons.redo_2}/>
       </button>
-      <button class="primary" on.click={outlook.print()}>
+      <button class="primary" on.click={printing.print()}>
         <Icon name={icons.printer}/>"Print"
       </button>
     </div>

@@ -11,7 +11,8 @@ const islet_radius = 34.0
 const shortest_front = 70.0
 const snap_distance = 22.0
 
-// A hand wobbles a little even when it means to stay still.
+// Whether a stroke is too small to have a shape. A click always is, since its stroke is one point,
+// but so is a short dash of the mouse or the keys, which would have been enough to drag a mark.
 pub fn is_tap(stroke: [Vector]) -> Bool {
   stroke.all(point => point.distance_to(stroke[0]) < tap_length)
 }

@@ -25,14 +25,15 @@ pub view Surface() {
     role="application"
     aria-label="Drawing surface"
     tabindex="0"
-    on.pointerdown={if event.button == 0 { pen.press(on_map(event), event.id, slip: slip(event)) }}
-    on.pointermove={
-      pen.hover(on_map(event))
-      pen.drag(on_map(event), event.id)
+    on.pointerdown={
+      if event.button == 0 {
+        pen.press(on_map(event), :pointer(event.id), slip: slip(event))
+      }
     }
-    on.pointerup={pen.release(event.id)}
-    on.pointercancel={pen.interrupt(event.id)}
-    on.pointerleave={pen.hover(none)}
+    on.pointermove={pen.move_pointer(on_map(event), :pointer(event.id))}
+    on.pointerup={pen.release(:pointer(event.id))}
+    on.pointercancel={pen.interrupt(:pointer(event.id))}
+    on.pointerleave={pen.leave_map()}
     on.touchend.prevent={take_focus(event.handle)}
     on.keydown={keys.press_on_map(event)}
   >
@@ -52,7 +53,7 @@ pub view Surface() {
       <g class="aim"><weather.Track from={center.at.vector()} to={aim.to}/></g>
     }
   </svg>
-  if pen.aim is not none and pen.is_held_by_keys {
+  if pen.is_picking_place {
     <p class="readout prompt" role="status">
       "Click its place at +24 h, or use the arrows and Enter."
     </p>

@@ -257,6 +257,20 @@ test "a tab that's behind leaves the other's steps alone" {
   expect tab.value("Country's name") == "1"
 }
 
+test "a tab that's behind undoes the other's latest step, and Redo gives the other's chart" {
+  (tab, other) = (open_with([]), open_chart(chart_with([]), browser: "other"))
+  for number in 1..=2 { rename(other, number) }
+  rename(tab, 1)
+  for key in ["chart", "steps"] {
+    tab.store(:unsent, key, other.stored(:unsent, key), is_heard: false)
+  }
+
+  tab.click("Undo")
+  expect tab.value("Country's name") == "1" and tab.count(css(".toast")) == 0
+  tab.click("Redo")
+  expect chart(tab) == chart(other)
+}
+
 test "steps that are damaged, or aren't this chart's, leave the chart open with Undo off" {
   set_time_limit(2m)
   tab = open_with([low(300, 400)])

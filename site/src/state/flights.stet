@@ -3,6 +3,7 @@ import ../rules/balloons { Balloon, Color }
 import ../rules/plane { Vector }
 import ./analysis
 import ./document
+import ./kept_chart
 
 const hours_per_second = 4.0
 const max_flights = 30
@@ -35,7 +36,7 @@ pub fn toggle_pause() { @is_paused = not @is_paused }
 pub fn gather() { @all = [] }
 
 task welcome {
-  if document.is_first_visit() and not Window.matches_media("(prefers-reduced-motion: reduce)") {
+  if kept_chart.is_first_visit() and not Window.matches_media("(prefers-reduced-motion: reduce)") {
     release_from_towns()
   }
 }

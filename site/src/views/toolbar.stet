@@ -27,7 +27,7 @@ pub view Toolbar() {
         class="ghost icon"
         aria-label="Undo"
         data-tip="Undo"
-        disabled={not document.history.can_undo()}
+        disabled={not document.can_undo}
         on.click={document.undo_step()}
       >
         <Icon name={icons.undo_2}/>
@@ -36,7 +36,7 @@ pub view Toolbar() {
         class="ghost icon"
         aria-label="Redo"
         data-tip="Redo"
-        disabled={not document.history.can_redo()}
+        disabled={not document.can_redo}
         on.click={document.redo_step()}
       >
         <Icon name={icons.redo_2}/>

@@ -23,12 +23,21 @@ pub fn Kind.opposite(self) -> Kind {
 }
 
 // How many hectopascals a center is above or below normal.
-pub type Strength = Int where 6 <= it <= 50
-pub type Radius = Int where 50 <= it <= 360
+pub const min_strength = 6
+pub const max_strength = 50
+pub type Strength = Int where min_strength <= it <= max_strength
+
+pub const min_radius = 50
+pub const max_radius = 360
+pub type Radius = Int where min_radius <= it <= max_radius
 
 // An oval is `stretch` percent as long as it's wide, and its length lies along `degrees`.
-pub type Stretch = Int where 100 <= it <= 200
-pub type Degrees = Int where -90 <= it <= 90
+pub const min_stretch = 100
+pub const max_stretch = 200
+pub type Stretch = Int where min_stretch <= it <= max_stretch
+
+pub const max_degrees = 90
+pub type Degrees = Int where -max_degrees <= it <= max_degrees
 
 // `end` and `end_strength` are its track: its place and strength at +24 h, if those are to change.
 pub data Center is Json {

@@ -65,12 +65,23 @@ fn passing_look(day: Day, place: Vector, hour: Int, index: Int) -> Look? {
   found = parts.filter_map(it => it).min_by(it => (it.behind * 1000.0).to_int_clamped())
     else try crossing(before.line, after.line, place)
 
-  // It's stationary if it's drawn so as it passes, which is between these two hours.
-  ahead = lines.distance(after.line, place)
-  knots_before = knots_across(day.hours[hour - 1], index, place)
-  knots_after = knots_across(day.hours[hour], index, place)
-  if knots_before * ahead + knots_after * behind <= 0.5 * (ahead + behind) { return :stationary }
+  knots = knots_in_passing(day.hours[hour - 1], day.hours[hour], index, place)
+  if knots <= symbols.least_knots { return :stationary }
   symbols.moving_look(before.kind, is_toward_cold: found.toward == before.cold_side)
+}
+
+// How much wind crosses a front as it passes a place, between two hours. It's a mean of the winds
+// at those hours, and the one at which the front is nearer to the place counts for more.
+fn knots_in_passing(before: Snapshot, after: Snapshot, index: Int, place: Vector) -> F64 {
+  weight_before = lines.distance(after.fronts[index].line, place)
+  weight_after = lines.distance(before.fronts[index].line, place)
+
+  // A front that's right on the place at both hours has stayed there.
+  if weight_before + weight_after == 0.0 { return 0.0 }
+
+  total = knots_across(before, index, place) * weight_before
+    + knots_across(after, index, place) * weight_after
+  total / (weight_before + weight_after)
 }
 
 // How much wind crosses a front where it's nearest to a place. The wind along it doesn't count,

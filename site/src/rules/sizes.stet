@@ -1,13 +1,17 @@
 // The size that a center really has. Its `radius` is only the size that was asked for.
 import ./centers { Center }
 
+// A broad, weak high would be lost on the flank of a strong one, so like centers give way. A loop
+// reaches no more than this many tenths of the way to a neighbor of its kind.
+const reach_tenths = 6
+
 // How far its loop reaches from its middle, the long way. The pressure field is made from this.
 pub fn half_length(center: Center, all: [Center]) -> F64 {
-  // A broad, weak high would be lost on the flank of a strong one, so like centers give way.
   var length = F64(center.radius) * center.aspect()
   for other in all {
     if is_like(other, center) {
-      length = min(length, 0.6 * center.at.vector().distance_to(other.at.vector()))
+      distance = center.at.vector().distance_to(other.at.vector())
+      length = min(length, F64(reach_tenths) / 10.0 * distance)
     }
   }
 
@@ -76,7 +80,10 @@ fn squared_distance(a: Center, b: Center) -> Int {
 // These are the squares of half-lengths, in tenths of a unit. They're whole numbers, so a center
 // that's exactly at a limit is never put on the wrong side of it by rounding.
 fn squared_ask(center: Center) -> Int { center.radius * center.radius * center.stretch }
-fn squared_limit(center: Center, other: Center) -> Int { 36 * squared_distance(center, other) }
+
+fn squared_limit(center: Center, other: Center) -> Int {
+  reach_tenths * reach_tenths * squared_distance(center, other)
+}
 
 fn squared_length(center: Center, all: [Center]) -> Int {
   other = holder(center, all) else return squared_ask(center)

@@ -30,21 +30,23 @@ pub fn center(stroke: [Vector], kind: centers.Kind) -> Center {
   (along, across) = (Vector.toward(degrees), Vector.toward(degrees + 90.0))
   (middle_along, long) = extent(stroke, along)
   (middle_across, short) = extent(stroke, across)
-  oval(kind, along * middle_along + across * middle_across, long, max(short, long / 2.0), degrees)
+  narrowest = long / (F64(centers.max_stretch) / 100.0)
+  oval(kind, along * middle_along + across * middle_across, long, max(short, narrowest), degrees)
 }
 
 fn oval(kind: centers.Kind, at: Vector, long: F64, short: F64, degrees: F64) -> Center {
   radius = (long * short).sqrt()
+  stretch = 100.0 * long / short
 
   // Real lows are deeper than real highs are high.
   strength = radius * (if kind == :low { 0.18 } else { 0.11 })
   Center {
     kind,
     at: Point.near(at.kept_on_sheet()),
-    strength: strength.round().to_int_clamped(6, 50),
-    radius: radius.round().to_int_clamped(50, 360),
-    stretch: (100.0 * long / short).round().to_int_clamped(100, 200),
-    degrees: degrees.round().to_int_clamped(-90, 90),
+    strength: strength.round().to_int_clamped(centers.min_strength, centers.max_strength),
+    radius: radius.round().to_int_clamped(centers.min_radius, centers.max_radius),
+    stretch: stretch.round().to_int_clamped(centers.min_stretch, centers.max_stretch),
+    degrees: degrees.round().to_int_clamped(-centers.max_degrees, centers.max_degrees),
   }
 }
 

@@ -9,6 +9,7 @@ pub const symbol_spacing = 44.0
 // A heading is 1000 long and a wind is in thousandths of a knot, so this is half a knot. A front
 // that's crossed by less is moving at 0 knots, to the nearest knot, and is drawn as stationary.
 const least_push = 500_000
+pub const least_knots = F64(least_push) / (1000.0 * 1000.0)
 
 pub table Look | title: Str {
   cold         | "cold front"

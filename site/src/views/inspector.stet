@@ -1,6 +1,6 @@
 // The controls for whatever is selected.
 import icons { Icon }
-import ../rules/centers { Center }
+import ../rules/centers { Center, max_radius, max_strength, min_radius, min_strength }
 import ../rules/country { Town }
 import ../rules/fronts { Front }
 import ../rules/marks { Mark }
@@ -59,16 +59,16 @@ view CenterControls(index: Int, center: Center) {
       label="Strength"
       reading="{written(center.pressure())}{if @as_shown.strength == center.strength { "" } else { " at Now" }}"
       amount={center.strength}
-      least={6}
-      most={50}
+      least={min_strength}
+      most={max_strength}
       on.slide={edits.change_center(index, it => it.strength = value, control: "strength")}
     />
     <Slider
       label="Size"
       reading={across(sizes.radius(@as_shown, analysis.centers))}
       amount={center.radius}
-      least={50}
-      most={360}
+      least={min_radius}
+      most={max_radius}
       on.slide={edits.change_center(index, it => it.radius = value, control: "size")}
     />
   </div>
@@ -99,8 +99,8 @@ view TrackControls(index: Int, center: Center) {
         if center.end_strength is none { "the same" } else { written(center.end_pressure()) }
       }
       amount={center.end_strength else center.strength}
-      least={6}
-      most={50}
+      least={min_strength}
+      most={max_strength}
       on.slide={edits.change_center(index, it => it.end_strength = value, control: "end strength")}
     />
     <TakeAway

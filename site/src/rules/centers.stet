@@ -142,7 +142,7 @@ pub fn Centers.new() -> Centers { Centers {} }
 
 // The first hour at which a center would crowd one of these, other than the one that it's
 // replacing.
-pub fn Centers.first_clash(self, center: Center, replacing: Int? = none) -> Hour? {
+fn Centers.first_clash(self, center: Center, replacing: Int? = none) -> Hour? {
   claim (result is none) == every i, other in @all { i == replacing or stay_apart(center, other) }
   claim if result is some(first) {
     not @has_room(center, replacing, first)
@@ -162,26 +162,34 @@ spec fn Centers.has_room(self, center: Center, replacing: Int?, hour: Hour) -> B
   every i, other in @all { i == replacing or are_apart_at(hour, center, other) }
 }
 
-// Returns false, and changes nothing, if there's no room.
-pub fn Centers.add(edit self, center: Center) -> ignorable Bool {
-  claim result
-    == (old @all.size < max_centers and every other in old @all { stay_apart(center, other) })
-  claim @all == if result { old @all + [center] } else { old @all }
+// Why there's no room for a center.
+pub type Obstacle = full | clash(hour: Hour)
 
-  if @all.size == max_centers or @first_clash(center) is not none { return false }
+// Changes nothing if there's an obstacle.
+pub fn Centers.add(edit self, center: Center) -> ignorable Obstacle? {
+  claim (result is none)
+    == (old @all.size < max_centers and every other in old @all { stay_apart(center, other) })
+  claim (result == Obstacle.full) == (old @all.size == max_centers)
+  claim if result is some(:clash(hour)) { (old self).first_clash(center) == hour }
+  claim @all == if result is none { old @all + [center] } else { old @all }
+
+  if @all.size == max_centers { return Obstacle.full }
+  if @first_clash(center) is some(hour) { return Obstacle.clash(hour) }
   @all.push(center)
-  true
+  none
 }
 
-// Returns false, and changes nothing, if the new center would crowd another.
-pub fn Centers.replace(edit self, index: Int, center: Center) -> ignorable Bool {
+// If the new center would crowd another, this changes nothing, and gives the first hour of that.
+pub fn Centers.replace(edit self, index: Int, center: Center) -> ignorable Hour? {
   require 0 <= index < @all.size
-  claim result == every i in 0..old @all.size { i == index or stay_apart(center, (old @all)[i]) }
-  claim if result { @all[index] == center } else { @all == old @all }
+  claim (result is none)
+    == every i in 0..old @all.size { i == index or stay_apart(center, (old @all)[i]) }
+  claim result == (old self).first_clash(center, replacing: index)
+  claim if result is none { @all[index] == center } else { @all == old @all }
 
-  if @first_clash(center, replacing: index) is not none { return false }
-  @all[index] = center
-  true
+  clash = @first_clash(center, replacing: index)
+  if clash is none { @all[index] = center }
+  clash
 }
 
 pub fn Centers.remove(edit self, index: Int) {

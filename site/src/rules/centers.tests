@@ -6,8 +6,9 @@ fn low_at(x: Int) -> Center {
 
 test "a center can't be added or moved to within 90 of another" {
   var centers = Centers()
-  expect centers.add(low_at(100)) and not centers.add(low_at(189)) and centers.add(low_at(190))
-  expect not centers.replace(1, low_at(150)) and centers.replace(1, low_at(200))
+  expect centers.add(low_at(100)) is none
+  expect centers.add(low_at(189)) == Obstacle.clash(0) and centers.add(low_at(190)) is none
+  expect centers.replace(1, low_at(150)) == 0 and centers.replace(1, low_at(200)) is none
   expect centers.all == [low_at(100), low_at(200)]
 }
 
@@ -38,14 +39,14 @@ test "halves go up, whichever way a place or a pressure is changing" {
 test "a track is refused for the first hour at which it crowds another center" {
   var centers = Centers()
   (west, east) = (low(300, 400), high(600, 400))
-  expect centers.add(west) and centers.add(east)
+  expect centers.add(west) is none and centers.add(east) is none
   expect [510, 511, 900].map(x => centers.first_clash(sent(west, x, 400), replacing: 0))
     == [none, 24, 9]
-  expect not centers.replace(0, sent(west, 900, 400)) and centers.all == [west, east]
+  expect centers.replace(0, sent(west, 900, 400)) == 9 and centers.all == [west, east]
 
-  expect centers.replace(1, sent(east, 600, 700)) and centers.replace(0, sent(west, 600, 400))
-  expect centers.first_clash(east, replacing: 1) == 17 and not centers.replace(1, east)
-  expect centers.first_clash(low(450, 400)) == 5 and not centers.add(low(450, 400))
+  expect centers.replace(1, sent(east, 600, 700)) is none
+  expect centers.replace(0, sent(west, 600, 400)) is none
+  expect centers.replace(1, east) == 17 and centers.add(low(450, 400)) == Obstacle.clash(5)
 }
 
 fn can_read(all: [Center], from: Str = "", to: Str = "") -> Bool {

@@ -35,18 +35,16 @@ pub fn Clash.advice(self) -> Text {
 }
 
 pub fn add_center(edit chart: Chart, stroke: [Vector], kind: centers.Kind) -> Mark {
-  if chart.centers.all.size == centers.max_centers { fail Refusal.too_many_centers }
-  center = sketch.center(stroke, kind)
-  if chart.centers.first_clash(center) is some(hour) { fail Clash { hour } }
-  chart.centers.add(center)
-  :center(chart.centers.all.size - 1)
+  match chart.centers.add(sketch.center(stroke, kind)) {
+    some(:full) => fail Refusal.too_many_centers
+    some(:clash(hour)) => fail Clash { hour }
+    none => :center(chart.centers.all.size - 1)
+  }
 }
 
 // Changes nothing if there's a clash.
 pub fn replace_center(edit chart: Chart, index: Int, center: Center) -> Clash? {
-  hour = chart.centers.first_clash(center, replacing: index)
-  chart.centers.replace(index, center)
-  hour.map(it => Clash { hour: it })
+  chart.centers.replace(index, center).map(hour => Clash { hour })
 }
 
 pub fn add_front(edit chart: Chart, stroke: [Vector], kind: fronts.Kind) -> Mark {

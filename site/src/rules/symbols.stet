@@ -130,16 +130,12 @@ pub fn symbols(front: Boundary, air: Air) -> List<Symbol> {
   claim every it in result { goes_with(it, air.exact_wind(it.at)) }
   claim every it in result { is_drawn_as(it, front.kind) }
 
-  spread(front.line, front.kind, front.cold_side, air)
-}
-
-fn spread(line: [Vector], kind: fronts.Kind, cold: Side, air: Air) -> List<Symbol> {
-  count = (lines.length(line) / symbol_spacing).round().to_int_clamped(2, 1000)
+  count = (lines.length(front.line) / symbol_spacing).round().to_int_clamped(2, 1000)
 
   var found = List<Symbol>()
-  for i, station in lines.stations(line, count) {
-    heading = Arrow.near(station.heading * 1000.0)
-    found.push(symbol(station.at, heading, air.exact_wind(station.at), kind, cold, i % 2 == 1))
+  for i, station in lines.stations(front.line, count) {
+    (heading, wind) = (Arrow.near(station.heading * 1000.0), air.exact_wind(station.at))
+    found.push(symbol(station.at, heading, wind, front.kind, front.cold_side, i % 2 == 1))
   }
 
   found

@@ -47,13 +47,6 @@ pub fn blow(uphill: Arrow, hemisphere: Hemisphere) -> Arrow {
   }
 }
 
-// Switching hemispheres exactly reverses the wind along a pressure line, at the same speed.
-pub proof fn hemispheres_mirror(slope: Vector) {
-  spec uphill = Arrow.near(slope)
-  claim to_right(blow(uphill, :north), uphill) == -to_right(blow(uphill, :south), uphill)
-  claim along(blow(uphill, :north), uphill) == along(blow(uphill, :south), uphill)
-}
-
 // This gives 12 knots where the pressure changes by a hectopascal in 100 km.
 const knots_per_slope = 300.0
 const top_knots = 100.0
@@ -102,6 +95,14 @@ pub proof fn winds_mirror(field: Field, point: Vector) {
   spec south = Air { field, hemisphere: :south }.exact_wind(point)
   claim to_right(north, uphill) == -to_right(south, uphill)
   claim along(north, uphill) == along(south, uphill)
+}
+
+// The same of `blow` alone. It adds that the mirroring holds for an arrow of any length, even one
+// that no chart gives, and so doesn't depend on how `uphill_arrow` scales a slope.
+pub proof fn hemispheres_mirror(slope: Vector) {
+  spec uphill = Arrow.near(slope)
+  claim to_right(blow(uphill, :north), uphill) == -to_right(blow(uphill, :south), uphill)
+  claim along(blow(uphill, :north), uphill) == along(blow(uphill, :south), uphill)
 }
 
 // Take a point that lies `outward` from a center. If the pressure there rises within 75° of that

@@ -56,11 +56,37 @@ text {
   paint-order: stroke;
 }
 .center .letter { font: 700 44px var(--font-heading); }
-.center .reading { --below: 24px; --above: -32px; --margin: 2px; font: 700 15px var(--font-sans); }
+
+/* A figure goes below its letter. It slides in from the map's sides, and goes above the letter if it
+   would hang over the south edge. */
+.center .reading {
+  font: 700 15px var(--font-sans);
+  --half-height: 9px;
+  --below: 24px;
+  --above: 32px;
+  --margin: 2px;
+
+  --reach: calc(var(--width) / 2 + var(--margin));
+  --slide: clamp(var(--reach) - var(--room-west), 0px, var(--room-east) - var(--reach));
+
+  /* The overhang is rounded up, so the figure is lifted either all the way or not at all. It's all
+     in px, since an em isn't exact on a zoomed page, and would lift a figure that just fits. */
+  --overhang: max(0px, var(--below) + var(--half-height) - var(--room-south));
+  --lift: round(up, var(--overhang), var(--below) + var(--above));
+
+  translate: var(--slide) calc(var(--below) - var(--lift));
+}
 
 @media screen and (max-width: 640px) {
   .isobars { stroke-width: 190; }
   .wind-mark { stroke-width: 2; }
   .center .letter { font-size: 56px; }
-  .center .reading { --below: 32px; --above: -40px; --margin: 4px; font-size: 22px; }
+
+  .center .reading {
+    font-size: 22px;
+    --half-height: 13.2px;
+    --below: 32px;
+    --above: 40px;
+    --margin: 4px;
+  }
 }

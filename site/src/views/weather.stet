@@ -139,16 +139,20 @@ pub view Letters() {
   }
 }
 
-// A figure goes below its letter. It slides in from the map's sides, and goes above the letter if
-// it would hang over the south edge. That depends on the font and the screen, so CSS does the sums.
+// Whether a figure fits depends on the font and the screen, so it's weather.css that places it.
 view Figure(at: Point, figure: Str) {
   // A decimal point is half as wide as a digit.
-  live half = figure.bytes.sum(byte => if byte == '.' { 0.25 } else { 0.5 })
+  live digits = figure.bytes.sum(byte => if byte == '.' { 0.5 } else { 1.0 })
 
-  // Any overhang at all, times 1000, takes it the whole way up.
+  // Changing a style reorders them. The key makes the element afresh instead, so that an hour's
+  // markup is the same however it's reached, as slow/scribbles.mjs checks.
   <text
     class="reading"
-    style.translate="clamp({@half}ch + var(--margin) - {at.x}px, 0px, {width - at.x}px - {@half}ch - var(--margin)) clamp(var(--above), ({height - at.y}px - var(--below) - 0.6em) * 1000 + var(--below), var(--below))"
+    key="{at.x} {at.y} {@digits}"
+    style.--width="{@digits}ch"
+    style.--room-west="{at.x}px"
+    style.--room-east="{width - at.x}px"
+    style.--room-south="{height - at.y}px"
   >
     {figure}
   </text>

@@ -1,6 +1,6 @@
 // Steps and questions that the page tests share.
 import json
-import test_tabs { BrowserTab, css, open_blank_tab }
+import test_tabs { BoundingBox, BrowserTab, css, open_blank_tab }
 import ./rules/centers { Center, Centers }
 import ./rules/fronts { Front }
 import ./rules/chart { Chart }
@@ -26,12 +26,23 @@ pub fn chart_with(weather: [Center], fronts: [Front] = [], towns: [(Int, Int)] =
   Chart { country, centers, fronts }
 }
 
-// A test can't write to `:unsent` before the page opens, so this uses the chart's earlier place.
-pub fn open_chart(chart: Chart, browser: Str = "tab") -> BrowserTab {
+// `phone` is the width and height of a touch screen to open it on.
+pub fn open_chart(chart: Chart, browser: Str = "tab", phone: (Int, Int)? = none) -> BrowserTab {
   tab = open_blank_tab(browser: browser)
+  if phone is some((width, height)) {
+    tab.add_touch_screen()
+    tab.resize(width, height)
+  }
+
+  // A test can't write to `:unsent` before the page opens, so this uses the chart's earlier place.
   tab.store(:local, "chart", json.encode(chart))
   tab.visit("/")
   tab
+}
+
+pub fn open_file(tab: BrowserTab, name: Str, contents: [u8]) {
+  tab.add_file(name, "application/json", contents)
+  tab.type("Open file", name)
 }
 
 // Presses at the first point and moves through the rest, without letting go.
@@ -71,6 +82,22 @@ pub fn numbers(tab: BrowserTab, selector: Str, attribute: Str) -> List<F64> {
 
   spaced.words().list().filter_map(word => word.to_float())
 }
+
+// Where each match is laid out, in the map's own units.
+pub fn boxes(tab: BrowserTab, selector: Str) -> List<BoundingBox> {
+  map = tab.bounding_box(css(".picture"))
+  scale = 1200.0 / map.width
+  tab.bounding_boxes(css(selector)).map(box => BoundingBox {
+    x: (box.x - map.x) * scale,
+    y: (box.y - map.y) * scale,
+    width: box.width * scale,
+    height: box.height * scale,
+  })
+}
+
+pub fn title(tab: BrowserTab) -> Text { tab.texts(css(".sheet h2"))[0] }
+pub fn forecasts(tab: BrowserTab) -> List<Text> { tab.texts(css(".forecasts p")) }
+pub fn is_working(tab: BrowserTab) -> Bool { tab.has_text(css(".sheet"), "Working out") }
 
 pub fn show_hour(tab: BrowserTab, hour: Int) { tab.type("Hour", "{hour}") }
 

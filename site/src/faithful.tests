@@ -2,7 +2,7 @@
 // and compare it with what the proved functions give.
 import random
 import test_tabs { BrowserTab, css, wait }
-import ./driving { hold, numbers, open_with, show_hour }
+import ./driving { hold, is_working, numbers, open_with, show_hour }
 import ./rules/coming
 import ./rules/day { Day, Snapshot }
 import ./rules/forecast
@@ -189,10 +189,9 @@ test "whatever is asked for during a wait, the sheet has one chart at one hour, 
     wait(if step == 10 { 2s } else { 40ms * rng.below(5) })
     day = if tab.has_text(css(".legend"), "South") { south } else { north }
     expect_titled_hour(tab, day, Vector { x: 660.0, y: 560.0 })
-    is_working = tab.has_text(css(".sheet"), "Working out")
-    expect is_working == (tab.value("Hour") != "{titled_hour(tab)}")
-    if is_working { waits += 1 }
-    expect step < 10 or not is_working
+    expect is_working(tab) == (tab.value("Hour") != "{titled_hour(tab)}")
+    if is_working(tab) { waits += 1 }
+    expect step < 10 or not is_working(tab)
   }
 
   expect waits > 0

@@ -2,7 +2,7 @@
 import json
 import random
 import test_tabs { BoundingBox, BrowserTab, css }
-import ./driving { chart_with, numbers, open_with, readings, show_hour }
+import ./driving { boxes, chart_with, numbers, open_with, readings, show_hour }
 import ./rules/centers { Center }
 import ./rules/plane { Vector }
 import ./rules/samples { high, low, sent }
@@ -63,7 +63,7 @@ fn round_the_edges(seed: Int, margin: Int) -> List<Center> {
 // `usual` has a low's and a high's there, less their centers' places. All is in the map's units.
 fn expect_placed(tab: BrowserTab, centers: [Center], usual: [BoundingBox]) {
   expect_whole_figures(tab)
-  for i, figure in figures(tab) {
+  for i, figure in boxes(tab, ".center .reading") {
     at = centers[i].at.vector()
     expect numbers(tab, ".center:nth-child({i + 1} of .center)", "transform") == [at.x, at.y]
 
@@ -83,17 +83,6 @@ fn shifted(box: BoundingBox, by: Vector) -> BoundingBox {
   BoundingBox { ..box, x: box.x + by.x, y: box.y + by.y }
 }
 
-fn figures(tab: BrowserTab) -> List<BoundingBox> {
-  map = tab.bounding_box(css(".picture"))
-  scale = 1200.0 / map.width
-  tab.bounding_boxes(css(".center .reading")).map(box => BoundingBox {
-    x: (box.x - map.x) * scale,
-    y: (box.y - map.y) * scale,
-    width: box.width * scale,
-    height: box.height * scale,
-  })
-}
-
 test "any figure is whole and beside its letter, and only moves if it has to" {
   set_time_limit(2m)
   (width, is_printing) = each((1280, false), (360, false), (979, true), (360, true))
@@ -103,7 +92,8 @@ test "any figure is whole and beside its letter, and only moves if it has to" {
   for unit in Unit.all {
     middle = [low(400, 390), high(800, 390)]
     tab.store(:unsent, "chart", json.encode(chart_with(middle).with_unit(unit)))
-    usual = List.filled_by(2, i => shifted(figures(tab)[i], -middle[i].at.vector()))
+    usual =
+      List.filled_by(2, i => shifted(boxes(tab, ".center .reading")[i], -middle[i].at.vector()))
     for margin in [0, 25, 45, 60] {
       centers = round_the_edges(width + margin, margin)
       tab.store(:unsent, "chart", json.encode(chart_with(centers).with_unit(unit)))

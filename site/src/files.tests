@@ -1,7 +1,7 @@
 // Page tests for starting afresh, and for files and storage.
 import json
 import test_tabs { css, open_blank_tab, open_tab }
-import ./driving { chart_with, notices, numbers, open_with, readings }
+import ./driving { chart_with, notices, numbers, open_file, open_with, readings }
 import ./rules/samples { front, high, low }
 
 with test_tabs
@@ -28,8 +28,7 @@ test "a saved file opens as the same chart in another browser" {
   expect file.name == "The weather over Oz.json"
 
   other = open_tab("/", browser: "school")
-  other.add_file(file.name, "application/json", file.body)
-  other.type("Open file", file.name)
+  open_file(other, file.name, file.body)
   expect other.is_visible("The weather over Oz") and readings(other) == ["L 989"]
   expect other.stored(:unsent, "chart") == file.text()
   expect tab.stored(:unsent, "chart") == file.text()
@@ -41,8 +40,7 @@ test "opening the chart that's already open doesn't promise anything of Undo" {
   tab = open_with([low(300, 300)])
   tab.click("Southern")
   tab.click("Save file")
-  tab.add_file("same.json", "application/json", tab.downloads()[0].body)
-  tab.type("Open file", "same.json")
+  open_file(tab, "same.json", tab.downloads()[0].body)
   expect not tab.has_text(css("body"), "Undo brings back")
   expect tab.is_visible("same.json is the chart that's already open.")
 }
@@ -52,8 +50,7 @@ test "Undo is offered just when a file changes the chart, and it then brings bac
   for button in ["Save file", "Southern", "Save file"] { tab.click(button) }
   before = tab.stored(:unsent, "chart")
   files = tab.downloads().map(file => file.text()) + ["\{}"]
-  tab.add_file("any.json", "application/json", files[each(0..3)].bytes)
-  tab.type("Open file", "any.json")
+  open_file(tab, "any.json", files[each(0..3)].bytes)
 
   is_offered = tab.has_text(css("body"), "Undo brings back")
   expect is_offered == (tab.stored(:unsent, "chart") != before)
@@ -65,8 +62,7 @@ test "a file that breaks a rule is refused, and the chart is left alone" {
   tab = open_with([low(300, 300)])
   good = tab.stored(:local, "chart") else ""
   expect good.contains(`"interval":4`)
-  tab.add_file("odd.json", "application/json", good.replace(`"interval":4`, `"interval":0`).bytes)
-  tab.type("Open file", "odd.json")
+  open_file(tab, "odd.json", good.replace(`"interval":4`, `"interval":0`).bytes)
   expect tab.is_visible("odd.json isn't a chart that this page saved.")
   expect readings(tab) == ["L 989"] and tab.is_disabled("Undo")
 }
@@ -74,13 +70,11 @@ test "a file that breaks a rule is refused, and the chart is left alone" {
 test "a file of a million bytes opens, and one that's a byte longer doesn't" {
   tab = open_with([low(300, 300)])
   text = json.encode(chart_with([high(900, 500)]))
-  tab.add_file("big.json", "application/json", text.pad_end(1_000_001).bytes)
-  tab.type("Open file", "big.json")
+  open_file(tab, "big.json", text.pad_end(1_000_001).bytes)
   expect notices(tab) == ["big.json isn't a chart that this page saved."]
   expect readings(tab) == ["L 989"] and tab.is_disabled("Undo")
 
-  tab.add_file("full.json", "application/json", text.pad_end(1_000_000).bytes)
-  tab.type("Open file", "full.json")
+  open_file(tab, "full.json", text.pad_end(1_000_000).bytes)
   expect readings(tab) == ["H 1037"]
 }
 

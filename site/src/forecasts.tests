@@ -1,12 +1,10 @@
 // Page tests for what the towns say.
 import test_tabs { BrowserTab, css, wait }
-import ./driving { draw, hold, open_with, show_hour }
+import ./driving { draw, forecasts, hold, open_with, show_hour }
 import ./rules/centers { Center }
 import ./rules/samples { deep_low, front, high, low }
 
 with test_tabs
-
-fn forecasts(tab: BrowserTab) -> List<Text> { tab.texts(css(".forecasts p")) }
 
 test "a clear sky isn't called settled in a storm" {
   weather = [high(500, 390, strength: 30), low(800, 390, strength: 40)]

@@ -1,13 +1,14 @@
 // Page tests for choosing the hour, and for Play.
 import test_tabs { BrowserTab, css, open_tab, wait }
-import ./driving { circle, draw, hold, numbers, open_with, readings, show_hour, surface }
+import ./driving {
+  circle, draw, hold, numbers, open_file, open_with, readings, show_hour, surface, title,
+}
 import ./rules/centers { Center }
 import ./rules/samples { deep_low, front, low, sent }
 
 with test_tabs
 
 fn storm() -> Center { Center { ..sent(low(300, 400), 540, 280), end_strength: 36 } }
-fn title(tab: BrowserTab) -> Text { tab.texts(css(".sheet h2"))[0] }
 
 fn attributes(tab: BrowserTab, selector: Str, name: Str) -> List<Text?> {
   List.filled_by(tab.count(css(selector)), i => {
@@ -119,8 +120,7 @@ test "the first chart's +17 h is the same however it's reached" {
   tab.click("Save file")
   other = open_tab("/", browser: "school")
   for button in ["Gather balloons", "Clear the weather"] { other.click(button) }
-  other.add_file("first.json", "application/json", tab.downloads()[0].body)
-  other.type("Open file", "first.json")
+  open_file(other, "first.json", tab.downloads()[0].body)
   show_hour(other, 17)
   wait(1s)
   expect weather(other) == jumped

@@ -1,7 +1,9 @@
 // Page tests for pressures in inches of mercury.
 import json
 import test_tabs { BrowserTab, css, open_tab, wait }
-import ./driving { circle, notices, numbers, open_with, readings, show_hour, surface }
+import ./driving {
+  circle, forecasts, notices, numbers, open_file, open_with, readings, show_hour, surface,
+}
 import ./rules/centers { Center }
 import ./rules/samples { high, low, moving_weather }
 import ./rules/scenes
@@ -9,7 +11,6 @@ import ./rules/scenes
 with test_tabs
 
 fn town_pressures(tab: BrowserTab) -> List<Text> { tab.texts(css(".forecasts small")) }
-fn forecasts(tab: BrowserTab) -> List<Text> { tab.texts(css(".forecasts p")) }
 
 test "the first chart opens in hPa, and can be read in inches at any hour" {
   set_time_limit(2m)
@@ -130,14 +131,12 @@ test "a file opens in its own unit, and one from before there was a choice opens
   tab = open_with([low(300, 400)])
   for button in ["Inches", "Save file"] { tab.click(button) }
   other = open_tab("/", browser: "school")
-  other.add_file("inches.json", "application/json", tab.downloads()[0].body)
-  other.type("Open file", "inches.json")
+  open_file(other, "inches.json", tab.downloads()[0].body)
   expect readings(other) == ["L 29.21"]
 
   earlier = json.encode(scenes.first_chart())
   expect not earlier.contains("unit")
-  other.add_file("earlier.json", "application/json", earlier.bytes)
-  other.type("Open file", "earlier.json")
+  open_file(other, "earlier.json", earlier.bytes)
   expect readings(other) == ["L 977", "H 1031", "H 1023", "L 999"]
 }
 

@@ -1,7 +1,7 @@
 // Page tests that what someone has made isn't lost.
 import json
 import test_tabs { BrowserTab, css, open_blank_tab }
-import ./driving { draw, open_with, readings }
+import ./driving { draw, open_file, open_with, readings }
 import ./rules/samples { low }
 import ./rules/scenes
 
@@ -34,8 +34,7 @@ fn make(change: Change, tab: BrowserTab) {
     :clear => tab.click("Clear the weather")
     :open_file => {
       chart = scenes.stage(:cyclone, scenes.first_chart())
-      tab.add_file("cyclone.json", "application/json", json.encode(chart).bytes)
-      tab.type("Open file", "cyclone.json")
+      open_file(tab, "cyclone.json", json.encode(chart).bytes)
     }
     :undo => tab.click("Undo")
     :redo => tab.click("Redo")

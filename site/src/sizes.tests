@@ -1,6 +1,6 @@
 // Page tests for the size of a high or low, and for what's said of its neighbors.
 import test_tabs { BrowserTab, css, open_tab, wait }
-import ./driving { circle, draw, hold, notices, numbers, open_with, show_hour, surface }
+import ./driving { circle, draw, hold, notices, numbers, open_file, open_with, show_hour, surface }
 import ./rules/centers { Center }
 import ./rules/plane { Vector }
 import ./rules/pressure { Field }
@@ -44,8 +44,7 @@ test "the size that was asked for comes back when the neighbor goes, even by way
     tab.click("Save file")
     file = tab.downloads()[0]
     tab = open_tab("/", browser: "school")
-    tab.add_file(file.name, "application/json", file.body)
-    tab.type("Open file", file.name)
+    open_file(tab, file.name, file.body)
   }
 
   for _ in 0..2 { tab.press("n") }

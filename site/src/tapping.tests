@@ -1,8 +1,8 @@
 // Page tests that a tap does just what a click does.
 import json
 import random
-import test_tabs { BrowserTab, css, open_blank_tab, wait }
-import ./driving { chart_with, numbers, readings, surface }
+import test_tabs { BrowserTab, css, wait }
+import ./driving { chart_with, numbers, open_chart, readings, surface }
 import ./rules/centers { Center }
 import ./rules/chart { Chart }
 import ./rules/samples { front, high, low, sent }
@@ -10,15 +10,6 @@ import ./rules/scenes
 import ./state/pen { Tool }
 
 with test_tabs
-
-fn open_phone(chart: Chart, width: Int, height: Int) -> BrowserTab {
-  tab = open_blank_tab()
-  tab.add_touch_screen()
-  tab.resize(width, height)
-  tab.store(:local, "chart", json.encode(chart))
-  tab.visit("/")
-  tab
-}
 
 fn tap(tab: BrowserTab, x: Int, y: Int) {
   tab.finger_down(surface, F64(x), F64(y))
@@ -28,7 +19,7 @@ fn tap(tab: BrowserTab, x: Int, y: Int) {
 test "a tap selects the first chart's high, and it takes a second tap to remove it" {
   set_time_limit(2m)
   (width, height) = each((360, 600), (320, 568))
-  tab = open_phone(scenes.first_chart(), width, height)
+  tab = open_chart(scenes.first_chart(), phone: (width, height))
   tap(tab, 960, 590)
   expect readings(tab) == ["L 977", "H 1031", "H 1023", "L 999"] and tab.is_disabled("Undo")
   expect tab.is_visible("Make it a low")
@@ -41,11 +32,8 @@ test "a tap selects the first chart's high, and it takes a second tap to remove 
 test "a tap doesn't press the controls that it brings up under the finger" {
   set_time_limit(2m)
   (width, height, x) = each((375, 667, 1020), (360, 560, 300), (360, 560, 850))
-  tab = open_phone(
-    chart_with([Center { ..high(x, 750, strength: 18), radius: 210 }]),
-    width,
-    height,
-  )
+  chart = chart_with([Center { ..high(x, 750, strength: 18), radius: 210 }])
+  tab = open_chart(chart, phone: (width, height))
   tap(tab, x, 750)
   expect tab.texts(css(".caption .number")) == ["1031 hPa", "1,680 km", "the same"]
   expect tab.is_disabled("Undo")
@@ -59,7 +47,7 @@ fn east_of(tab: BrowserTab, x: F64, pixels: F64) -> F64 {
 test "a finger that slips 11 pixels only selects a low, and one that goes 20 moves it" {
   set_time_limit(2m)
   (pixels, is_moved) = each((11.0, false), (20.0, true))
-  tab = open_phone(chart_with([low(600, 200)]), 360, 600)
+  tab = open_chart(chart_with([low(600, 200)]), phone: (360, 600))
   end = east_of(tab, 600.0, pixels)
   tab.finger_down(surface, 600.0, 200.0)
   tab.finger_move(surface, end, 200.0)
@@ -122,7 +110,7 @@ fn outcome(
 test "a tap does just what a steady click does, with any tool, on any screen, and if the hand slips" {
   set_time_limit(3m)
   (width, height) = each((320, 568), (360, 560), (375, 667), (800, 1000))
-  tab = open_phone(busy_chart(), width, height)
+  tab = open_chart(busy_chart(), phone: (width, height))
   var rng = random.new(height)
   for place in marked_places + [(rng.between(100, 1100), rng.between(100, 500))] {
     for tool in [Tool.move, Tool.all[rng.between(1, 6)]] {
@@ -137,7 +125,7 @@ test "a tap does just what a steady click does, with any tool, on any screen, an
 
 test "selecting any mark never changes the chart, by mouse, finger or keys" {
   set_time_limit(2m)
-  tab = open_phone(busy_chart(), 360, 560)
+  tab = open_chart(busy_chart(), phone: (360, 560))
   tab.click("Move")
   for place in marked_places {
     for (pointer, slip) in [(Pointer.mouse, 2.0), (Pointer.finger, 0.0), (Pointer.finger, 8.0)] {

@@ -1,6 +1,8 @@
 // Page tests for the tracks of highs and lows.
 import test_tabs { BrowserTab, css, open_tab }
-import ./driving { draw, hold, notices, numbers, open_with, readings, show_hour, surface }
+import ./driving {
+  draw, hold, notices, numbers, open_file, open_with, readings, show_hour, surface,
+}
 import ./rules/samples { high, low, sent }
 
 with test_tabs
@@ -45,8 +47,7 @@ test "a center can't be drawn in another's way, and the notice gives the first h
 test "a file whose tracks come too close is refused" {
   tab = open_with([sent(low(300, 400), 510, 400), high(600, 400)])
   text = tab.stored(:local, "chart") else ""
-  tab.add_file("close.json", "application/json", text.replace(`"x":510`, `"x":511`).bytes)
-  tab.type("Open file", "close.json")
+  open_file(tab, "close.json", text.replace(`"x":510`, `"x":511`).bytes)
   expect notices(tab) == ["close.json isn't a chart that this page saved."]
   expect tip(tab) == [510.0, 400.0]
 }

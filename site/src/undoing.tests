@@ -2,7 +2,7 @@
 import json
 import random
 import test_tabs { BrowserTab, css, open_tab, wait }
-import ./driving { chart_with, circle, draw, open_chart, open_with, readings, surface }
+import ./driving { chart_with, circle, draw, open_chart, open_file, open_with, readings, surface }
 import ./rules/samples { low }
 import ./rules/scenes
 
@@ -70,8 +70,7 @@ fn make(change: Change, tab: BrowserTab) {
     :inches => tab.click("Inches")
     :invent => tab.click("Invent another")
     :open_file => {
-      tab.add_file("first.json", "application/json", json.encode(scenes.first_chart()).bytes)
-      tab.type("Open file", "first.json")
+      open_file(tab, "first.json", json.encode(scenes.first_chart()).bytes)
     }
     :example => for button in ["Examples", "Tropical cyclone"] { tab.click(button) }
     :clear_weather => if tab.is_enabled("Clear the weather") { tab.click("Clear the weather") }

@@ -1,6 +1,6 @@
 // Page tests for a chart whose day takes a while. test/scribbles.mjs times the real thing.
 import test_tabs { BrowserTab, css, wait }
-import ./driving { open_with, show_hour }
+import ./driving { is_working, open_with, show_hour, title }
 import ./rules/samples { deep_low, low, scribble, sent }
 
 with test_tabs
@@ -8,9 +8,6 @@ with test_tabs
 fn open_scribble() -> BrowserTab {
   open_with([sent(deep_low(), 800, 300)], fronts: [scribble(12)], towns: [(660, 560), (300, 200)])
 }
-
-fn title(tab: BrowserTab) -> Text { tab.texts(css(".sheet h2"))[0] }
-fn is_working(tab: BrowserTab) -> Bool { tab.has_text(css(".sheet"), "Working out") }
 
 test "the page says that it's working on a later hour, and can go back to Now meanwhile" {
   set_time_limit(3m)

@@ -1,21 +1,9 @@
 // Page tests that measure the picture as the browser lays it out.
-import test_tabs { BoundingBox, BrowserTab, css }
-import ./driving { numbers, open_with, surface }
+import test_tabs { css }
+import ./driving { boxes, numbers, open_with }
 import ./rules/samples { front, low }
 
 with test_tabs
-
-// Where each match is, in the map's own units.
-fn boxes(tab: BrowserTab, selector: Str) -> List<BoundingBox> {
-  map = tab.bounding_box(surface)
-  scale = 1200.0 / map.width
-  tab.bounding_boxes(css(selector)).map(box => BoundingBox {
-    x: (box.x - map.x) * scale,
-    y: (box.y - map.y) * scale,
-    width: box.width * scale,
-    height: box.height * scale,
-  })
-}
 
 test "triangles and bumps stand on their line, on its downwind side, in either hemisphere" {
   tab = open_with([low(600, 400)], fronts: [front(:natural, [(424, 400), (776, 400)])])

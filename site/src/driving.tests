@@ -95,6 +95,26 @@ pub fn boxes(tab: BrowserTab, selector: Str) -> List<BoundingBox> {
   })
 }
 
+// A selector for each child of `parent` that matches `child`, in order.
+pub fn children(tab: BrowserTab, parent: Str, child: Str = "*") -> List<Text> {
+  count = tab.count(css("{parent} > {child}"))
+  List.filled_by(count, i => "{parent} > :nth-child({i + 1} of {child})")
+}
+
+// One attribute of each of these elements, with its selector.
+pub fn attributes(tab: BrowserTab, selectors: [Text], name: Str) -> List<Text> {
+  selectors.map(it => "{it} {tab.attribute(css(it), name) else panic("{it} has no {name}")}")
+}
+
+// Where each center and front's symbol is drawn, and what the towns are told. None of it depends
+// on the unit.
+pub fn weather_shown(tab: BrowserTab) -> List<Text> {
+  shares = children(tab, ".picture", ".front").flat_map(front => children(tab, front))
+  placed = children(tab, ".picture", ".center") + shares.map(share => "{share} > .symbol")
+  expect placed.size == tab.count(css(".center, .map .symbol"))
+  attributes(tab, placed, "transform") + forecasts(tab)
+}
+
 pub fn title(tab: BrowserTab) -> Text { tab.texts(css(".sheet h2"))[0] }
 pub fn forecasts(tab: BrowserTab) -> List<Text> { tab.texts(css(".forecasts p")) }
 pub fn is_working(tab: BrowserTab) -> Bool { tab.has_text(css(".sheet"), "Working out") }

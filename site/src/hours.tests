@@ -1,35 +1,24 @@
 // Page tests for choosing the hour, and for Play.
 import test_tabs { BrowserTab, css, open_tab, wait }
 import ./driving {
-  circle, draw, hold, numbers, open_file, open_with, readings, show_hour, surface, title,
+  attributes, children, circle, draw, hold, numbers, open_file, open_with, readings, show_hour,
+  surface, title, weather_shown,
 }
-import ./rules/centers { Center }
-import ./rules/samples { deep_low, front, low, sent }
+import ./rules/samples { deep_low, deepening_low, front, low }
 
 with test_tabs
 
-fn storm() -> Center { Center { ..sent(low(300, 400), 540, 280), end_strength: 36 } }
-
-fn attributes(tab: BrowserTab, selector: Str, name: Str) -> List<Text?> {
-  List.filled_by(tab.count(css(selector)), i => {
-    tab.attribute(css(selector.replace("*", ":nth-child({i + 1})")), name)
-  })
-}
-
-// All that the map and the forecasts say of the weather.
-fn weather(tab: BrowserTab) -> List<Text?> {
-  fronts = List.filled_by(tab.count(css(".map .front")), i => {
-    attributes(tab, ".map .front:nth-child({i + 1} of .front) > * > .symbol", "transform")
-  })
-
-  attributes(tab, ".isobars > *", "d")
-    + attributes(tab, ".wind-marks > *", "transform")
-    + fronts.flat_map(it => it)
-    + (readings(tab) + tab.texts(css(".forecasts li"))).map(it => some(it))
+// All that the map and the forecasts say of the weather at one hour, which leaves out the tracks.
+fn weather(tab: BrowserTab) -> List<Text> {
+  weather_shown(tab)
+    + attributes(tab, children(tab, ".isobars"), "d")
+    + attributes(tab, children(tab, ".wind-marks"), "transform")
+    + readings(tab)
+    + tab.texts(css(".forecasts h3"))
 }
 
 test "a low follows its track, and has the weather of a low that's drawn there" {
-  tab = open_with([storm()])
+  tab = open_with([deepening_low()])
   for (hour, place, reading) in [
     (1, [310.0, 395.0], "L 989"),
     (24, [540.0, 280.0], "L 977"),
@@ -45,7 +34,7 @@ test "a low follows its track, and has the weather of a low that's drawn there" 
 }
 
 test "the title names a later hour, which isn't saved and isn't a step" {
-  tab = open_with([storm()])
+  tab = open_with([deepening_low()])
   expect title(tab) == "The weather over Nowhere" and tab.is_visible("Now")
   show_hour(tab, 6)
   expect title(tab) == "The weather over Nowhere at +6 h" and tab.is_visible("+6 h")
@@ -128,7 +117,7 @@ test "the first chart's +17 h is the same however it's reached" {
 
 test "a stroke at a later hour only goes back to Now" {
   set_time_limit(2m)
-  tab = open_with([storm()])
+  tab = open_with([deepening_low()])
   for tool in ["High", "Low", "Front", "Land", "Town"] {
     tab.click(tool)
     show_hour(tab, 6)
@@ -139,7 +128,7 @@ test "a stroke at a later hour only goes back to Now" {
 
 test "so does a drag, and so do the keys that draw or drag" {
   set_time_limit(2m)
-  tab = open_with([storm()])
+  tab = open_with([deepening_low()])
   show_hour(tab, 24)
   draw(tab, [(540, 280), (560, 280), (700, 300)])
   expect tab.value("Hour") == "0" and tab.is_disabled("Undo")
@@ -153,7 +142,7 @@ test "so does a drag, and so do the keys that draw or drag" {
 
 test "at a later hour, a click selects what's shown there, and the panel and Undo work" {
   set_time_limit(2m)
-  tab = open_with([storm()])
+  tab = open_with([deepening_low()])
   tab.click(each("Move", "Low", "Front"))
   show_hour(tab, 24)
   draw(tab, [(540, 280), (542, 281)])

@@ -2,10 +2,11 @@
 import json
 import test_tabs { BrowserTab, css, open_tab, wait }
 import ./driving {
-  circle, forecasts, notices, numbers, open_file, open_with, readings, show_hour, surface,
+  attributes, children, circle, forecasts, notices, open_file, open_with, readings, show_hour,
+  surface, weather_shown,
 }
 import ./rules/centers { Center }
-import ./rules/samples { high, low, moving_weather }
+import ./rules/samples { high, low, moving_weather, small_low, storm }
 import ./rules/scenes
 
 with test_tabs
@@ -71,10 +72,8 @@ test "a deepening low reads its whole hPa at each hour, in inches" {
   expect tab.texts(css(".caption .number")) == ["29.21 inHg at Now", "1,200 km", "28.85 inHg"]
 }
 
-fn storm() -> Center { Center { ..low(300, 390, strength: 41), radius: 230 } }
-
 test "the panel names a center's neighbors in inches" {
-  tab = open_with([storm(), Center { ..low(500, 390, strength: 9), radius: 50 }])
+  tab = open_with([storm(300, 390), small_low(500, 390)])
   tab.click("Inches")
   tab.press("n")
   expect tab.texts(css(".caption .number"))[..2] == ["28.70 inHg", "960 km"]
@@ -85,7 +84,7 @@ test "the panel names a center's neighbors in inches" {
 }
 
 test "a notice names a center in inches" {
-  tab = open_with([storm()])
+  tab = open_with([storm(300, 390)])
   tab.click("Inches")
   circle(tab, 500, 390, 50.0)
   expect notices(tab) == [
@@ -150,24 +149,9 @@ test "examples, a new country and clearing keep the unit" {
   }
 }
 
-// Where each center, track and front's symbol is drawn, and what the towns are told.
-fn weather_shown(tab: BrowserTab) -> List<Text> {
-  var selectors = List<Text>()
-  for nth in 1..=tab.count(css(".center")) { selectors.push(".center:nth-child({nth} of .center)") }
-
-  for nth in 1..=tab.count(css(".tracks > g")) {
-    selectors.push(".tracks > :nth-child({nth}) .head")
-  }
-
-  for f in 1..=tab.count(css(".map .front")) {
-    group = ".map .front:nth-child({f} of .front)"
-    for nth in 1..=tab.count(css("{group} .symbol")) {
-      selectors.push("{group} > :nth-child({nth}) .symbol")
-    }
-  }
-
-  selectors.map(it => "{it} {numbers(tab, it, "transform").map(n => "{n}").join(" ")}")
-    + forecasts(tab)
+fn weather_and_tracks(tab: BrowserTab) -> List<Text> {
+  tips = children(tab, ".tracks").map(track => "{track} .head")
+  weather_shown(tab) + attributes(tab, tips, "transform")
 }
 
 test "the weather is the same in either unit, and going back gives the very same chart" {
@@ -177,12 +161,12 @@ test "the weather is the same in either unit, and going back gives the very same
   tab = open_with(weather.centers, fronts: weather.fronts, towns: towns)
   show_hour(tab, each(0, 9))
   wait(1s)
-  (shown, screen) = (weather_shown(tab), tab.texts(css(".sheet")))
+  (shown, screen) = (weather_and_tracks(tab), tab.texts(css(".sheet")))
   expect tab.count(css(".forecasts b")) > 0
 
   tab.click("Inches")
-  expect weather_shown(tab) == shown and tab.texts(css(".sheet")) != screen
+  expect weather_and_tracks(tab) == shown and tab.texts(css(".sheet")) != screen
   tab.click("hPa")
-  expect weather_shown(tab) == shown and tab.texts(css(".sheet")) == screen
+  expect weather_and_tracks(tab) == shown and tab.texts(css(".sheet")) == screen
   expect tab.stored(:unsent, "chart") == tab.stored(:local, "chart")
 }

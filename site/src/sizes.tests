@@ -4,13 +4,11 @@ import ./driving { circle, draw, hold, notices, numbers, open_file, open_with, s
 import ./rules/centers { Center }
 import ./rules/plane { Vector }
 import ./rules/pressure { Field }
-import ./rules/samples { high, low, random_weather, sent }
+import ./rules/samples { high, low, random_weather, sent, small_low, storm }
 
 with test_tabs
 
-// These are at 972 and 1004 hPa.
-fn storm() -> Center { Center { ..low(790, 542, strength: 41), radius: 230 } }
-fn small_low() -> Center { Center { ..low(917, 533, strength: 9), radius: 50 } }
+fn storm_and_small_low() -> List<Center> { [storm(790, 542), small_low(917, 533)] }
 
 fn size(tab: BrowserTab) -> Text { tab.texts(css(".caption .number"))[1] }
 fn half_axes(tab: BrowserTab) -> List<F64> { numbers(tab, ".selected-loop", "transform")[3..] }
@@ -21,14 +19,14 @@ fn remarks(tab: BrowserTab) -> List<Text> { tab.texts(css(".current .about")) }
 const storm_is_held = "The 1004 hPa low holds it below the 1,840 km that you asked for."
 
 test "a storm that a small low has shrunk gives the size that it's left with" {
-  tab = open_with([storm(), small_low()])
+  tab = open_with(storm_and_small_low())
   tab.press("n")
   expect size(tab) == "611 km" and half_axes(tab) == [76.4, 76.4]
   expect remarks(tab) == ["The wind goes anticlockwise round it, and spirals in.", storm_is_held]
 }
 
 test "beside a storm, a small low isn't held, but its wind is only its own close in" {
-  tab = open_with([storm(), small_low()])
+  tab = open_with(storm_and_small_low())
   for _ in 0..2 { tab.press("n") }
   sentence =
     "The wind goes anticlockwise round it close in, and the 972 hPa low may take over further out."
@@ -39,7 +37,7 @@ test "beside a storm, a small low isn't held, but its wind is only its own close
 
 test "the size that was asked for comes back when the neighbor goes, even by way of a file" {
   set_time_limit(2m)
-  var tab = open_with([storm(), small_low()])
+  var tab = open_with(storm_and_small_low())
   if each(false, true) {
     tab.click("Save file")
     file = tab.downloads()[0]
@@ -59,7 +57,7 @@ test "the size that was asked for comes back when the neighbor goes, even by way
 }
 
 test "the slider sets the size that's asked for, while the center is held too" {
-  tab = open_with([storm(), small_low()])
+  tab = open_with(storm_and_small_low())
   tab.press("n")
   expect tab.value("Size") == "230"
   tab.type("Size", "77")
@@ -82,17 +80,13 @@ test "an oval is held by its length, and keeps its shape" {
 }
 
 test "the size keeps up in the middle of a drag" {
-  tab = open_with([storm(), small_low()])
+  tab = open_with(storm_and_small_low())
   hold(tab, [(790, 542), (717, 533)])
   expect size(tab) == "960 km" and half_axes(tab) == [120.0, 120.0]
 }
 
 test "a center's size is for the hour that's shown" {
-  tab = open_with([
-    Center { ..low(300, 390, strength: 41), radius: 230 },
-    Center { ..sent(low(900, 390, strength: 9), 500, 390), radius: 50 },
-  ])
-
+  tab = open_with([storm(300, 390), sent(small_low(900, 390), 500, 390)])
   tab.press("n")
   expect size(tab) == "1,840 km" and remarks(tab).size == 1
   show_hour(tab, 24)
@@ -142,7 +136,7 @@ test "every center's Size, loop and glow are the size that its weather is drawn 
 const advice = "shrunk to make room for the new one. Moving them apart will undo that."
 
 test "one notice says that a new low has shrunk the storm" {
-  tab = open_with([storm()])
+  tab = open_with([storm(790, 542)])
   circle(tab, 917, 533, 50.0)
   expect notices(tab) == ["The 972 hPa low has {advice}"] and size(tab) == "400 km"
   draw(tab, [(790, 542)])
@@ -160,7 +154,7 @@ test "one notice covers several centers, and there's none if only the new one is
 }
 
 test "the sliders and the settings stay put as the panel's sentences come and go" {
-  tab = open_with([storm(), Center { ..small_low(), strength: 50 }])
+  tab = open_with([storm(790, 542), Center { ..small_low(917, 533), strength: 50 }])
   for _ in 0..2 { tab.press("n") }
   before = (tab.bounding_box("Size"), tab.bounding_box("Southern"))
   tab.type("Strength", "9")

@@ -1,4 +1,5 @@
-// Page tests that Undo outlasts a reload.
+// Page tests for Undo: with every kind of change, across reloads and tabs, and when storage is full
+// or damaged.
 import json
 import random
 import test_tabs { BrowserTab, css, open_tab, wait }
@@ -80,34 +81,52 @@ fn make(change: Change, tab: BrowserTab) {
   tab.press_in(surface, "escape")
 }
 
-// The model is a list of every chart so far, which a reload does nothing to.
-test "whatever is changed, undone, redone or reloaded, Undo gives the chart that came before" {
-  set_time_limit(3m)
-  var rng = random.new(each(1, 2, 3)), changes = Change.all[..].sorted_by(it => it.name)
+// Makes every kind of change, mixed with Undo, Redo and reloads, each in any of the tabs, and then
+// undoes them all. The model is one list of the charts so far, which knows nothing of tabs or
+// reloads.
+fn expect_undo_retraces(tabs: [BrowserTab], seed: Int, reload_chance: F64) {
+  var rng = random.new(seed), changes = Change.all[..].sorted_by(it => it.name)
   rng.shuffle(edit changes)
-  tab = open_with([low(300, 400)])
-  var charts: List<Text> = [chart(tab)]
+  var charts: List<Text> = [chart(tabs[0])]
   for change in changes {
+    tab = any_of(tabs, edit rng)
     make(change, tab)
     if chart(tab) != charts[charts.size - 1] { charts.push(chart(tab)) }
-    if rng.chance(0.5) { tab.reload() }
+    if rng.chance(reload_chance) { any_of(tabs, edit rng).reload() }
     if charts.size > 1 and rng.chance(0.4) {
-      tab.click("Undo")
-      if rng.chance(0.5) { tab.click("Redo") } else { _ = charts.pop() }
+      undoing = any_of(tabs, edit rng)
+      undoing.click("Undo")
+      if rng.chance(0.5) { undoing.click("Redo") } else { _ = charts.pop() }
     }
 
     expect chart(tab) == charts[charts.size - 1]
   }
 
-  tab.reload()
+  tabs[0].reload()
   for earlier in charts[..charts.size - 1].reversed() {
+    tab = any_of(tabs, edit rng)
     expect tab.is_enabled("Undo")
     tab.click("Undo")
     if rng.chance(0.3) { tab.reload() }
     expect chart(tab) == earlier
   }
 
-  expect tab.is_disabled("Undo")
+  expect tabs.all(tab => tab.is_disabled("Undo"))
+}
+
+fn any_of(tabs: [BrowserTab], edit rng: random.Rng) -> BrowserTab {
+  if tabs.size == 1 { tabs[0] } else { tabs[rng.below(tabs.size)] }
+}
+
+test "whatever is changed, undone, redone or reloaded, Undo gives the chart that came before" {
+  set_time_limit(3m)
+  expect_undo_retraces([open_with([low(300, 400)])], each(1, 2, 3), reload_chance: 0.5)
+}
+
+test "whichever of three tabs changes, undoes or reloads, Undo gives the chart that came before" {
+  set_time_limit(3m)
+  tabs = [open_with([low(300, 400)]), open_tab("/"), open_tab("/")]
+  expect_undo_retraces(tabs, each(1, 2, 3), reload_chance: 0.2)
 }
 
 // Each of these changes leaves a chart unlike any before it.
@@ -143,36 +162,6 @@ test "a slider's drag is one step after a reload, and a drag after that is anoth
   expect readings(tab) == ["L 973"]
   tab.click("Undo")
   expect readings(tab) == ["L 989"] and tab.is_disabled("Undo")
-}
-
-// The model is one list of the charts so far, which knows nothing of tabs.
-test "whichever of three tabs changes, undoes or reloads, Undo gives the chart that came before" {
-  set_time_limit(3m)
-  var rng = random.new(each(1, 2, 3)), changes = Change.all[..].sorted_by(it => it.name)
-  rng.shuffle(edit changes)
-  tabs = [open_with([low(300, 400)]), open_tab("/"), open_tab("/")]
-  var charts: List<Text> = [chart(tabs[0])]
-  for change in changes {
-    tab = tabs[rng.below(3)]
-    make(change, tab)
-    if chart(tab) != charts[charts.size - 1] { charts.push(chart(tab)) }
-    if rng.chance(0.2) { tabs[rng.below(3)].reload() }
-    if charts.size > 1 and rng.chance(0.4) {
-      undoing = tabs[rng.below(3)]
-      undoing.click("Undo")
-      if rng.chance(0.5) { undoing.click("Redo") } else { _ = charts.pop() }
-    }
-
-    expect chart(tab) == charts[charts.size - 1]
-  }
-
-  for earlier in charts[..charts.size - 1].reversed() {
-    tab = tabs[rng.below(3)]
-    tab.click("Undo")
-    expect chart(tab) == earlier
-  }
-
-  expect tabs.all(tab => tab.is_disabled("Undo"))
 }
 
 // A tab hears of the chart and of its steps one at a time, or not at all if it's asleep. The other

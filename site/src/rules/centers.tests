@@ -1,4 +1,4 @@
-import ./samples { high, low, sent }
+import ./samples { deepening_low, high, low, sent }
 
 fn low_at(x: Int) -> Center {
   Center { kind: :low, at: Point { x, y: 300 }, strength: 20, radius: 150 }
@@ -24,8 +24,7 @@ expect Center { ..low_at(0), kind: :high }.pressure() == 1033
 fn summary(center: Center) -> Text { "{center.at.x} {center.at.y} {center.pressure()}" }
 
 test "a center goes straight and steadily, and so does its pressure" {
-  storm = Center { ..sent(low(300, 400), 540, 280), end_strength: 36 }
-  expect [0, 1, 6, 24].map(hour => summary(storm.at_hour(hour)))
+  expect [0, 1, 6, 24].map(hour => summary(deepening_low().at_hour(hour)))
     == ["300 400 989", "310 395 989", "360 370 986", "540 280 977"]
 }
 

@@ -9,7 +9,7 @@ fn ends(weather: Snapshot, index: Int = 0) -> List<Vector> {
   [line[0], line[line.size - 1]]
 }
 
-// The ticket allows 12 units.
+// Each end of the first front is within 2 units of where it's expected.
 fn expect_ends(weather: Snapshot, expected: [(Int, Int)]) {
   for i, (x, y) in expected {
     expect ends(weather)[i].distance_to(Vector { x: F64(x), y: F64(y) }) < 2.0

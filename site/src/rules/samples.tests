@@ -82,6 +82,13 @@ pub fn whole_day(centers: [Center], fronts: [Front], hemisphere: Hemisphere = :n
 // This is at 977 hPa.
 pub fn deep_low() -> Center { Center { ..low(600, 300, strength: 36), radius: 200 } }
 
+// This goes from 989 to 977 hPa, on its way to the northeast.
+pub fn deepening_low() -> Center { Center { ..sent(low(300, 400), 540, 280), end_strength: 36 } }
+
+// These are at 972 and 1004 hPa, and ask to be 1,840 and 400 km across.
+pub fn storm(x: Int, y: Int) -> Center { Center { ..low(x, y, strength: 41), radius: 230 } }
+pub fn small_low(x: Int, y: Int) -> Center { Center { ..low(x, y, strength: 9), radius: 50 } }
+
 // A front that's scribbled to and fro across the map, from top to bottom.
 pub fn scribble(crossings: Int) -> Front {
   stroke = List.filled_by(crossings + 1, i => {

@@ -3,8 +3,8 @@
 // this with SITE=site/tmp/site.
 import assert from "node:assert/strict";
 import { setTimeout as sleep } from "node:timers/promises";
-import { showHour, withSite } from "../test/support/browser.mjs";
-import { isWorking, scribble, title, watchStalls } from "../test/support/scribbles.mjs";
+import { showHour, title, withSite } from "../test/support/browser.mjs";
+import { isWorking, scribble, watchStalls } from "../test/support/scribbles.mjs";
 
 const sheet = `[".sheet h2", ".picture", ".forecasts"].map((it) => document.querySelector(it).innerHTML).join()`;
 const notePrints = `window.prints = []; window.print = () => prints.push(${sheet});`;

@@ -2,7 +2,7 @@
 // Presses Print on the built site, has Chromium make the PDF, and counts its pages. A page test can
 // measure the print styles, but it doesn't split anything into sheets of paper.
 import assert from "node:assert/strict";
-import { showHour, withSite } from "./support/browser.mjs";
+import { press, showHour, withSite } from "./support/browser.mjs";
 
 const inches = { Letter: [8.5, 11], A4: [8.27, 11.69] };
 const cases = [
@@ -16,8 +16,6 @@ const cases = [
 
 // Each has a way to open it, and a selector that finds it. A low that's too close to the
 // chart's own is refused with a notice.
-const press = (tab, ...keys) => tab.evaluate(`for (const key of ${JSON.stringify(keys)}) document
-  .querySelector("#surface").dispatchEvent(new KeyboardEvent("keydown", { key, bubbles: true }))`);
 const refuse = (tab) => press(tab, ...Array(6).fill("ArrowDown"), "Enter");
 const failToSave = async (tab) => {
   await tab.evaluate(`Storage.prototype.setItem = () => { throw new Error("full") }`);
@@ -48,6 +46,11 @@ function chartWithTracks(name) {
   return { country: { name, land: { seed: 1 }, towns }, centers: { all: [low] }, fronts };
 }
 
+// Opens the page on a chart, after running `source`. The chart goes where earlier versions kept it,
+// which the page reads until it has saved one.
+const openChart = (browser, saved, source = "") =>
+  browser.open(`localStorage.setItem("chart", ${JSON.stringify(JSON.stringify(saved))}); ${source}`);
+
 const countComing = `document.querySelectorAll(".forecasts b").length`;
 
 async function expectOnePage(call, what) {
@@ -73,10 +76,8 @@ async function print(tab) {
 await withSite(async (startBrowser) => {
   const browser = startBrowser();
   for (const [count, name] of cases) {
-    // The chart goes where earlier versions kept it, which the page reads until it has saved one.
     // The tab counts the calls to `print` in place of showing a dialog.
-    const { call, click, evaluate } = await browser.open(`
-      localStorage.setItem("chart", ${JSON.stringify(JSON.stringify(chart(count, name)))});
+    const { call, click, evaluate } = await openChart(browser, chart(count, name), `
       window.prints = 0;
       window.print = () => { window.prints += 1 };`);
     assert.equal(await evaluate(`document.querySelector(".center .reading").textContent`), "963");
@@ -91,8 +92,7 @@ await withSite(async (startBrowser) => {
   // At +6 h, with a front coming to every town. The worker never answers, and a day this quick needs none.
   const later = [];
   for (const [name, isByButton] of [["W".repeat(24), true], ["W".repeat(24), false], ["W".repeat(96), false]]) {
-    const tab = await browser.open(`
-      localStorage.setItem("chart", ${JSON.stringify(JSON.stringify(chartWithTracks(name)))});
+    const tab = await openChart(browser, chartWithTracks(name), `
       Worker.prototype.postMessage = () => {};
       window.print = () => { window.printed = ${countComing} };`);
     await showHour(tab, 6);
@@ -112,8 +112,7 @@ await withSite(async (startBrowser) => {
 
   // The same in inches, whose readings are longer.
   {
-    const saved = { ...chartWithTracks("W".repeat(24)), unit: "inches" };
-    const tab = await browser.open(`localStorage.setItem("chart", ${JSON.stringify(JSON.stringify(saved))});`);
+    const tab = await openChart(browser, { ...chartWithTracks("W".repeat(24)), unit: "inches" });
     await showHour(tab, 6);
     await expectOnePage(tab.call, "+6 h in inches");
     assert.equal(await tab.evaluate(countComing), 12);
@@ -124,8 +123,7 @@ await withSite(async (startBrowser) => {
   // Whatever is open, the browser's own Print gives the very same page.
   let plain;
   for (const [title, open, selector] of overlays) {
-    const tab = await browser.open(`
-      localStorage.setItem("chart", ${JSON.stringify(JSON.stringify(chart(6, "Thistleminster")))});`);
+    const tab = await openChart(browser, chart(6, "Thistleminster"));
     await open(tab);
     await tab.until(`document.querySelector(${JSON.stringify(selector)})?.checkVisibility()`);
     const drawing = await print(tab);

@@ -1,10 +1,11 @@
 #!/usr/bin/env node
 // Fills the first chart with scribbled fronts, whose day takes half a minute. Then it uses every
 // control that could ask for a later hour, and checks that none of them holds up the page.
+// Last, it waits for Print on a chart with one scribble.
 import assert from "node:assert/strict";
 import { setTimeout as sleep } from "node:timers/promises";
-import { showHour, withSite } from "./support/browser.mjs";
-import { isWorking, scribble, title, watchStalls } from "./support/scribbles.mjs";
+import { press, showHour, title, withSite } from "./support/browser.mjs";
+import { isWorking, scribble, watchStalls } from "./support/scribbles.mjs";
 
 // They take under a second. This leaves room for a slow machine that's running the other scripts.
 const longestStall = 4000;
@@ -15,8 +16,6 @@ await withSite(async (startBrowser) => {
   await scribble(tab, 9);
   assert.equal(await tab.evaluate(`document.querySelectorAll(".map .front").length`), 12);
 
-  const press = (...keys) => tab.evaluate(`for (const key of ${JSON.stringify(keys)}) document
-    .querySelector("#surface").dispatchEvent(new KeyboardEvent("keydown", { key, bubbles: true }))`);
   const stall = await watchStalls(tab);
   for (const [what, act, leavesWork] of [
     ["+24 h", () => showHour(tab, 24), true],
@@ -26,9 +25,9 @@ await withSite(async (startBrowser) => {
     ["Undo", () => tab.click("Undo"), true],
     ["Redo", () => tab.click("Redo"), true],
     ["the unit", () => tab.click("Inches"), true],
-    ["selecting", () => press("Escape", "n"), true],
+    ["selecting", () => press(tab, "Escape", "n"), true],
     ["a center's kind", () => tab.click("Make it a high"), true],
-    ["removing", () => press("Delete"), true],
+    ["removing", () => press(tab, "Delete"), true],
     ["Play", () => tab.click("Play"), true],
     ["Stop", () => tab.click("Stop"), true],
     ["Now again", () => showHour(tab, 0), false],

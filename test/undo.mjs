@@ -1,12 +1,11 @@
 #!/usr/bin/env node
 // Undo in a real Chromium, which can be closed and opened, and whose storage can be nearly full.
 import assert from "node:assert/strict";
-import { withSite } from "./support/browser.mjs";
+import { title, withSite } from "./support/browser.mjs";
 
 const kept = (tab) => tab.evaluate(`localStorage.getItem(Object.keys(localStorage).find(
   (key) => key.endsWith("chart")))`);
 const allKept = `Object.keys(localStorage).sort().map((key) => localStorage.getItem(key)).join()`;
-const title = (tab) => tab.evaluate(`document.querySelector(".sheet h2").textContent`);
 const canUndo = (tab) => tab.evaluate(`!document.querySelector("[aria-label=Undo]").disabled`);
 const isWarned = (tab) => tab.evaluate(`document.body.innerText.includes("couldn't be saved")`);
 
@@ -61,10 +60,10 @@ await withSite(async (startBrowser) => {
   // There's room for the chart, and not for a step.
   await leaveRoom(tab, 500);
   await invent(tab, 2);
-  const shown = await title(tab);
+  const shown = await tab.evaluate(title);
   assert.ok(!(await isWarned(tab)), "a lack of room for steps is no failure");
   tab = await browser.open();
-  assert.equal(await title(tab), shown);
+  assert.equal(await tab.evaluate(title), shown);
   assert.deepEqual(await undoAll(tab), []);
 
   // There's room for a few steps, which are the latest.
@@ -80,9 +79,9 @@ await withSite(async (startBrowser) => {
   await tab.click("Clear the land");
   await leaveRoom(tab, 0);
   await invent(tab, 1);
-  const grown = await title(tab);
+  const grown = await tab.evaluate(title);
   assert.ok(!(await isWarned(tab)), "the chart is saved at the second try");
   tab = await browser.open();
-  assert.equal(await title(tab), grown);
+  assert.equal(await tab.evaluate(title), grown);
   assert.ok(JSON.parse(await kept(tab)).country.land.outlines.length > 0);
 });

@@ -108,3 +108,10 @@ export const showHour = (tab, hour) => tab.evaluate(`{
   slider.value = ${hour};
   slider.dispatchEvent(new Event("input", { bubbles: true }));
 }`);
+
+// Presses keys on the map.
+export const press = (tab, ...keys) => tab.evaluate(`for (const key of ${JSON.stringify(keys)}) document
+  .querySelector("#surface").dispatchEvent(new KeyboardEvent("keydown", { key, bubbles: true }))`);
+
+// An expression for the sheet's title.
+export const title = `document.querySelector(".sheet h2").textContent`;

@@ -19,7 +19,6 @@ export async function scribble(tab, count) {
   }
 }
 
-export const title = `document.querySelector(".sheet h2").textContent`;
 export const isWorking = `document.querySelector(".sheet").innerText.includes("Working out")`;
 
 // Gives the longest time for which the page has been held up, in milliseconds, since it was last asked.

@@ -1,5 +1,7 @@
 import test_tabs { css, open_tab }
-import ./driving { circle, draw, hold, notices, numbers, open_with, readings, surface }
+import ./driving {
+  circle, draw, hold, notices, numbers, open_with, readings, show_hour, surface, title,
+}
 import ./rules/samples { front, high, low }
 
 with test_tabs
@@ -8,6 +10,27 @@ test "the page opens on a storm" {
   tab = open_tab("/")
   expect readings(tab) == ["L 977", "H 1031", "H 1023", "L 999"]
   expect tab.count(css(".map .front")) == 3
+}
+
+test "README.md's example runs as it's shown" {
+  set_time_limit(2m)
+  tab = open_tab("/")
+  tab.click("Clear the weather")
+  draw(tab, [(600, 390)])
+  expect readings(tab) == ["L 988"]
+  expect Set.of(tab.texts(css(".isobar-label")))
+    == Set.of(["992", "996", "1000", "1004", "1008", "1012"])
+
+  tab.click("Front")
+  draw(tab, [(350, 390), (600, 390), (850, 390)])
+  expect tab.is_visible("The wind pushes the cold front south, and the warm front north.")
+  tab.click("Southern")
+  expect tab.is_visible("The wind pushes the cold front north, and the warm front south.")
+
+  show_hour(tab, 6)
+  tab.set_printing(true)
+  expect title(tab) == "The weather over Rookoria at +6 h" and tab.is_visible(css(".legend"))
+  expect tab.count(css(".forecasts li")) == 6
 }
 
 test "a loop becomes a low or a high, with pressure lines round it" {
